@@ -1,0 +1,64 @@
+// Groups events into sessions, and puts each session in order of time.
+
+// The places on the map are numbered. The first two aren't in the log: every session comes from
+// `start` and goes to `ending`. The log's own steps follow them.
+pub type Place = Size
+pub const start = 0
+pub const ending = 1
+pub const first_step = 2
+
+// Seconds and nanoseconds, or a plain number and its billionths. Only the order matters.
+pub type Time = (Int, Int)
+
+pub data Event { time: Time, step: Place }
+pub type Sessions { pub readonly events: Map<Text, List<Event>> }
+
+pub fn Sessions.new() -> Sessions { Sessions { events: Map() } }
+
+pub fn Sessions.add(edit self, session: Str, event: Event) {
+  // The event joins its own session, and every other session is left alone.
+  claim @events.get(session) is some(events) and events == (old self).events_of(session) + [event]
+  claim every other: Text {
+    other == session or @events.get(other) == (old @events).get(other)
+  }
+
+  @events.get_or_insert(session, []).push(event)
+}
+
+spec fn Sessions.events_of(self, session: Str) -> [Event] {
+  if @events.get(session) is some(events) { events } else { [] }
+}
+
+// Returns the places that one session went through. Events at the same time keep their order.
+fn trail(events: [Event]) -> List<Place> {
+  claim result
+    == [start] + events.sorted_by(event => event.time).map(event => event.step) + [ending]
+
+  var places: List<Place> = [start]
+  places.append(events.sorted_by(event => event.time).map(event => event.step))
+  places.push(ending)
+  places
+}
+
+pub fn Sessions.trails(self) -> List<List<Place>> {
+  // Each session gives one trail, which is made from its events alone.
+  claim result.size == @events.size
+  claim every at, events in @events.values() { result[at] == trail(events) }
+
+  @events.map((_, events) => trail(events))
+}
+
+test "interleaved sessions are kept apart, and each is put in order of time" {
+  var sessions = Sessions.new()
+  sessions.add("ann", Event { time: (9, 0), step: 4 })
+  sessions.add("bo", Event { time: (5, 0), step: 3 })
+  sessions.add("ann", Event { time: (1, 5), step: 3 })
+  sessions.add("ann", Event { time: (1, 2), step: 2 })
+  expect sessions.trails() == [[start, 2, 3, 4, ending], [start, 3, ending]]
+}
+
+test "events at the same time keep the order that they came in" {
+  var sessions = Sessions.new()
+  for step in reverse 2..100 { sessions.add("ann", Event { time: (1, 0), step }) }
+  expect sessions.trails()[0][1..99].reversed().is_sorted()
+}
