@@ -1,0 +1,39 @@
+const two_then_three: List<Place> = [0, 2, 3, 1]
+const three_then_two: List<Place> = [0, 3, 2, 1]
+
+fn pairs_in(trails: [List<Place>]) -> List<Pair> { first_arrivals(trails, 5).pairs() }
+
+test "a session counts once for a step, however often it comes back" {
+  expect first_arrivals([[0, 2, 2, 3, 2, 1], [0, 2, 1]], 4).sessions == [2, 2, 2, 1]
+}
+
+test "a pair is listed once, in its commoner order" {
+  expect pairs_in([two_then_three, three_then_two, three_then_two])
+    == [Pair { first: 3, second: 2, usual: 2, swapped: 1 }]
+  expect pairs_in([three_then_two, two_then_three])
+    == [Pair { first: 2, second: 3, usual: 1, swapped: 1 }]
+}
+
+test "going back and forth isn't either order" {
+  expect pairs_in([[0, 2, 3, 2, 3, 2, 1], [0, 2, 3, 4, 3, 2, 1]]).is_empty()
+}
+
+test "the rarer order has to be a tenth of the two" {
+  expect pairs_in(List.filled(9, two_then_three) + [three_then_two]).size == 1
+  expect pairs_in(List.filled(10, two_then_three) + [three_then_two]).is_empty()
+}
+
+test "the end of one session and the start of the next make no pair" {
+  expect pairs_in([[0, 2, 1], [0, 3, 1], [0, 2, 1]]).is_empty()
+}
+
+test "the busiest pair comes first" {
+  trails: List<List<Place>> = [
+    two_then_three,
+    three_then_two,
+    [0, 3, 4, 1],
+    [0, 3, 4, 1],
+    [0, 4, 3, 1],
+  ]
+  expect pairs_in(trails).map(pair => (pair.first, pair.second)) == [(3, 4), (2, 3)]
+}
