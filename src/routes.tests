@@ -1,0 +1,65 @@
+import ./samples { Rows }
+
+test "a busy detour is preferred to a rare shortcut" {
+  traffic = flows.count([[0, 2, 3, 4, 1], [0, 2, 3, 4, 1], [0, 4, 1], [0, 2, 1]], 5)
+  routes = find(traffic)
+  expect routes.way_in.map(hop => hop.via) == [0, 4, 0, 2, 3]
+  expect routes.way_out.map(hop => hop.via) == [2, 1, 3, 4, 1]
+}
+
+test "a busy loop isn't mistaken for a way in or out" {
+  routes = find(flows.count([[0, 2, 3, 2, 3, 2, 3, 1]], 4))
+  expect routes.way_in[2].via == start and routes.way_out[3].via == ending
+}
+
+test "the check rejects a circle, and a move that never happened" {
+  traffic = flows.count([[0, 2, 3, 2, 3, 1]], 4)
+  var routes = find(traffic)
+  expect routes.pass_check(traffic)
+  match each(0..4) {
+    0 => routes.way_in[2].via = 3
+    1 => routes.way_out[3].via = 2
+    2 => routes.way_in[3].via = start
+    else => routes.way_out[2].via = ending
+  }
+
+  expect not routes.pass_check(traffic)
+}
+
+// For each two places, the strength of the strongest route between them, by trying every stopover.
+fn best_strengths(traffic: [Traffic]) -> List<List<Int>> {
+  var best = traffic.map(here => List.filled_by(traffic.size, to => here.next.get(to) else 0))
+  for via in 0..traffic.size {
+    for from in 0..traffic.size {
+      for to in 0..traffic.size {
+        best[from][to] = max(best[from][to], min(best[from][via], best[via][to]))
+      }
+    }
+  }
+
+  best
+}
+
+test "no route is stronger than the ones that are found" (rows: Rows) {
+  log = samples.log_of(rows)
+  traffic = flows.count(log.trails, log.names.size)
+  routes = find(traffic)
+  best = best_strengths(traffic)
+  for step in sessions.first_step..traffic.size {
+    var place = step, strength = Int.max_value()
+    while place != start {
+      strength = min(strength, traffic[routes.way_in[place].via].next.get(place) else 0)
+      place = routes.way_in[place].via
+    }
+
+    expect strength == best[start][step]
+
+    (place, strength) = (step, Int.max_value())
+    while place != ending {
+      strength = min(strength, traffic[place].next.get(routes.way_out[place].via) else 0)
+      place = routes.way_out[place].via
+    }
+
+    expect strength == best[step][ending]
+  }
+}
