@@ -1,0 +1,86 @@
+import ./samples { Few, Rows }
+
+fn traffic_of(rows: Rows) -> List<Traffic> {
+  log = samples.log_of(rows)
+  flows.count(log.trails, log.names.size)
+}
+
+fn shown_arrows(map: Thinned) -> List<(Int, Int)> {
+  var arrows = List<(Int, Int)>()
+  for from, stop in map.stops {
+    for to, _ in stop.shown { arrows.push((from, to)) }
+  }
+
+  arrows.sorted()
+}
+
+// Ten sessions go through 2, 3 and 4. Three skip step 3, and one starts there.
+fn with_shortcuts() -> List<Traffic> {
+  usual: List<Place> = [0, 2, 3, 4, 1]
+  skipping: List<Place> = [0, 2, 4, 1]
+  flows.count(List.filled(10, usual) + List.filled(3, skipping) + [[0, 3, 4, 1]], 5)
+}
+
+test "detail adds the busiest arrows first, until they carry that share of the optional moves" {
+  traffic = with_shortcuts()
+  expect shown_arrows(thin(traffic, 0, 9)) == [(0, 2), (2, 3), (3, 4), (4, 1)]
+  expect thin(traffic, 0, 9).stops.map(stop => stop.hidden) == [1, 0, 3, 0, 0]
+  expect thin(traffic, each(1, 75), 9).stops.map(stop => stop.hidden) == [1, 0, 0, 0, 0]
+  expect thin(traffic, each(76, 100), 9).stops.all(stop => stop.hidden == 0)
+}
+
+expect find_cutoff([5, 5, 1, 1], 1) == 5
+expect find_cutoff([], 100) is none
+
+test "a rare step keeps its way in and its way out" {
+  usual: List<Place> = [0, 2, 3, 1]
+  traffic = flows.count(List.filled(1000, usual) + [[0, 2, 4, 3, 1]], 5)
+  expect shown_arrows(thin(traffic, 0, 9)) == [(0, 2), (2, 3), (2, 4), (3, 1), (4, 3)]
+}
+
+test "a hidden step's arrows become hidden departures, and no arrow bridges the gap" {
+  map = thin(flows.count([[0, 2, 3, 1], [0, 2, 3, 1], [0, 2, 4, 3, 1]], 5), 100, 2)
+  expect map.stops.map(stop => stop.is_visible) == [true, true, true, true, false]
+  expect map.stops[2].shown == Map.of_pairs([(3, 2)]) and map.stops[2].hidden == 1
+}
+
+test "rare steps are shown if a busy one can't be reached or left without them" {
+  map = thin(flows.count([[0, 2, 3, 3, 3, 4, 1]], 5), 0, 1)
+  expect shown_arrows(map) == [(0, 2), (2, 3), (3, 3), (3, 4), (4, 1)]
+}
+
+test "the busiest steps, their repeats and their endings are always shown" (
+  rows: Rows,
+  detail: Percent,
+  step_count: Few,
+) {
+  traffic = traffic_of(rows)
+  map = thin(traffic, detail, step_count)
+  for step in first_step..traffic.size {
+    stop = map.stops[step]
+    at_least_as_busy = traffic[first_step..].count(other => other.visits >= stop.visits)
+    if at_least_as_busy <= step_count { expect stop.is_visible }
+    if stop.is_visible {
+      expect stop.shown.get(step) == traffic[step].next.get(step)
+      expect stop.shown.get(ending) == traffic[step].next.get(ending)
+    }
+  }
+}
+
+test "more detail takes nothing off the map" (rows: Rows, a: Percent, b: Percent, step_count: Few) {
+  traffic = traffic_of(rows)
+  less = thin(traffic, min(a, b), step_count)
+  more = thin(traffic, max(a, b), step_count)
+  expect less.stops.map(stop => stop.is_visible) == more.stops.map(stop => stop.is_visible)
+  expect shown_arrows(less).all(arrow => shown_arrows(more).has(arrow))
+}
+
+test "full detail hides no arrow between visible steps" (rows: Rows, step_count: Few) {
+  traffic = traffic_of(rows)
+  map = thin(traffic, 100, step_count)
+  for from, stop in map.stops {
+    for to, _ in traffic[from].next {
+      expect stop.shown.has(to) == (stop.is_visible and map.stops[to].is_visible)
+    }
+  }
+}
