@@ -1,5 +1,7 @@
 // Chooses which steps and arrows to show.
-import ./flows { Traffic }
+part proofs/paths
+
+import ./flows { Traffic, is_balanced }
 import ./routes { Routes }
 import ./sessions { Place, ending, first_step, start }
 
@@ -14,13 +16,62 @@ pub data Thinned { stops: List<Stop>, routes: Routes, cutoff: Int? }
 
 // Shows the `step_count` busiest steps, and any others that their routes go through.
 pub fn thin(traffic: [Traffic], detail: Percent, step_count: Size) -> Thinned {
+  claim result.stops.size == traffic.size
+
+  // No step is stranded.
+  claim every place, stop in result.stops {
+    if stop.is_visible {
+      any walk: Walk { walk.goes_through(result.stops, place) }
+    }
+  }
+
+  // Visits and arrows are the log's own.
+  claim every place, stop in result.stops { is_copied_from(stop, traffic[place]) }
+
+  // Every departure is either shown or counted as hidden.
+  claim if is_balanced(traffic) {
+    every place, stop in result.stops {
+      place == ending or stop.shown.values().sum() + stop.hidden == stop.visits
+    }
+  }
+
   found = routes.find(traffic)
   is_visible = with_their_routes(busiest_steps(traffic, step_count), found)
   cutoff = find_cutoff(optional_counts(traffic, is_visible, found), detail)
 
   var stops = List<Stop>()
   for from, here in traffic { stops.push(thin_stop(from, here, is_visible, found, cutoff)) }
+  prove keeps_routes(stops, found)
+  prove every place, stop in stops {
+    if stop.is_visible {
+      any walk: Walk { walk.goes_through(stops, place) }
+    }
+  } by {
+    is_on_a_whole_path(stops, found, place)
+  }
+
   Thinned { stops, routes: found, cutoff }
+}
+
+// A path goes through visible places, and only along arrows that are shown.
+pub spec fn is_path(stops: [Stop], path: [Int]) -> Bool {
+  path.size > 0
+    and (every place in path { 0 <= place < stops.size and stops[place].is_visible })
+    and (every at in 1..path.size { stops[path[at - 1]].shown.has(path[at]) })
+}
+
+pub spec data Walk { path: List<Int> }
+
+// Whether this is a path from the start to the ending that has `place` on it.
+pub spec fn Walk.goes_through(self, stops: [Stop], place: Place) -> Bool {
+  is_path(stops, @path)
+    and @path[0] == start
+    and @path[@path.size - 1] == ending
+    and @path.has(place)
+}
+
+pub spec fn is_copied_from(stop: Stop, traffic: Traffic) -> Bool {
+  stop.visits == traffic.visits and every to, count in stop.shown { traffic.next.get(to) == count }
 }
 
 fn busiest_steps(traffic: [Traffic], step_count: Size) -> List<Place> {
@@ -30,10 +81,26 @@ fn busiest_steps(traffic: [Traffic], step_count: Size) -> List<Place> {
 
 // Flags the start, the ending, these steps, and every place that a flagged place's routes use.
 fn with_their_routes(steps: [Place], found: Routes) -> List<Bool> {
+  claim result.size == found.way_in.size
+  claim every place in 0..result.size {
+    if result[place] {
+      result.get(found.way_in[place].via) == true and result.get(found.way_out[place].via) == true
+    }
+  }
+
   var is_visible = List.filled(found.way_in.size, false)
   var pending: List<Place> = [start, ending]
   pending.extend(steps)
   while pending.pop() is some(place) {
+    invariant is_visible.size == found.way_in.size
+    invariant every seen in 0..is_visible.size {
+      if is_visible[seen] {
+        (is_visible.get(found.way_in[seen].via) == true or pending.has(found.way_in[seen].via))
+          and (is_visible.get(found.way_out[seen].via) == true
+            or pending.has(found.way_out[seen].via))
+      }
+    }
+
     if is_visible[place] { continue }
     is_visible[place] = true
     pending.push(found.way_in[place].via)
@@ -78,8 +145,20 @@ fn find_cutoff(counts: [Int], detail: Percent) -> Int? {
 }
 
 fn thin_stop(from: Place, here: Traffic, is_visible: [Bool], found: Routes, cutoff: Int?) -> Stop {
+  claim result.is_visible == is_visible[from] and is_copied_from(result, here)
+  claim result.shown.values().sum() + result.hidden == here.next.values().sum()
+  claim every to, _ in here.next {
+    if is_visible[from] and is_visible.get(to) == true and found.use_move(from, to) {
+      result.shown.has(to)
+    }
+  }
+
   var shown = Map<Place, Int>(), hidden = 0
-  for to, count in here.next {
+  for at, move in here.next.entry_list() {
+    invariant shown.values().sum() + hidden == here.next.values()[..at].sum()
+    invariant every to, _ in shown { here.next.keys()[..at].has(to) }
+
+    (to, count) = (move.key, move.value)
     is_common = cutoff is some(least) and count >= least
     if is_visible[from] and is_visible[to] and (is_common or is_protected(from, to, found)) {
       shown[to] = count
