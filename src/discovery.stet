@@ -1,0 +1,76 @@
+// Gathers all that's found in a log, for the report and the picture.
+import ./event_log { EventLog }
+import ./flows
+import ./orders { Pair }
+import ./sessions { Place, ending, first_step, start }
+import ./thinning { Percent, Thinned }
+
+pub data Discovery {
+  names: List<Text>,
+  map: Thinned,
+  sessions: List<Int>,  // For each place, the sessions that reach it.
+  pairs: List<Pair>,    // The pairs of visible steps that happen in either order.
+}
+
+pub data Arrow { from: Place, to: Place, count: Int }
+
+pub fn discover(log: EventLog, detail: Percent, step_count: Size) -> Discovery {
+  // On the finished map, shown and hidden departures add up to visits.
+  claim every place, stop in result.map.stops {
+    place == ending or stop.shown.values().sum() + stop.hidden == stop.visits
+  }
+
+  // Each arrow's count is the number of times that its move was made inside a session.
+  claim every from, stop in result.map.stops {
+    every to in 0..log.names.size {
+      if stop.shown.get(to) is some(count) {
+        count == log.trails.sum(trail => flows.times_followed(trail, from, to))
+      }
+    }
+  }
+
+  map = thinning.thin(flows.count(log.trails, log.names.size), detail, step_count)
+  arrivals = orders.first_arrivals(log.trails, log.names.size)
+  pairs = arrivals.pairs()
+    .filter(pair => map.stops[pair.first].is_visible and map.stops[pair.second].is_visible)
+  Discovery { names: log.names, map, sessions: arrivals.sessions, pairs }
+}
+
+// The visible steps, busiest first.
+pub fn Discovery.steps(self) -> List<Place> {
+  var steps = List<Place>()
+  for step in first_step..@names.size {
+    if @map.stops[step].is_visible { steps.push(step) }
+  }
+
+  steps.sorted_by(step => -@map.stops[step].visits)
+}
+
+// The shown arrows, busiest first.
+pub fn Discovery.arrows(self) -> List<Arrow> {
+  var arrows = List<Arrow>()
+  for from, stop in @map.stops {
+    for to, count in stop.shown { arrows.push(Arrow { from, to, count }) }
+  }
+
+  arrows.sorted_by(arrow => (-arrow.count, arrow.from, arrow.to))
+}
+
+// Visits by a session that had been there before, whether just then or earlier.
+pub fn Discovery.repeats(self, step: Place) -> Int { @map.stops[step].visits - @sessions[step] }
+
+pub fn Discovery.describe_log(self) -> Text {
+  events = @map.stops[first_step..].sum(stop => stop.visits)
+  "{counted(@sessions[start], "session")}, {counted(events, "event")}"
+}
+
+pub fn Discovery.describe_thinning(self) -> Text {
+  hidden = @map.stops.sum(stop => stop.hidden)
+  moves = hidden + @map.stops.sum(stop => stop.shown.values().sum())
+  steps = "{@steps().size.with_commas()} of {counted(@names.size - first_step, "step")}"
+  "Showing {steps} and {(moves - hidden).with_commas()} of {counted(moves, "move")}"
+}
+
+pub fn counted(count: Int, noun: Str) -> Text {
+  "{count.with_commas()} {noun}{if count == 1 { "" } else { "s" }}"
+}

@@ -1,0 +1,51 @@
+// Writes the map as plain-text tables.
+import unicode
+import ./discovery { Discovery }
+import ./sessions { start }
+
+pub fn text(found: Discovery) -> Text {
+  var parts: List<Text> = [
+    "{found.describe_log()}\n{found.describe_thinning()}\n",
+    step_table(found),
+    arrow_table(found),
+  ]
+  if not found.pairs.is_empty() { parts.push(pair_table(found)) }
+  parts.join("\n")
+}
+
+fn step_table(found: Discovery) -> Text {
+  var rows: List<List<Text>> = [["Step", "Sessions", "Repeats", "Visits", "Shown", "Hidden"]]
+  var places = found.steps()
+  places.insert(0, start)
+  for place in places {
+    stop = found.map.stops[place]
+    rows.push([
+      found.names[place],
+      "{found.sessions[place]}",
+      "{found.repeats(place)}",
+      "{stop.visits}",
+      "{stop.shown.values().sum()}",
+      "{stop.hidden}",
+    ])
+  }
+
+  unicode.format_table(rows, [:left, :right, :right, :right, :right, :right])
+}
+
+fn arrow_table(found: Discovery) -> Text {
+  var rows: List<List<Text>> = [["From", "To", "Count"]]
+  for arrow in found.arrows() {
+    rows.push([found.names[arrow.from], found.names[arrow.to], "{arrow.count}"])
+  }
+
+  unicode.format_table(rows, [:left, :left, :right])
+}
+
+fn pair_table(found: Discovery) -> Text {
+  var rows: List<List<Text>> = [["Either order", "And", "This way", "Swapped"]]
+  for pair in found.pairs {
+    rows.push([found.names[pair.first], found.names[pair.second], "{pair.usual}", "{pair.swapped}"])
+  }
+
+  unicode.format_table(rows, [:left, :left, :right, :right])
+}
