@@ -33,11 +33,30 @@ pub fn spread(items: [Item]) -> List<F64> {
   positions
 }
 
+// Like `spread`, but keeps the items between `low` and `high`, where they must have room.
+pub fn spread_within(items: [Item], low: F64, high: F64) -> List<F64> {
+  var positions = spread(items), floor = low, ceiling = high
+  for at, item in items {
+    positions[at] = max(positions[at], floor + item.left)
+    floor = positions[at] + item.right
+  }
+
+  for at, item in reverse items {
+    positions[at] = min(positions[at], ceiling - item.right)
+    ceiling = positions[at] - item.left
+  }
+
+  positions
+}
+
 fn small(wish: F64, pull: F64) -> Item { Item { wish, pull, left: 2.0, right: 2.0 } }
 
 expect spread([small(0.0, 1.0), small(9.0, 1.0)]) == [0.0, 9.0]
 expect spread([small(5.0, 1.0), small(5.0, 1.0), small(5.0, 1.0)]) == [1.0, 5.0, 9.0]
 expect spread([small(0.0, 3.0), small(0.0, 1.0)]) == [-1.0, 3.0]
+
+expect spread_within([small(-9.0, 1.0), small(1.0, 1.0), small(99.0, 1.0)], 0.0, 20.0)
+  == [2.0, 6.0, 18.0]
 
 test "items never overlap" (drawn: List<(i8, u8, u8, u8)>) {
   items = drawn.map(((wish, pull, left, right)) => Item {
