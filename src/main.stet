@@ -4,6 +4,7 @@ import io
 import system
 import ./discovery
 import ./event_log
+import ./picture
 import ./report
 import ./thinning { Percent }
 
@@ -11,6 +12,7 @@ import ./thinning { Percent }
 data Options {
   log: cli.FileOrDash?,              // the log, or else standard input
   out: cli.File?,                    // save to this file, and print nothing
+  format: Format = :svg,             // a picture, or the same map as tables
   detail: Percent = 70,              // from 0, for only the protected arrows, to 100, for all
   steps: StepCount = 40,             // show the N busiest steps, and any that connect them
   session_column: Text = "session",  // the column that says whose event it is
@@ -18,11 +20,13 @@ data Options {
   time_column: Text = "time",        // the column that says when
 }
 
+type Format = svg | text
 type StepCount = Size where it >= 1
 
 Options is cli.Cli {
   log as "LOG"
   out as "-o --out"
+  format as "--format"
   detail as "-d --detail"
   session_column as "--session-column NAME"
   step_column as "--step-column NAME"
@@ -64,7 +68,11 @@ fn read_log(options: Options) -> event_log.EventLog {
 
 fn run(options: Options) {
   found = discovery.discover(read_log(options), options.detail, options.steps)
-  output = report.text(found)
+  output = match options.format {
+    :svg => picture.svg(found)
+    :text => report.text(found)
+  }
+
   io.save_or_print(options.out?.path(), add => add(output)) catch e {
     fail Failure { trouble: :lost_output, message: "couldn't write the map: {e}" }
   }

@@ -16,7 +16,7 @@ fn refused(exit_code: u8, message: Str) -> CommandResult {
 
 test "the report for a small log" with scenarios {
   with_tool(() => {
-    expect run_command("log.csv --detail 0") == CommandResult {
+    expect run_command("log.csv --format text --detail 0") == CommandResult {
       stdout: """
         4 sessions, 14 events
         Showing 4 of 4 steps and 15 of 18 moves
@@ -107,7 +107,7 @@ test "at full detail, the printed arrows match a plain count of the rows" (rows:
   }
 
   with_tool(() => {
-    printed = run_command("--detail 100", input: samples.csv_of(rows)).stdout
+    printed = run_command("--format text --detail 100", input: samples.csv_of(rows)).stdout
     arrows =
       printed.split_text("\n\n").list()[2].lines()[1..].map(line => line.words().list().join(" "))
     expect arrows.sorted() == counts.map((move, count) => "{move} {count}").sorted()

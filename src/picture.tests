@@ -1,0 +1,74 @@
+import ./event_log
+import ./samples { Few, Rows }
+import ./thinning { Percent }
+import ./sessions
+
+const small_log: Str = embed "../examples/small.csv"
+const noon = "2027-01-05T12:00:00Z"
+
+fn picture_of(log: Str) -> Text { svg(discovery.discover(event_log.parse(log), 0, 40)) }
+
+// The contents of each element with this tag.
+fn contents(document: Str, tag: Str) -> List<Text> {
+  pieces = document.split_text("</{tag}>").list()
+  pieces[..pieces.size - 1].map(piece => Text(piece.cut_last('>').1 else panic("a tag was opened")))
+}
+
+test "the picture shows repeats, endings, hidden departures and pairs" {
+  texts = contents(picture_of(small_log), "text")
+  expect texts.has(each("4 visits, 1 repeat", "1 again", "1 left", "3 left", "1 hidden departure"))
+  expect texts.has("address then payment in 2 sessions, and payment then address in 1")
+}
+
+test "a step's name can't break the picture" {
+  document = picture_of("session,step,time\na,</svg><script>&\u{1}\u{ffff},1\n")
+  expect document.count("</svg>") == 1
+    and not document.contains(each("<script", "\u{1}", "\u{ffff}"))
+}
+
+test "every visible step and shown arrow is drawn once, with its count" (
+  rows: Rows,
+  detail: Percent,
+  step_count: Few,
+) {
+  found = discovery.discover(samples.log_of(rows), detail, step_count)
+  document = svg(found)
+  var titles = List<Text>()
+  for from, stop in found.map.stops {
+    for to, count in stop.shown {
+      titles.push("{found.names[from]} → {found.names[to]}: {count}")
+    }
+
+    if from >= sessions.first_step {
+      boxes = contents(document, "text").count(text => text == found.names[from])
+      expect boxes == if stop.is_visible { 1 } else { 0 }
+    }
+  }
+
+  expect contents(document, "title").sorted() == titles.sorted()
+  for group in document.split_text("<g><title>").list()[1..] {
+    label = contents(group, "text")[0].cut(' ').0
+    expect group.contains(": {label}</title>")
+  }
+
+  expect not document.contains("NaN") and not document.contains("inf")
+}
+
+test "the order of the sessions in the log makes no difference" (
+  rows: Rows,
+  detail: Percent,
+  step_count: Few,
+) {
+  regrouped = rows.sorted_by(row => (-row.time, -row.session))
+  expect svg(discovery.discover(samples.log_of(regrouped), detail, step_count))
+    == svg(discovery.discover(samples.log_of(rows), detail, step_count))
+}
+
+test "pairs whose arrows are both hidden are counted, and not listed" {
+  log = small_log
+    + "e,cart,{noon}\ne,a,{noon}\nf,cart,{noon}\nf,b,{noon}\n".repeat(3)
+    + "g,a,{noon}\ng,b,{noon}\nh,b,{noon}\nh,a,{noon}\n"
+  texts = contents(picture_of(log), "text")
+  expect texts.has("Hidden with their arrows: 1 pair")
+    and not texts.any(text => text.starts_with("a then b"))
+}
