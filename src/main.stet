@@ -13,7 +13,7 @@ data Options {
   log: cli.FileOrDash?,              // the log, or else standard input
   out: cli.File?,                    // save to this file, and print nothing
   format: Format = :svg,             // a picture, or the same map as tables
-  detail: Percent = 70,              // from 0, for only the protected arrows, to 100, for all
+  detail: Percent = 90,              // from 0, for only the protected arrows, to 100, for all
   steps: StepCount = 40,             // show the N busiest steps, and any that connect them
   session_column: Text = "session",  // the column that says whose event it is
   step_column: Text = "step",        // the column that says what happened

@@ -4,6 +4,7 @@ import ./spacing
 
 const ordering_sweeps = 12
 const sliding_sweeps = 120
+const straightening_passes = 4
 
 data Thread { cell: Size, weight: F64 }
 
@@ -12,6 +13,7 @@ pub type Cell {
   pub readonly left: F64,
   pub readonly right: F64,
   pub readonly x: F64 = 0.0,
+  row: Size,
   column: Size,
   up: List<Thread> = [],
   down: List<Thread> = [],
@@ -25,7 +27,7 @@ pub fn Grid.new(row_count: Size) -> Grid {
 
 // Returns the new cell's number.
 pub fn Grid.add(edit self, row: Size, left: F64, right: F64) -> Size {
-  @cells.push(Cell { left, right, column: @rows[row].size })
+  @cells.push(Cell { left, right, row, column: @rows[row].size })
   @rows[row].push(@cells.size - 1)
   @cells.size - 1
 }
@@ -36,13 +38,19 @@ pub fn Grid.tie(edit self, upper: Size, lower: Size, weight: F64) {
   @cells[lower].up.push(Thread { cell: upper, weight })
 }
 
-// Gives each cell its `x`. The leftmost cell's edge is at 0.
-pub fn Grid.arrange(edit self) {
+// Gives each cell its `x`, with the leftmost edge at 0. The cells of each of `lines` go down the
+// rows, and are put above one another where there's room.
+pub fn Grid.arrange(edit self, lines: [List<Size>] = []) {
   @untangle()
   for sweep in 0..sliding_sweeps {
     for row in @rows_in_turn(is_downward: sweep % 2 == 0) {
       @slide_row(row, is_straightening: sweep >= sliding_sweeps / 2)
     }
+  }
+
+  // Straightening one line can make room for another.
+  for _ in 0..straightening_passes {
+    for line in lines { @straighten(line) }
   }
 
   edge = @cells.map(cell => cell.x - cell.left).min_by(x => x) else return
@@ -173,4 +181,30 @@ fn Grid.slide_row(edit self, row: Size, is_straightening: Bool) {
   })
 
   for column, x in spacing.spread(items) { @cells[@rows[row][column]].x = x }
+}
+
+// Splits a line into the longest runs that can each be upright, and moves only that line's cells.
+fn Grid.straighten(edit self, line: [Size]) {
+  var first = 0
+  while first < line.size {
+    var room = @room_for(line[first]), end = first + 1
+    while end < line.size {
+      (low, high) = @room_for(line[end])
+      if max(room.0, low) > min(room.1, high) { break }
+      room = (max(room.0, low), min(room.1, high))
+      end += 1
+    }
+
+    x = min(max(@cells[line[(first + end) / 2]].x, room.0), room.1)
+    for cell in line[first..end] { @cells[cell].x = x }
+    first = end
+  }
+}
+
+// The lowest and highest x that a cell can have while its neighbors stay where they are.
+fn Grid.room_for(self, number: Size) -> (F64, F64) {
+  cell = @cells[number]
+  before = @rows[cell.row].get(cell.column - 1).map(other => @cells[other].x + @cells[other].right)
+  after = @rows[cell.row].get(cell.column + 1).map(other => @cells[other].x - @cells[other].left)
+  ((before else -F64.infinity()) + cell.left, (after else F64.infinity()) - cell.right)
 }

@@ -10,7 +10,8 @@ pub const label_height = 18.0
 const block_gap = 28.0
 const link_gap = 10.0
 const port_gap = 16.0  // This leaves room for arrowheads.
-const row_gap = 26.0
+const row_gap = 16.0
+const stub = 14.0  // A link runs straight for this far beside a block, to bend clear of any head.
 
 // A block goes below its `parent`, and the top one is its own. `left` and `right` are the room to
 // keep free beside it. It's made wider if its links need that.
@@ -39,12 +40,12 @@ pub fn arrange(blocks: [Block], links: [Link]) -> Layout {
   for at, block in blocks {
     reach = (widths[at] + block_gap) / 2.0
     _ = cells.add(rows[at], reach + block.left, reach + block.right)
-    heights[rows[at]] = max(heights[rows[at]], block.height)
+    heights[rows[at]] = max(heights[rows[at]], block.height + 2.0 * stub)
   }
 
   var strands = List<Strand>()
   for link in links { strands.push(add_strand(edit cells, link, rows)) }
-  cells.arrange()
+  cells.arrange(lines: strands.map(strand => copy strand.cells[1..strand.cells.size - 1]))
 
   xs = cells.cells.map(cell => cell.x)
   ys = row_centers(heights, strands, xs)
@@ -106,7 +107,9 @@ fn add_strand(edit cells: Grid, link: Link, rows: [Size]) -> Strand {
 
   chain.push(lower)
   for at in 1..chain.size {
-    cells.tie(chain[at - 1], chain[at], link.thickness * link.thickness)
+    // A bend looks worse in the middle of a link than at its ends.
+    stiffness = if 1 < at < chain.size - 1 { 3.0 } else { 1.0 }
+    cells.tie(chain[at - 1], chain[at], stiffness * link.thickness * link.thickness)
   }
 
   Strand { cells: chain, top_row: rows[upper], label_at: label_row - rows[upper] }
@@ -125,7 +128,7 @@ fn row_centers(heights: [F64], strands: [Strand], xs: [F64]) -> List<F64> {
   var centers = List<F64>(), top = 0.0
   for row, height in heights {
     centers.push(top + height / 2.0)
-    top += height + max(row_gap, travel[row].sqrt() * 2.6)
+    top += height + max(row_gap, travel[row].sqrt() * 3.0)
   }
 
   centers

@@ -41,7 +41,7 @@ fn is_on_edge(point: Point, frame: Frame) -> Bool {
 test "a chain is laid out straight down" {
   blocks = List.filled_by(3, at => Block { parent: max(at - 1, 0), width: 80.0, height: 40.0 })
   placed = arrange(blocks, links_of([(0, 1, 5), (1, 2, 5)]))
-  expect placed.frames.map(frame => frame.center.y) == [20.0, 130.0, 240.0]
+  expect placed.frames.map(frame => frame.center.y) == [34.0, 152.0, 270.0]
   for course in placed.courses {
     expect course.points.all(point => (point.x - placed.width / 2.0).abs() < 0.1)
   }
@@ -90,4 +90,15 @@ test "a link joins its own blocks, and runs through none" (
       }
     }
   }
+}
+
+test "a link that passes several blocks runs straight" {
+  blocks = List.filled_by(4, at => Block {
+    parent: max(at - 1, 0),
+    width: 80.0 * F64(at + 1),
+    height: 40.0,
+  })
+
+  points = arrange(blocks, links_of([(0, 1, 9), (1, 2, 9), (2, 3, 9), (0, 3, 0)])).courses[3].points
+  expect points[2..points.size - 2].all(point => point.x == points[2].x)
 }
