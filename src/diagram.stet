@@ -65,10 +65,11 @@ fn titled(found: Discovery, arrow: Arrow, content: Html) -> Html {
 
 // A step's box, with the two arrows that are drawn beside it.
 data Card { place: Place, name: Text, notes: List<Text>, again: Side?, leaving: Side? }
-data Side { arrow: Arrow, label: Text }
+data Side { arrow: Arrow, label: Text, ink: Ink }
 
 fn card_for(found: Discovery, place: Place) -> Card {
   stop = found.map.stops[place]
+  is_goal = found.goal == place
   repeats = found.repeats(place)
   var visits = counted(stop.visits, if place == start { "session" } else { "visit" })
   if repeats > 0 { visits.add(", {counted(repeats, "repeat")}") }
@@ -82,10 +83,12 @@ fn card_for(found: Discovery, place: Place) -> Card {
     again: stop.shown.get(place).map(count => Side {
       arrow: Arrow { from: place, to: place, count },
       label: "{count.with_commas()} again",
+      ink: :again,
     }),
     leaving: stop.shown.get(ending).map(count => Side {
       arrow: Arrow { from: place, to: ending, count },
-      label: "{count.with_commas()} left",
+      label: "{count.with_commas()} {if is_goal { "finished" } else { "left" }}",
+      ink: if is_goal { :finished } else { :leaving },
     }),
   }
 }
@@ -107,24 +110,31 @@ fn Card.draw(self, found: Discovery, frame: Frame, scale: Scale) -> Html {
   var parts = List<Html>()
   if @again is some(side) {
     edge = Point { x: x - frame.width / 2.0, y }
-    line = shapes.loop_arrow(edge, scale.thickness(side.arrow.count), :again)
+    line = shapes.loop_arrow(edge, scale.thickness(side.arrow.count), side.ink)
     label_x = edge.x - shapes.loop_width - shapes.tag_width(side.label) / 2.0
     parts.push(
-      titled(found, side.arrow, "{line}{shapes.tag(side.label, Point { x: label_x, y }, :again)}")
+      titled(found, side.arrow, "{line}{shapes.tag(side.label, Point { x: label_x, y }, side.ink)}")
     )
   }
 
   if @leaving is some(side) {
     edge = Point { x: x + frame.width / 2.0, y }
     line =
-      shapes.rightward_arrow(edge, ending_length - 2.0, scale.thickness(side.arrow.count), :leaving)
+      shapes.rightward_arrow(edge, ending_length - 2.0, scale.thickness(side.arrow.count), side.ink)
     label_x = edge.x + ending_length + shapes.tag_width(side.label) / 2.0
     parts.push(
-      titled(found, side.arrow, "{line}{shapes.tag(side.label, Point { x: label_x, y }, :leaving)}")
+      titled(found, side.arrow, "{line}{shapes.tag(side.label, Point { x: label_x, y }, side.ink)}")
     )
   }
 
-  ink: Ink = if @place == start { :onward } else { :dark }
+  ink: Ink = if @place == start {
+    :onward
+  } else if found.goal == @place {
+    :finished
+  } else {
+    :dark
+  }
+
   parts.push(shapes.rounded_box(frame, ink.tint, ink.color))
   name_y = y - line_height * F64(@notes.size) / 2.0
   parts.push(shapes.centered_text(@name, Point { x, y: name_y - 1.0 }, :name, ink))

@@ -10,11 +10,17 @@ pub data Discovery {
   map: Thinned,
   sessions: List<Int>,  // For each place, the sessions that reach it.
   pairs: List<Pair>,    // The pairs of visible steps that happen in either order.
+  goal: Place?,         // The step that completes a checkout.
 }
 
 pub data Arrow { from: Place, to: Place, count: Int }
 
-pub fn discover(log: EventLog, detail: Percent, step_count: Size) -> Discovery {
+pub fn discover(
+  log: EventLog,
+  detail: Percent,
+  step_count: Size,
+  goal: Place? = none,
+) -> Discovery {
   // On the finished map, shown and hidden departures add up to visits.
   claim every place, stop in result.map.stops {
     place == ending or stop.shown.values().sum() + stop.hidden == stop.visits
@@ -29,11 +35,11 @@ pub fn discover(log: EventLog, detail: Percent, step_count: Size) -> Discovery {
     }
   }
 
-  map = thinning.thin(flows.count(log.trails, log.names.size), detail, step_count)
+  map = thinning.thin(flows.count(log.trails, log.names.size), detail, step_count, goal)
   arrivals = orders.first_arrivals(log.trails, log.names.size)
   pairs = arrivals.pairs()
     .filter(pair => map.stops[pair.first].is_visible and map.stops[pair.second].is_visible)
-  Discovery { names: log.names, map, sessions: arrivals.sessions, pairs }
+  Discovery { names: log.names, map, sessions: arrivals.sessions, pairs, goal }
 }
 
 // The visible steps, busiest first.
@@ -61,7 +67,10 @@ pub fn Discovery.repeats(self, step: Place) -> Int { @map.stops[step].visits - @
 
 pub fn Discovery.describe_log(self) -> Text {
   events = @map.stops[first_step..].sum(stop => stop.visits)
-  "{counted(@sessions[start], "session")}, {counted(events, "event")}"
+  size = "{counted(@sessions[start], "session")}, {counted(events, "event")}"
+  goal = @goal else return size
+  share = 100.0 * F64(@sessions[goal]) / F64(@sessions[start])
+  "{size}, {@sessions[goal].with_commas()} reached {@names[goal]} ({share.to_fixed(1)}%)"
 }
 
 pub fn Discovery.describe_thinning(self) -> Text {

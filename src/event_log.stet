@@ -10,6 +10,10 @@ pub data Columns { session: Str = "session", step: Str = "step", time: Str = "ti
 // nothing made from a log depends on the order of its rows.
 pub data EventLog { names: List<Text>, trails: List<List<Place>> }
 
+pub fn EventLog.find_step(self, name: Str) -> Place? {
+  first_step + try @names[first_step..].find_where(step => step == name)
+}
+
 pub data BadLog { line: Int, problem: Problem }
 
 pub type Problem =

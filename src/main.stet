@@ -15,6 +15,7 @@ data Options {
   format: Format = :svg,             // a picture, or the same map as tables
   detail: Percent = 90,              // from 0, for only the protected arrows, to 100, for all
   steps: StepCount = 40,             // show the N busiest steps, and any that connect them
+  goal: Text?,                       // the step that completes a checkout
   session_column: Text = "session",  // the column that says whose event it is
   step_column: Text = "step",        // the column that says what happened
   time_column: Text = "time",        // the column that says when
@@ -28,6 +29,7 @@ Options is cli.Cli {
   out as "-o --out"
   format as "--format"
   detail as "-d --detail"
+  goal as "--goal STEP"
   session_column as "--session-column NAME"
   step_column as "--step-column NAME"
   time_column as "--time-column NAME"
@@ -67,7 +69,13 @@ fn read_log(options: Options) -> event_log.EventLog {
 }
 
 fn run(options: Options) {
-  found = discovery.discover(read_log(options), options.detail, options.steps)
+  log = read_log(options)
+  goal = options.goal.map(name => log.find_step(name) else fail Failure {
+    trouble: :bad_command,
+    message: "--goal: the log has no step called \"{name}\"",
+  })
+
+  found = discovery.discover(log, options.detail, options.steps, goal)
   output = match options.format {
     :svg => picture.svg(found)
     :text => report.text(found)

@@ -53,6 +53,19 @@ test "a log can come from standard input, with other names for its columns" with
   })
 }
 
+test "--goal tells finishing from leaving, and is shown however rare it is" with scenarios {
+  with_tool(() => {
+    drawn = run_command("log.csv --goal done").stdout
+    expect drawn.contains(each("3 reached done (75.0%)", ">3 finished<", ">1 left<"))
+
+    rare = "session,step,time\na,cart,1\nb,cart,1\nc,cart,1\nc,done,2\n"
+    expect not run_command("--steps 1", input: rare).stdout.contains(">done<")
+    expect run_command("--steps 1 --goal done", input: rare).stdout.contains(">done<")
+    expect run_command("log.csv --goal paid")
+      == refused(2, `--goal: the log has no step called "paid"`)
+  })
+}
+
 test "--out saves what would be printed" with scenarios {
   with_tool(() => {
     expect run_command("log.csv --out saved") == CommandResult {}

@@ -7,11 +7,12 @@ import ./shapes { Font, Ink, number }
 
 const margin = 28.0
 
-table Key | ink: Ink | meaning: Str {
-  onward  | :onward  | "Moved on"
-  swapped | :swapped | "Either order"
-  again   | :again   | "Went back or tried again"
-  leaving | :leaving | "Session ended"
+table Key  | ink: Ink  | meaning: Str {
+  onward   | :onward   | "Moved on"
+  swapped  | :swapped  | "Either order"
+  again    | :again    | "Went back or tried again"
+  leaving  | :leaving  | "Left"
+  finished | :finished | "Finished"
 }
 
 pub fn svg(found: Discovery) -> Text {
@@ -19,7 +20,7 @@ pub fn svg(found: Discovery) -> Text {
   page.add_line("Checkout paths", :title, :dark)
   page.add_line("{found.describe_log()}. {found.describe_thinning()}.", :note, :muted)
   page.add_line(describe_cutoff(found.map.cutoff), :note, :muted)
-  page.add_key()
+  page.add_key(has_goal: found.goal is not none)
 
   map = diagram.draw(found)
   map_top = page.bottom + margin
@@ -58,9 +59,10 @@ fn Page.add_line(edit self, text: Str, font: Font, ink: Ink) {
   @bottom += font.size * 1.5
 }
 
-fn Page.add_key(edit self) {
+fn Page.add_key(edit self, has_goal: Bool) {
   var at = Point { x: margin, y: @bottom + 14.0 }
   for key in Key.all {
+    if key == :finished and not has_goal { continue }
     @parts.push(shapes.rightward_arrow(at, 26.0, 3.0, key.ink))
     @parts.push(shapes.text_from(key.meaning, Point { ..at, x: at.x + 32.0 }, :note, :dark))
     at.x += 40.0 + Font.note.width(key.meaning)

@@ -1,11 +1,12 @@
 // Writes the map as plain-text tables.
+import printf
 import unicode
 import ./discovery { Discovery }
 import ./sessions { start }
 
 pub fn text(found: Discovery) -> Text {
   var parts: List<Text> = [
-    "{found.describe_log()}\n{found.describe_thinning()}\n",
+    "{printf.replace_control_chars(found.describe_log())}\n{found.describe_thinning()}\n",
     step_table(found),
     arrow_table(found),
   ]

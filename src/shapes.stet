@@ -11,6 +11,7 @@ pub table Ink | color: Str | tint: Str {
   swapped     | "#8348c2"  | "#f3ecfb"
   again       | "#b3690a"  | "#fdf3e1"
   leaving     | "#c53d3d"  | "#fdecec"
+  finished    | "#1d7f4a"  | "#e5f5ec"
 }
 
 pub table Font | size: F64 | weight: Int {

@@ -14,8 +14,8 @@ pub data Stop { is_visible: Bool, visits: Int, shown: Map<Place, Int>, hidden: I
 // `cutoff` is the lowest count at which an arrow is shown without being protected, if there is one.
 pub data Thinned { stops: List<Stop>, routes: Routes, cutoff: Int? }
 
-// Shows the `step_count` busiest steps, and any others that their routes go through.
-pub fn thin(traffic: [Traffic], detail: Percent, step_count: Size) -> Thinned {
+// Shows the `step_count` busiest steps, the goal, and any others that their routes go through.
+pub fn thin(traffic: [Traffic], detail: Percent, step_count: Size, goal: Place? = none) -> Thinned {
   claim result.stops.size == traffic.size
 
   // No step is stranded.
@@ -36,7 +36,9 @@ pub fn thin(traffic: [Traffic], detail: Percent, step_count: Size) -> Thinned {
   }
 
   found = routes.find(traffic)
-  is_visible = with_their_routes(busiest_steps(traffic, step_count), found)
+  var wanted = busiest_steps(traffic, step_count)
+  if goal is some(step) { wanted.push(step) }
+  is_visible = with_their_routes(wanted, found)
   cutoff = find_cutoff(optional_counts(traffic, is_visible, found), detail)
 
   var stops = List<Stop>()
