@@ -27,7 +27,9 @@ pub fn Routes.use_move(self, from: Place, to: Place) -> Bool {
   @way_in[to].via == from or @way_out[from].via == to
 }
 
-pub fn find(traffic: [Traffic]) -> Routes {
+// A route goes through as few unwanted steps as it can, even if that makes it weaker, since each of
+// them has to be put on the map.
+pub fn find(traffic: [Traffic], is_wanted: [Bool]) -> Routes {
   claim result.connect(traffic)
 
   var onward = List.filled(traffic.size, List<Link>())
@@ -40,8 +42,8 @@ pub fn find(traffic: [Traffic]) -> Routes {
   }
 
   routes = Routes {
-    way_in: strongest_tree(onward, start),
-    way_out: strongest_tree(backward, ending),
+    way_in: best_tree(onward, start, is_wanted),
+    way_out: best_tree(backward, ending, is_wanted),
   }
 
   if not routes.pass_check(traffic) {
@@ -80,28 +82,37 @@ fn leads_to(hops: [Hop], root: Place, size: Int) -> Bool {
 }
 
 data Link { place: Place, count: Int }
-data Offer { place: Place, count: Int, hop: Hop }
 
-// Ties go to the shorter route, which brings fewer steps onto the map.
-fn is_better(a: Offer, b: Offer) -> Bool {
-  (-a.count, a.hop.distance, a.place, a.hop.via) < (-b.count, b.hop.distance, b.place, b.hop.via)
+// A route to `place` that goes through `extras` unwanted steps, and whose last link has `count`
+// moves.
+data Offer { place: Place, extras: Int, strength: Int, count: Int, hop: Hop }
+
+// The last part only makes the choice independent of the order of the log's rows.
+fn Offer.cost(self) -> (Int, Int, Int, Int, Int) {
+  (@extras, -@strength, @hop.distance, -@count, @hop.via)
 }
 
-// Grows a tree from the root, always by the busiest link that reaches a new place.
-fn strongest_tree(links: [List<Link>], root: Place) -> List<Hop> {
+fn is_better(a: Offer, b: Offer) -> Bool { a.cost() < b.cost() }
+
+// Grows a tree from the root, always by the best route that reaches a new place.
+fn best_tree(links: [List<Link>], root: Place, is_wanted: [Bool]) -> List<Hop> {
   var hops = List.filled_by(links.size, place => Hop { via: place, distance: 0 })
   var is_reached = List.filled(links.size, false), offers = Heap<Offer>()
-  offers.push(Offer { place: root, count: 0, hop: hops[root] }, is_better)
+  offers.push(
+    Offer { place: root, extras: 0, strength: Int.max_value(), count: 0, hop: hops[root] },
+    is_better,
+  )
   while offers.pop(is_better) is some(offer) {
     if is_reached[offer.place] { continue }
     is_reached[offer.place] = true
     hops[offer.place] = offer.hop
 
     hop = Hop { via: offer.place, distance: offer.hop.distance + 1 }
+    extras = offer.extras + if is_wanted[offer.place] { 0 } else { 1 }
     for link in links[offer.place] {
-      if not is_reached[link.place] {
-        offers.push(Offer { place: link.place, count: link.count, hop }, is_better)
-      }
+      if is_reached[link.place] { continue }
+      strength = min(offer.strength, link.count)
+      offers.push(Offer { place: link.place, extras, strength, count: link.count, hop }, is_better)
     }
   }
 

@@ -1,20 +1,33 @@
 import ./samples { Rows }
 
+fn find_all(traffic: [Traffic]) -> Routes { find(traffic, List.filled(traffic.size, true)) }
+
 test "a busy detour is preferred to a rare shortcut" {
   traffic = flows.count([[0, 2, 3, 4, 1], [0, 2, 3, 4, 1], [0, 4, 1], [0, 2, 1]], 5)
-  routes = find(traffic)
+  routes = find_all(traffic)
   expect routes.way_in.map(hop => hop.via) == [0, 4, 0, 2, 3]
   expect routes.way_out.map(hop => hop.via) == [2, 1, 3, 4, 1]
 }
 
+test "a rare shortcut is preferred to a detour through an unwanted step" {
+  traffic = flows.count([[0, 2, 3, 4, 1], [0, 2, 3, 4, 1], [0, 2, 4, 1]], 5)
+  routes = find(traffic, [true, true, true, false, true])
+  expect routes.way_in[4].via == 2 and routes.way_out[2].via == 4
+}
+
+test "past a rare move, the shorter route is as strong, and is preferred" {
+  routes = find_all(flows.count([[0, 2, 4, 2, 3, 4, 2, 3, 4, 1]], 5))
+  expect routes.way_in[4].via == 2
+}
+
 test "a busy loop isn't mistaken for a way in or out" {
-  routes = find(flows.count([[0, 2, 3, 2, 3, 2, 3, 1]], 4))
+  routes = find_all(flows.count([[0, 2, 3, 2, 3, 2, 3, 1]], 4))
   expect routes.way_in[2].via == start and routes.way_out[3].via == ending
 }
 
 test "the check rejects a circle, and a move that never happened" {
   traffic = flows.count([[0, 2, 3, 2, 3, 1]], 4)
-  var routes = find(traffic)
+  var routes = find_all(traffic)
   expect routes.pass_check(traffic)
   match each(0..4) {
     0 => routes.way_in[2].via = 3
@@ -43,7 +56,7 @@ fn best_strengths(traffic: [Traffic]) -> List<List<Int>> {
 test "no route is stronger than the ones that are found" (rows: Rows) {
   log = samples.log_of(rows)
   traffic = flows.count(log.trails, log.names.size)
-  routes = find(traffic)
+  routes = find_all(traffic)
   best = best_strengths(traffic)
   for step in sessions.first_step..traffic.size {
     var place = step, strength = Int.max_value()

@@ -35,9 +35,12 @@ pub fn thin(traffic: [Traffic], detail: Percent, step_count: Size, goal: Place? 
     }
   }
 
-  found = routes.find(traffic)
   var wanted = busiest_steps(traffic, step_count)
   if goal is some(step) { wanted.push(step) }
+  var is_wanted = List.filled_by(traffic.size, place => place < first_step)
+  for step in wanted { is_wanted[step] = true }
+
+  found = routes.find(traffic, is_wanted)
   is_visible = with_their_routes(wanted, found)
   cutoff = find_cutoff(optional_counts(traffic, is_visible, found), detail)
 
