@@ -4,6 +4,7 @@ import ./diagram
 import ./discovery { Discovery, counted }
 import ./layout/layout { Point }
 import ./shapes { Font, Ink, number }
+import ./thinning { Thinned }
 
 const margin = 28.0
 
@@ -19,7 +20,7 @@ pub fn svg(found: Discovery) -> Text {
   var page = Page {}
   page.add_line("Checkout paths", :title, :dark)
   page.add_line("{found.describe_log()}. {found.describe_thinning()}.", :note, :muted)
-  page.add_line(describe_cutoff(found.map.cutoff), :note, :muted)
+  page.add_line(describe_cutoff(found.map), :note, :muted)
   page.add_key(has_goal: found.goal is not none)
 
   map = diagram.draw(found)
@@ -41,12 +42,13 @@ pub fn svg(found: Discovery) -> Text {
   document.xml()
 }
 
-fn describe_cutoff(cutoff: Int?) -> Text {
+fn describe_cutoff(map: Thinned) -> Text {
+  if map.stops.all(stop => stop.hidden == 0) { return "Nothing is hidden." }
   kept = "repeats, endings and each step's strongest routes"
-  match cutoff {
+  match map.cutoff {
     none => "Only {kept} are drawn."
     some(1) => "Every move between these steps is drawn."
-    some(least) => "Arrows below {least.with_commas()} are hidden, apart from {kept}."
+    some(least) => "Counts below {least.with_commas()} are hidden, apart from {kept}."
   }
 }
 

@@ -1,6 +1,5 @@
 import ./event_log
 import ./samples { Few, Rows }
-import ./thinning { Percent }
 import ./sessions
 
 const small_log: Str = embed "../examples/small.csv"
@@ -28,7 +27,7 @@ test "a step's name can't break the picture" {
 
 test "every visible step and shown arrow is drawn once, with its count" (
   rows: Rows,
-  detail: Percent,
+  detail: thinning.Percent,
   step_count: Few,
 ) {
   found = discovery.discover(samples.log_of(rows), detail, step_count)
@@ -56,7 +55,7 @@ test "every visible step and shown arrow is drawn once, with its count" (
 
 test "the order of the sessions in the log makes no difference" (
   rows: Rows,
-  detail: Percent,
+  detail: thinning.Percent,
   step_count: Few,
 ) {
   regrouped = rows.sorted_by(row => (-row.time, -row.session))
@@ -71,4 +70,14 @@ test "pairs whose arrows are both hidden are counted, and not listed" {
   texts = contents(picture_of(log), "text")
   expect texts.has("Hidden with their arrows: 1 pair")
     and not texts.any(text => text.starts_with("a then b"))
+}
+
+test "the heading says what's hidden" {
+  log = event_log.parse(small_log)
+  expect svg(discovery.discover(log, 100, 40)).contains(">Nothing is hidden.<")
+  expect svg(discovery.discover(log, 0, 40)).contains(">Only repeats, endings and each step")
+
+  with_rare_step = event_log.parse(small_log + "di,help,{noon}\ne,cart,{noon}\n")
+  expect svg(discovery.discover(with_rare_step, 100, 4))
+    .contains(">Every move between these steps is drawn.<")
 }
