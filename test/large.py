@@ -1,0 +1,94 @@
+#!/usr/bin/env python3
+"""Runs the built program on large logs, and checks each picture against a plain count of the rows."""
+import os
+import random
+import re
+import subprocess
+from collections import Counter, defaultdict
+from xml.etree import ElementTree
+
+SVG = "{http://www.w3.org/2000/svg}"
+rng = random.Random(1)
+
+
+def wandering(step_count):
+    """A session that mostly moves on, and sometimes goes back or jumps."""
+    place = 0
+    while place < step_count:
+        yield f"page {place}"
+        if rng.random() < 0.12:
+            return
+        place = rng.choice([place + 1] * 6 + [place, max(place - 1, 0), rng.randrange(step_count)])
+
+
+def reached(root, pairs):
+    """All that `root` leads to."""
+    onward = defaultdict(list)
+    for a, b in pairs:
+        onward[a].append(b)
+    seen, pending = {root}, [root]
+    while pending:
+        fresh = set(onward[pending.pop()]) - seen
+        seen |= fresh
+        pending += fresh
+    return seen
+
+
+def leading_number(text):
+    return int(text.split()[0].replace(",", ""))
+
+
+def read_picture(svg):
+    """Returns each arrow's label, and the notes in each step's box."""
+    arrows, boxes = {}, {}
+    for element in ElementTree.fromstring(svg).find(SVG + "g"):
+        if element.tag == SVG + "g":
+            ends = re.fullmatch(r"(.*) → (.*): \d+", element.find(SVG + "title").text).groups()
+            arrows[ends] = leading_number(element.find(SVG + "text").text)
+        elif element.tag == SVG + "rect":
+            notes = None
+        elif notes is None:
+            notes = boxes["(start)" if element.text == "Start" else element.text] = []
+        else:
+            notes.append(element.text)
+    return arrows, boxes
+
+
+def check(sessions, runs):
+    """Each run has its options, and the fewest and most steps that it may show."""
+    rows = [f"{n},{step},{time}\n" for n, steps in enumerate(sessions) for time, step in enumerate(steps)]
+    rng.shuffle(rows)
+    with open("log.csv", "w") as log:
+        log.writelines(["session,step,time\n"] + rows)
+    moves = Counter(move for steps in sessions for move in zip(["(start)"] + steps, steps + ["(end)"]))
+    visits = Counter(step for steps in sessions for step in ["(start)"] + steps)
+
+    for options, fewest, most in runs:
+        svg = subprocess.check_output([os.environ["PROGRAM"], "log.csv", *options.split()])
+        arrows, boxes = read_picture(svg)
+        assert fewest <= len(boxes) - 1 <= most, (options, len(boxes))
+
+        shown = Counter()
+        for move, count in arrows.items():
+            assert count == moves[move], (options, move)
+            shown[move[0]] += count
+        for step, notes in boxes.items():
+            hidden = sum(leading_number(note) for note in notes if "hidden" in note)
+            assert shown[step] + hidden == leading_number(notes[0]) == visits[step], (options, step)
+
+        everything = set(boxes) | {"(end)"}
+        assert reached("(start)", arrows) == everything, options
+        assert reached("(end)", [(b, a) for a, b in arrows]) == everything, options
+
+
+# About a million events, with nearly every possible arrow.
+check(
+    [list(wandering(40)) for _ in range(140_000)],
+    [("--detail 0", 40, 40), ("", 40, 40), ("--detail 100", 40, 40), ("--steps 5", 5, 5)],
+)
+
+# Far more steps than a map can show. Few need to be added to connect the busiest.
+check([list(wandering(20_000)) for _ in range(50_000)], [("", 40, 50), ("--steps 200", 200, 250)])
+
+# One long session, in which every step is needed.
+check([[f"page {n}" for n in range(5_000)]], [("--steps 1", 5_000, 5_000)])
