@@ -15,12 +15,7 @@ pub data Discovery {
 
 pub data Arrow { from: Place, to: Place, count: Int }
 
-pub fn discover(
-  log: EventLog,
-  detail: Percent,
-  step_count: Size,
-  goal: Place? = none,
-) -> Discovery {
+pub fn discover(log: EventLog, detail: Percent, step_count: Int, goal: Place? = none) -> Discovery {
   // On the finished map, shown and hidden departures add up to visits.
   claim every place, stop in result.map.stops {
     place == ending or stop.shown.values().sum() + stop.hidden == stop.visits

@@ -22,7 +22,7 @@ data Options {
 }
 
 type Format = svg | text
-type StepCount = Size where it >= 1
+type StepCount = Int where it >= 1
 
 Options is cli.Cli {
   log as "LOG"

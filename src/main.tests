@@ -85,6 +85,7 @@ test "each kind of trouble has its exit code, and leaves the files alone" with s
     expect run_command("log.csv --out ./log.csv") == refused(2, "--out would overwrite the log")
     expect run_command("log.csv --detail 101").exit_code == 2
     expect run_command("log.csv --steps 0").exit_code == 2
+    expect run_command("log.csv --steps 9223372036854775807") == run_command("log.csv")
     expect run_command("log.csv --out nowhere/map").exit_code == 3
     expect read_file("saved") == "old" and read_file("log.csv") == small_log
   })

@@ -15,7 +15,7 @@ pub data Stop { is_visible: Bool, visits: Int, shown: Map<Place, Int>, hidden: I
 pub data Thinned { stops: List<Stop>, routes: Routes, cutoff: Int? }
 
 // Shows the `step_count` busiest steps, the goal, and any others that their routes go through.
-pub fn thin(traffic: [Traffic], detail: Percent, step_count: Size, goal: Place? = none) -> Thinned {
+pub fn thin(traffic: [Traffic], detail: Percent, step_count: Int, goal: Place? = none) -> Thinned {
   claim result.stops.size == traffic.size
 
   // No step is stranded.
@@ -79,7 +79,7 @@ pub spec fn is_copied_from(stop: Stop, traffic: Traffic) -> Bool {
   stop.visits == traffic.visits and every to, count in stop.shown { traffic.next.get(to) == count }
 }
 
-fn busiest_steps(traffic: [Traffic], step_count: Size) -> List<Place> {
+fn busiest_steps(traffic: [Traffic], step_count: Int) -> List<Place> {
   steps = List.filled_by(traffic.size - first_step, at => Place(first_step + at))
   steps.sorted_by(step => -traffic[step].visits).first_items(step_count)
 }
