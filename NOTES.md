@@ -3,7 +3,8 @@
 ## Open questions
 - **What is an ending?** The brief names no final step. Here it's the end of a session, wherever that falls, so leaving is an ending too.
 - **What counts as "either order"?** Taken literally, `payment, declined, payment` has both orders, but that's a retry. Here a pair needs sessions that reach A and then B for the first time, and others that reach B and then A. The rarer order has to be at least a tenth of the two, so that one stray session doesn't make a pair.
-- **May a step be hidden?** The brief speaks of "every visible step", so here it may, but only by a limit on the number of steps, and never by the level of detail.
+- **May a step be hidden?** The brief speaks of "every visible step", so here it may, but only by a limit on the number of steps, and never by the level of detail. That limit is 40 unless `--steps` sets another, since a log of page addresses can have thousands.
+- **Does a long pause end a session?** Not here. A session is whatever shares an id.
 
 ## Rules that must always hold
 1. Sessions are never mixed: one shopper's step never counts as following another's.
@@ -12,3 +13,16 @@
 4. Each step's shown and hidden departures add up to its visits.
 5. Asking for more detail never takes anything off the map, and full detail hides no arrow between visible steps.
 6. A log that can't be understood is refused, with the line at fault. No row is skipped quietly.
+
+## Other rules
+- Session ids are compared exactly. Step names and times lose the spaces around them, and columns' names also ignore case.
+- Cells may be separated by commas, semicolons, tabs or bars. The log has to be UTF-8.
+- Events of one session at the same time keep the order of their rows. Apart from that, the order of the rows doesn't affect the output.
+- Two identical rows are two visits.
+- All of a log's times have to be in one style: numbers, times with a zone, or times with none. Times with no zone are compared as written, so a clock change can put them out of order.
+- A log with no events is refused, and so is a `--goal` that isn't one of its steps, or an `--out` that is the log named on the command line.
+- Unprotected arrows with the same count are shown or hidden together. Among equally busy steps, `--steps` takes them in order of their names.
+- A route goes through as few steps outside `--steps` as it can, even if that makes it weaker.
+- An arrow is drawn as going back if it would close a circle of protected ways in and busier arrows.
+- The tables list every pair in either order whose steps are both visible. The picture lists those with an arrow on the map, and counts the rest.
+- A session that reaches the goal and goes on counts as having reached it, and as leaving from its last step.
