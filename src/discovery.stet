@@ -16,7 +16,19 @@ pub data Discovery {
 pub data Arrow { from: Place, to: Place, count: Int }
 
 pub fn discover(log: EventLog, detail: Percent, step_count: Int, goal: Place? = none) -> Discovery {
-  // On the finished map, shown and hidden departures add up to visits.
+  // Every visible step is on a path from the start to an ending.
+  claim every place, stop in result.map.stops {
+    if stop.is_visible {
+      any walk: thinning.Walk { walk.goes_through(result.map.stops, place) }
+    }
+  }
+
+  // A step's visits are its events in the log.
+  claim every place, stop in result.map.stops {
+    stop.visits == log.trails.sum(trail => trail.count_of(place))
+  }
+
+  // Shown and hidden departures add up to visits.
   claim every place, stop in result.map.stops {
     place == ending or stop.shown.values().sum() + stop.hidden == stop.visits
   }

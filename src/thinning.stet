@@ -46,6 +46,8 @@ pub fn thin(traffic: [Traffic], detail: Percent, step_count: Int, goal: Place? =
 
   var stops = List<Stop>()
   for from, here in traffic { stops.push(thin_stop(from, here, is_visible, found, cutoff)) }
+
+  // Every visible place keeps both of its routes, and joining those gives a whole path.
   prove keeps_routes(stops, found)
   prove every place, stop in stops {
     if stop.is_visible {
