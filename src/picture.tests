@@ -1,6 +1,8 @@
 import ./event_log
 import ./samples { Few, Rows }
 import ./sessions
+import ./shops { Journeys, Shop }
+import ./viewer { View }
 
 const small_log: Str = embed "../examples/small.csv"
 const noon = "2027-01-05T12:00:00Z"
@@ -80,4 +82,47 @@ test "the heading says what's hidden" {
   with_rare_step = event_log.parse(small_log + "di,help,{noon}\ne,cart,{noon}\n")
   expect svg(discovery.discover(with_rare_step, 100, 4))
     .contains(">Every move between these steps is drawn.<")
+}
+
+fn view_of(shop: Shop, detail: thinning.Percent, step_count: Int) -> View {
+  viewer.look_at(svg(discovery.discover(event_log.parse(shop.csv()), detail, step_count)))
+}
+
+test "each line leaves the box of one step, and points at the box of a step that came next" (
+  journeys: Journeys,
+  detail: thinning.Percent,
+  step_count: Few,
+) {
+  shop = Shop(journeys)
+  view = view_of(shop, detail, step_count)
+  moves = shop.moves()
+  for arrow in view.arrows {
+    (from, to) = (view.source(arrow), view.target(arrow))
+    expect moves.get((from, to)) == arrow.count()
+    expect arrow.title == "{from} → {to}: {arrow.count()}"
+    expect arrow.stroke.reaches_its_head()
+  }
+}
+
+// The names that `root` leads to.
+fn reached(root: Str, links: [(Text, Text)]) -> List<Text> {
+  var names: List<Text> = [root]
+  while links.first_where(((from, to)) => names.has(from) and not names.has(to)) is some(link) {
+    names.push(link.1)
+  }
+
+  names.sorted()
+}
+
+test "following the lines leads from the start to every box, and from every box to an ending" (
+  journeys: Journeys,
+  detail: thinning.Percent,
+  step_count: Few,
+) {
+  view = view_of(Shop(journeys), detail, step_count)
+  links = view.arrows.map(arrow => (view.source(arrow), view.target(arrow)))
+  var places = view.boxes.map(step => step.name())
+  places.push("(end)")
+  expect reached("(start)", links) == places.sorted()
+  expect reached("(end)", links.map(((from, to)) => (copy to, copy from))) == places.sorted()
 }

@@ -1,0 +1,44 @@
+// Made-up shops for generated tests. A shop says what its shoppers did, so the right answers can be
+// counted from it plainly, with none of the program's code.
+import ./samples { Few }
+
+type Steps = List<Few> where 1 <= it.size <= 8
+type Shoppers = Int where 1 <= it <= 12
+
+// Several shoppers go the same way, so that arrows differ in weight.
+pub data Journey { steps: Steps, shoppers: Shoppers }
+pub type Journeys = List<Journey> where 1 <= it.size <= 8
+
+// Each session has the names of its places, from "(start)" to "(end)".
+pub data Shop { sessions: List<List<Text>> }
+
+pub fn Shop.new(journeys: [Journey]) -> Shop {
+  var sessions = List<List<Text>>()
+  for journey in journeys {
+    var names: List<Text> = ["(start)"]
+    names.append(journey.steps.map(step => "s{step}"))
+    names.push("(end)")
+    sessions.grow_by(journey.shoppers, names)
+  }
+
+  Shop { sessions }
+}
+
+// The sessions are interleaved, with the latest events first.
+pub fn Shop.csv(self) -> Text {
+  var rows = List<(Int, Text)>()
+  for id, names in @sessions {
+    for time in 1..names.size - 1 { rows.push((-time, "u{id},{names[time]},{time}\n")) }
+  }
+
+  "session,step,time\n" + rows.sorted().map(row => copy row.1).join("")
+}
+
+pub fn Shop.moves(self) -> Map<(Text, Text), Int> {
+  var moves = Map<(Text, Text), Int>()
+  for names in @sessions {
+    for at in 1..names.size { moves.increment((names[at - 1], names[at])) }
+  }
+
+  moves
+}

@@ -1,0 +1,121 @@
+// Reads a finished picture as someone who looks at it would: an arrow belongs to the boxes that it
+// touches, whatever its title says. This shares no code with the drawing.
+
+// Coordinates are written to a tenth, and a box's far edge is the sum of two.
+const slack = 0.21
+
+pub data Spot { x: F64, y: F64 }
+
+// `texts` has the step's name, and then its notes.
+pub data StepBox { low: Spot, high: Spot, texts: List<Text> = [] }
+
+// `line` has the point at which each piece of the line ends.
+pub data Stroke { line: List<Spot>, head: List<Spot> }
+pub data SeenArrow { title: Text, label: Text, stroke: Stroke }
+pub data View { boxes: List<StepBox> = [], arrows: List<SeenArrow> = [] }
+
+pub fn look_at(document: Str) -> View {
+  (_, some(map)) = document.cut_text("<g transform=") else panic("the picture has a map")
+  var view = View {}
+  lines = map.lines()
+  var at = 1
+  while lines[at] != "</g>" {
+    line = lines[at]
+    if line.starts_with("<g><title>") {
+      view.arrows.push(SeenArrow {
+        title: between(line, "<title>", "<"),
+        stroke: stroke_of(lines[at + 1]),
+        label: between(lines[at + 3], ">", "<"),
+      })
+
+      at += 4
+    } else if line.starts_with("<rect") {
+      low = Spot { x: measure(line, "x"), y: measure(line, "y") }
+      high = Spot { x: low.x + measure(line, "width"), y: low.y + measure(line, "height") }
+      view.boxes.push(StepBox { low, high })
+    } else {
+      spot = Spot { x: measure(line, "x"), y: measure(line, "y") }
+      edit around = view.boxes.first_where(each => each.depth(spot) > 0.0)
+        else panic("this is in no box: {line}")
+      around.texts.push(between(line, ">", "<"))
+    }
+
+    at += 1
+  }
+
+  view
+}
+
+// The name of the step whose box the arrow starts on.
+pub fn View.source(self, arrow: SeenArrow) -> Text {
+  @box_touching(arrow.stroke.line[0])?.name() else panic("{arrow.title} leaves no box")
+}
+
+// The name of the step whose box the arrow points into. An ending points at none.
+pub fn View.target(self, arrow: SeenArrow) -> Text {
+  target = @box_touching(arrow.stroke.head[1]) else return "(end)"
+  if target.depth(arrow.stroke.head_base()) >= 0.0 { panic("{arrow.title} points out of its box") }
+  target.name()
+}
+
+fn View.box_touching(self, spot: Spot) -> read StepBox? {
+  @boxes.first_where(each => each.depth(spot).abs() < slack)
+}
+
+pub fn StepBox.name(self) -> Text {
+  if @texts[0] == "Start" { "(start)" } else { @texts[0] }
+}
+
+// How far inside the box this is. It's 0 on the edge, and negative outside.
+fn StepBox.depth(self, spot: Spot) -> F64 {
+  min(min(spot.x - @low.x, @high.x - spot.x), min(spot.y - @low.y, @high.y - spot.y))
+}
+
+pub fn SeenArrow.count(self) -> Int { leading_number(@label) }
+
+fn Stroke.head_base(self) -> Spot {
+  Spot { x: (@head[0].x + @head[2].x) / 2.0, y: (@head[0].y + @head[2].y) / 2.0 }
+}
+
+pub fn Stroke.reaches_its_head(self) -> Bool {
+  (end, base) = (@line[@line.size - 1], @head_base())
+  (end.x - base.x).abs() < slack and (end.y - base.y).abs() < slack
+}
+
+// `element` is a path, followed by a polygon.
+fn stroke_of(element: Str) -> Stroke {
+  path = attribute(element, "d")
+  commands = path.bytes.filter(byte => byte.is_letter())
+  var line = List<Spot>(), pen = Spot { x: 0.0, y: 0.0 }
+  for at, operands in path.split_in(ascii_set("MVHCa"))[1..] {
+    last = operands.words().last() else panic("a command has operands")
+    pen = match commands[at] {
+      'V' => Spot { ..pen, y: number(last) }
+      'H' => Spot { ..pen, x: number(last) }
+      'a' => Spot { x: pen.x + spot_of(last).x, y: pen.y + spot_of(last).y }
+      else => spot_of(last)
+    }
+
+    line.push(pen)
+  }
+
+  Stroke { line, head: attribute(element, "points").words().map(corner => spot_of(corner)) }
+}
+
+fn spot_of(text: Str) -> Spot {
+  (x, some(y)) = text.cut(',') else panic("{text} isn't a point")
+  Spot { x: number(x), y: number(y) }
+}
+
+fn number(text: Str) -> F64 { text.to_float() else panic("{text} isn't a number") }
+fn measure(element: Str, name: Str) -> F64 { number(attribute(element, name)) }
+fn attribute(element: Str, name: Str) -> Text { between(element, " {name}=\"", "\"") }
+
+pub fn leading_number(text: Str) -> Int {
+  text.cut(' ').0.replace(",", "").to_int() else panic("{text} doesn't begin with a number")
+}
+
+pub fn between(text: Str, before: Str, after: Str) -> Text {
+  (_, some(rest)) = text.cut_text(before) else panic("{text} has no {before}")
+  rest.cut_text(after).0
+}
