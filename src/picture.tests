@@ -126,3 +126,86 @@ test "following the lines leads from the start to every box, and from every box 
   expect reached("(start)", links) == places.sorted()
   expect reached("(end)", links.map(((from, to)) => (copy to, copy from))) == places.sorted()
 }
+
+test "a busier arrow is never thinner, and one that's twice as busy is thicker" (
+  journeys: Journeys,
+  detail: thinning.Percent,
+) {
+  arrows = view_of(Shop(journeys), detail, 40).arrows
+  for arrow in arrows {
+    expect arrow.stroke.thickness >= 0.5
+    for other in arrows {
+      if arrow.count() >= other.count() { expect arrow.stroke.thickness >= other.stroke.thickness }
+      if arrow.count() >= 2 * other.count() {
+        expect arrow.stroke.thickness > other.stroke.thickness
+      }
+    }
+  }
+}
+
+test "all of the traffic, a tenth of it and a hundredth of it are told apart at a glance" {
+  shop = Shop.of([(100, "cart"), (10, "help"), (1, "coupon")])
+  arrows = view_of(shop, 100, 40).arrows
+  thickness = Map.of(arrows, arrow => (arrow.count(), arrow.stroke.thickness))
+  expect thickness[100] > 2.0 * thickness[10] and thickness[10] > 2.0 * thickness[1]
+}
+
+test "the key gives each kind of arrow its meaning" {
+  shop = Shop.of([
+    (5, "cart address delivery pay declined pay pay done"),
+    (3, "cart delivery address pay declined"),
+  ])
+  log = event_log.parse(shop.csv())
+  view = viewer.look_at(svg(discovery.discover(log, 100, 40, log.find_step("done"))))
+  meanings =
+    Map.of(view.arrows, arrow => ("{view.source(arrow)} {view.target(arrow)}", view.meaning(arrow)))
+  expect meanings[each("(start) cart", "cart delivery", "pay declined", "pay done")] == "Moved on"
+  expect meanings[each("address delivery", "delivery address")] == "Either order"
+  expect meanings[each("declined pay", "pay pay")] == "Went back or tried again"
+  expect meanings["declined (end)"] == "Left" and meanings["done (end)"] == "Finished"
+}
+
+test "the key is true of every arrow" (
+  journeys: Journeys,
+  detail: thinning.Percent,
+  step_count: Few,
+  goal_step: Few,
+) {
+  shop = Shop(journeys)
+  log = event_log.parse(shop.csv())
+  goal = log.find_step("s{goal_step}")
+  view = viewer.look_at(svg(discovery.discover(log, detail, step_count, goal)))
+  expect view.key.size == if goal is none { 4 } else { 5 }
+  for arrow in view.arrows {
+    (from, to) = (view.source(arrow), view.target(arrow))
+    expected = if to == "(end)" {
+      if from == "s{goal_step}" { "Finished" } else { "Left" }
+    } else if shop.has_either_order(from, to) {
+      "Either order"
+    } else if from == to or arrow.stroke.points_up() {
+      "Went back or tried again"
+    } else {
+      "Moved on"
+    }
+
+    expect view.meaning(arrow) == expected
+  }
+}
+
+test "an arrow goes back only if it would close a circle of ways in and busier arrows" (
+  journeys: Journeys,
+  detail: thinning.Percent,
+) {
+  found = discovery.discover(event_log.parse(Shop(journeys).csv()), detail, 40)
+  view = viewer.look_at(svg(found))
+  ways_in = List.filled_by(
+    found.names.size,
+    place => (copy found.names[found.map.routes.way_in[place].via], copy found.names[place]),
+  )
+  for arrow in view.arrows.filter(arrow => arrow.stroke.points_up()) {
+    busier = view.arrows
+      .filter(other => other.stroke.points_down() and other.count() >= arrow.count())
+      .map(other => (view.source(other), view.target(other)))
+    expect reached(view.target(arrow), ways_in + busier).has(view.source(arrow))
+  }
+}

@@ -13,12 +13,16 @@ pub type Journeys = List<Journey> where 1 <= it.size <= 8
 pub data Shop { sessions: List<List<Text>> }
 
 pub fn Shop.new(journeys: [Journey]) -> Shop {
+  Shop.of(journeys.map(journey => {
+    (Int(journey.shoppers), journey.steps.map(step => "s{step}").join(" "))
+  }))
+}
+
+// Takes how many shoppers went each way, as in `[(3, "cart pay")]`.
+pub fn Shop.of(ways: [(Int, Text)]) -> Shop {
   var sessions = List<List<Text>>()
-  for journey in journeys {
-    var names: List<Text> = ["(start)"]
-    names.append(journey.steps.map(step => "s{step}"))
-    names.push("(end)")
-    sessions.grow_by(journey.shoppers, names)
+  for (shoppers, steps) in ways {
+    sessions.grow_by(shoppers, "(start) {steps} (end)".words().map(name => Text(name)))
   }
 
   Shop { sessions }
@@ -41,4 +45,18 @@ pub fn Shop.moves(self) -> Map<(Text, Text), Int> {
   }
 
   moves
+}
+
+// The sessions that first reach `second` straight from `first`.
+pub fn Shop.in_order(self, first: Str, second: Str) -> Int {
+  @sessions.count(
+    names => names.find_where(name => name == second) is some(at)
+      and at > 0
+      and names[at - 1] == first
+  )
+}
+
+pub fn Shop.has_either_order(self, a: Str, b: Str) -> Bool {
+  (one_way, other_way) = (@in_order(a, b), @in_order(b, a))
+  one_way > 0 and other_way > 0 and 10 * min(one_way, other_way) >= one_way + other_way
 }

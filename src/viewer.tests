@@ -10,19 +10,38 @@ pub data Spot { x: F64, y: F64 }
 pub data StepBox { low: Spot, high: Spot, texts: List<Text> = [] }
 
 // `line` has the point at which each piece of the line ends.
-pub data Stroke { line: List<Spot>, head: List<Spot> }
+pub data Stroke { line: List<Spot>, head: List<Spot>, thickness: F64, color: Text }
 pub data SeenArrow { title: Text, label: Text, stroke: Stroke }
-pub data View { boxes: List<StepBox> = [], arrows: List<SeenArrow> = [] }
+
+// `key` has the meaning of each color.
+pub data View {
+  key: Map<Text, Text> = Map(),
+  boxes: List<StepBox> = [],
+  arrows: List<SeenArrow> = [],
+}
 
 pub fn look_at(document: Str) -> View {
-  (_, some(map)) = document.cut_text("<g transform=") else panic("the picture has a map")
+  (page, some(map)) = document.cut_text("<g transform=") else panic("the picture has a map")
   var view = View {}
-  lines = map.lines()
+  view.read_page(page.lines())
+  view.read_map(map.lines())
+  view
+}
+
+fn View.read_page(edit self, lines: [Str]) {
+  for at, line in lines {
+    if line.starts_with("<path") {
+      @key[stroke_of(line).color] = between(lines[at + 1], ">", "<")
+    }
+  }
+}
+
+fn View.read_map(edit self, lines: [Str]) {
   var at = 1
   while lines[at] != "</g>" {
     line = lines[at]
     if line.starts_with("<g><title>") {
-      view.arrows.push(SeenArrow {
+      @arrows.push(SeenArrow {
         title: between(line, "<title>", "<"),
         stroke: stroke_of(lines[at + 1]),
         label: between(lines[at + 3], ">", "<"),
@@ -32,18 +51,16 @@ pub fn look_at(document: Str) -> View {
     } else if line.starts_with("<rect") {
       low = Spot { x: measure(line, "x"), y: measure(line, "y") }
       high = Spot { x: low.x + measure(line, "width"), y: low.y + measure(line, "height") }
-      view.boxes.push(StepBox { low, high })
+      @boxes.push(StepBox { low, high })
     } else {
       spot = Spot { x: measure(line, "x"), y: measure(line, "y") }
-      edit around = view.boxes.first_where(each => each.depth(spot) > 0.0)
-        else panic("this is in no box: {line}")
+      edit around =
+        @boxes.first_where(each => each.depth(spot) > 0.0) else panic("this is in no box: {line}")
       around.texts.push(between(line, ">", "<"))
     }
 
     at += 1
   }
-
-  view
 }
 
 // The name of the step whose box the arrow starts on.
@@ -56,6 +73,11 @@ pub fn View.target(self, arrow: SeenArrow) -> Text {
   target = @box_touching(arrow.stroke.head[1]) else return "(end)"
   if target.depth(arrow.stroke.head_base()) >= 0.0 { panic("{arrow.title} points out of its box") }
   target.name()
+}
+
+// What the key says of the arrow's color.
+pub fn View.meaning(self, arrow: SeenArrow) -> Text {
+  @key.get(arrow.stroke.color) else panic("the key doesn't have the color of {arrow.title}")
 }
 
 fn View.box_touching(self, spot: Spot) -> read StepBox? {
@@ -72,6 +94,9 @@ fn StepBox.depth(self, spot: Spot) -> F64 {
 }
 
 pub fn SeenArrow.count(self) -> Int { leading_number(@label) }
+
+pub fn Stroke.points_up(self) -> Bool { @head[1].y < @head_base().y - slack }
+pub fn Stroke.points_down(self) -> Bool { @head[1].y > @head_base().y + slack }
 
 fn Stroke.head_base(self) -> Spot {
   Spot { x: (@head[0].x + @head[2].x) / 2.0, y: (@head[0].y + @head[2].y) / 2.0 }
@@ -99,7 +124,12 @@ fn stroke_of(element: Str) -> Stroke {
     line.push(pen)
   }
 
-  Stroke { line, head: attribute(element, "points").words().map(corner => spot_of(corner)) }
+  Stroke {
+    line,
+    head: attribute(element, "points").words().map(corner => spot_of(corner)),
+    thickness: measure(element, "stroke-width"),
+    color: attribute(element, "stroke"),
+  }
 }
 
 fn spot_of(text: Str) -> Spot {
