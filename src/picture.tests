@@ -1,7 +1,7 @@
 import ./event_log
 import ./samples { Few, Rows }
 import ./sessions
-import ./shops { Journeys, Shop }
+import ./shops { Journey, Journeys, Shop }
 import ./viewer { View }
 
 const small_log: Str = embed "../examples/small.csv"
@@ -196,7 +196,9 @@ test "an arrow goes back only if it would close a circle of ways in and busier a
   journeys: Journeys,
   detail: thinning.Percent,
 ) {
-  found = discovery.discover(event_log.parse(Shop(journeys).csv()), detail, 40)
+  // Whatever else happens, someone goes in a circle, and full detail shows it.
+  shop = Shop(journeys + [Journey { steps: [0, 1, 0], shoppers: 1 }])
+  found = discovery.discover(event_log.parse(shop.csv()), each(detail, 100), 40)
   view = viewer.look_at(svg(found))
   ways_in = List.filled_by(
     found.names.size,
@@ -208,4 +210,111 @@ test "an arrow goes back only if it would close a circle of ways in and busier a
       .map(other => (view.source(other), view.target(other)))
     expect reached(view.target(arrow), ways_in + busier).has(view.source(arrow))
   }
+}
+
+test "a session that reaches the goal several times, or goes on from it, is counted once" {
+  log = event_log.parse(Shop.of([(1, "cart done done cart done cart"), (7, "cart")]).csv())
+  expect svg(discovery.discover(log, 0, 40, log.find_step("done")))
+    .contains("8 sessions, 13 events, 1 reached done (12.5%).")
+}
+
+test "the heading's totals are the shop's" (
+  journeys: Journeys,
+  detail: thinning.Percent,
+  step_count: Few,
+  goal_step: Few,
+) {
+  shop = Shop(journeys)
+  log = event_log.parse(shop.csv())
+  goal = "s{goal_step}"
+  view = viewer.look_at(svg(discovery.discover(log, detail, step_count, log.find_step(goal))))
+
+  events = shop.steps().sum(step => shop.visits(step))
+  var expected = "{shop.sessions.size.with_noun("session")}, {events.with_noun("event")}"
+  if shop.reaching(goal) > 0 {
+    share = F64(100 * shop.reaching(goal)) / F64(shop.sessions.size)
+    expected.add(", {shop.reaching(goal)} reached {goal} ({share.to_fixed(1)}%)")
+  }
+
+  steps = "{view.boxes.size - 1} of {shop.steps().size.with_noun("step")}"
+  moves = "{view.arrows.sum(arrow => arrow.count())} of {shop.moves().values().sum()} moves"
+  expect view.words[1] == "{expected}. Showing {steps} and {moves}."
+}
+
+test "the heading names the lowest count that's drawn without being protected" {
+  shop = Shop.of([(20, "a b c"), (7, "a c"), (6, "b c"), (1, "c")])
+  kept = "repeats, endings and each step's strongest routes"
+  expect view_of(shop, 50, 40).words[2] == "Counts below 7 are hidden, apart from {kept}."
+  expect view_of(shop, 51, 40).words[2] == "Counts below 6 are hidden, apart from {kept}."
+}
+
+test "what the heading says is hidden is just what's hidden" (
+  journeys: Journeys,
+  detail: thinning.Percent,
+  step_count: Few,
+) {
+  shop = Shop(journeys)
+  view = view_of(shop, detail, step_count)
+  (drawn, protected) = (view.moves(), view_of(shop, 0, step_count).moves())
+  sentence = view.words[2]
+  expect (sentence == "Nothing is hidden.") == (drawn == shop.moves())
+  for (from, to), count in shop.moves() {
+    if not view.shows(from) or not view.shows(to) { continue }
+    is_promised = match sentence.words().list() {
+      ["Nothing", ..] | ["Every", ..] => true
+      ["Counts", "below", least, ..] => count >= viewer.leading_number(least)
+      ["Only", ..] => false
+      else => panic("this test doesn't know what \"{sentence}\" promises")
+    }
+
+    expect drawn.has((from, to)) == (is_promised or protected.has((from, to)))
+  }
+}
+
+test "each box has its step's visits and repeats, and all that's missing from its arrows" (
+  journeys: Journeys,
+  detail: thinning.Percent,
+  step_count: Few,
+) {
+  shop = Shop(journeys)
+  view = view_of(shop, detail, step_count)
+  for step in view.boxes {
+    visits = shop.visits(step.name())
+    repeats = visits - shop.reaching(step.name())
+    hidden = visits
+      - view.arrows.filter(arrow => view.source(arrow) == step.name()).sum(arrow => arrow.count())
+
+    var notes: List<Text> = [
+      visits.with_noun(if step.name() == "(start)" { "session" } else { "visit" }),
+    ]
+    if repeats != 0 { notes[0].add(", {repeats.with_noun("repeat")}") }
+    if hidden != 0 { notes.push(hidden.with_noun("hidden departure")) }
+    expect step.texts[1..] == notes
+  }
+}
+
+test "the pairs that have an arrow are listed with their sessions, and the rest are counted" (
+  journeys: Journeys,
+  detail: thinning.Percent,
+  step_count: Few,
+) {
+  shop = Shop(journeys)
+  view = view_of(shop, detail, step_count)
+  drawn = view.moves()
+  var expected = List<Text>(), unlisted = 0
+  for (a, b) in shop.pairs(shop.steps().filter(step => view.shows(step))) {
+    if drawn.has((a, b)) or drawn.has((b, a)) {
+      usual = shop.in_order(a, b).with_noun("session")
+      expected.push("{a} then {b} in {usual}, and {b} then {a} in {shop.in_order(b, a)}")
+    } else {
+      unlisted += 1
+    }
+  }
+
+  if unlisted > 0 {
+    expected.push("Hidden with their arrows: {unlisted.with_noun("pair")}")
+  }
+
+  if not expected.is_empty() { expected.insert(0, "In either order") }
+  expect view.words[3..] == expected
 }

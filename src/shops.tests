@@ -38,6 +38,19 @@ pub fn Shop.csv(self) -> Text {
   "session,step,time\n" + rows.sorted().map(row => copy row.1).join("")
 }
 
+// The names of the steps, in order.
+pub fn Shop.steps(self) -> List<Text> {
+  Set.of(@sessions.flat_map(names => copy names[1..names.size - 1])).keys().sorted()
+}
+
+pub fn Shop.visits(self, step: Str) -> Int {
+  @sessions.sum(names => names.count(name => name == step))
+}
+
+pub fn Shop.reaching(self, step: Str) -> Int {
+  @sessions.count(names => names.any(name => name == step))
+}
+
 pub fn Shop.moves(self) -> Map<(Text, Text), Int> {
   var moves = Map<(Text, Text), Int>()
   for names in @sessions {
@@ -59,4 +72,19 @@ pub fn Shop.in_order(self, first: Str, second: Str) -> Int {
 pub fn Shop.has_either_order(self, a: Str, b: Str) -> Bool {
   (one_way, other_way) = (@in_order(a, b), @in_order(b, a))
   one_way > 0 and other_way > 0 and 10 * min(one_way, other_way) >= one_way + other_way
+}
+
+// The pairs of these steps that happen in either order, busiest first, each in its commoner order.
+pub fn Shop.pairs(self, steps: [Text]) -> List<(Text, Text)> {
+  var pairs = List<(Text, Text)>()
+  for at, b in steps {
+    for a in steps[..at] {
+      if not @has_either_order(a, b) { continue }
+      (first, second) = (min(a, b), max(a, b))
+      is_usual = @in_order(first, second) >= @in_order(second, first)
+      pairs.push(if is_usual { (first, second) } else { (second, first) })
+    }
+  }
+
+  pairs.sorted().sorted_by(((a, b)) => -(@in_order(a, b) + @in_order(b, a)))
 }

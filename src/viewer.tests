@@ -13,9 +13,9 @@ pub data StepBox { low: Spot, high: Spot, texts: List<Text> = [] }
 pub data Stroke { line: List<Spot>, head: List<Spot>, thickness: F64, color: Text }
 pub data SeenArrow { title: Text, label: Text, stroke: Stroke }
 
-// `key` has the meaning of each color.
 pub data View {
-  key: Map<Text, Text> = Map(),
+  words: List<Text> = [],        // The lines above and below the map, apart from the key.
+  key: Map<Text, Text> = Map(),  // The meaning of each color.
   boxes: List<StepBox> = [],
   arrows: List<SeenArrow> = [],
 }
@@ -30,8 +30,12 @@ pub fn look_at(document: Str) -> View {
 
 fn View.read_page(edit self, lines: [Str]) {
   for at, line in lines {
-    if line.starts_with("<path") {
-      @key[stroke_of(line).color] = between(lines[at + 1], ">", "<")
+    if not line.starts_with("<text") { continue }
+    text = between(line, ">", "<").replace("&#39;", "'")
+    if lines[at - 1].starts_with("<path") {
+      @key[stroke_of(lines[at - 1]).color] = text
+    } else {
+      @words.push(text)
     }
   }
 }
@@ -78,6 +82,15 @@ pub fn View.target(self, arrow: SeenArrow) -> Text {
 // What the key says of the arrow's color.
 pub fn View.meaning(self, arrow: SeenArrow) -> Text {
   @key.get(arrow.stroke.color) else panic("the key doesn't have the color of {arrow.title}")
+}
+
+// The count on the arrow between each two steps.
+pub fn View.moves(self) -> Map<(Text, Text), Int> {
+  Map.of(@arrows, arrow => ((@source(arrow), @target(arrow)), arrow.count()))
+}
+
+pub fn View.shows(self, name: Str) -> Bool {
+  name == "(end)" or @boxes.any(each => each.name() == name)
 }
 
 fn View.box_touching(self, spot: Spot) -> read StepBox? {
