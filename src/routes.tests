@@ -1,4 +1,6 @@
+import ./event_log
 import ./samples { Rows }
+import ./shops { Journeys, Shop }
 
 fn find_all(traffic: [Traffic]) -> Routes { find(traffic, List.filled(traffic.size, true)) }
 
@@ -74,5 +76,52 @@ test "no route is stronger than the ones that are found" (rows: Rows) {
     }
 
     expect strength == best[step][ending]
+  }
+}
+
+// How many unwanted steps a path goes through, and then how weak it is. Less is better.
+fn cost_of(path: [Int], traffic: [Traffic], is_wanted: [Bool]) -> (Int, Int) {
+  var strength = Int.max_value()
+  for at in 1..path.size {
+    strength = min(strength, traffic[path[at - 1]].next[path[at]])
+  }
+
+  (path[1..path.size - 1].count(place => not is_wanted[place]), -strength)
+}
+
+// Tries every way to extend `path` to `target` that meets no place twice.
+fn best_cost(path: [Int], target: Int, traffic: [Traffic], is_wanted: [Bool]) -> (Int, Int)? {
+  last = path[path.size - 1]
+  if last == target { return cost_of(path, traffic, is_wanted) }
+  traffic[last].next
+    .filter_map((next, _) => {
+      if path.has(next) { none } else { best_cost(path + [next], target, traffic, is_wanted) }
+    })
+    .min()
+}
+
+fn path_to_root(hops: [Hop], from: Int) -> List<Int> {
+  var path: List<Int> = [from], place = from
+  while hops[place].via != place {
+    place = hops[place].via
+    path.push(place)
+  }
+
+  path
+}
+
+test "no route has fewer unwanted steps, or as few and is stronger" (
+  journeys: Journeys,
+  choices: [Bool; 6],
+) {
+  log = event_log.parse(Shop(journeys).csv())
+  traffic = flows.count(log.trails, log.names.size)
+  is_wanted = List.filled_by(traffic.size, place => place < 2 or choices[place - 2])
+  routes = find(traffic, is_wanted)
+  for step in sessions.first_step..traffic.size {
+    expect cost_of(path_to_root(routes.way_in, step).reversed(), traffic, is_wanted)
+      == best_cost([start], step, traffic, is_wanted)
+    expect cost_of(path_to_root(routes.way_out, step), traffic, is_wanted)
+      == best_cost([step], ending, traffic, is_wanted)
   }
 }

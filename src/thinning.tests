@@ -1,4 +1,6 @@
+import ./event_log
 import ./samples { Few, Rows }
+import ./shops { Journeys, Shop }
 
 fn traffic_of(rows: Rows) -> List<Traffic> {
   log = samples.log_of(rows)
@@ -83,4 +85,66 @@ test "full detail hides no arrow between visible steps" (rows: Rows, step_count:
       expect stop.shown.has(to) == (stop.is_visible and map.stops[to].is_visible)
     }
   }
+}
+
+test "among equally busy steps, those whose names come first are shown" {
+  log = event_log.parse(Shop.of([(2, "d"), (2, "b"), (3, "e"), (2, "c"), (1, "a")]).csv())
+  map = thin(flows.count(log.trails, log.names.size), 100, 3)
+  expect map.stops[first_step..].map(stop => stop.is_visible) == [false, true, true, false, true]
+}
+
+fn traffic_in(shop: Shop) -> List<Traffic> {
+  log = event_log.parse(shop.csv())
+  flows.count(log.trails, log.names.size)
+}
+
+test "a step that wasn't asked for is shown only to connect another" (
+  journeys: Journeys,
+  step_count: Few,
+) {
+  traffic = traffic_in(Shop(journeys))
+  map = thin(traffic, 100, step_count)
+  for step in first_step..traffic.size {
+    rank = traffic[first_step..step].count(other => other.visits >= traffic[step].visits)
+      + traffic[step..].count(other => other.visits > traffic[step].visits)
+    var is_needed = rank < step_count
+    for other, stop in map.stops {
+      (before, after) = (map.routes.way_in[other].via, map.routes.way_out[other].via)
+      if stop.is_visible and (before == step or after == step) { is_needed = true }
+    }
+
+    expect map.stops[step].is_visible == is_needed
+  }
+}
+
+test "at no detail, only loops, endings and routes are shown" (
+  journeys: Journeys,
+  step_count: Few,
+) {
+  map = thin(traffic_in(Shop(journeys)), 0, step_count)
+  for (from, to) in shown_arrows(map) {
+    expect to == from
+      or to == ending
+      or to == map.routes.way_out[from].via
+      or from == map.routes.way_in[to].via
+  }
+}
+
+fn shown_counts(map: Thinned, apart_from: Thinned) -> List<Int> {
+  shown_arrows(map)
+    .filter(((from, to)) => not apart_from.stops[from].shown.has(to))
+    .map(((from, to)) => map.stops[from].shown[to])
+}
+
+test "the added arrows carry the share that was asked for, and the rarest of them are needed" (
+  journeys: Journeys,
+  detail: Percent,
+  step_count: Few,
+) {
+  traffic = traffic_in(Shop(journeys))
+  protected = thin(traffic, 0, step_count)
+  added = shown_counts(thin(traffic, detail, step_count), apart_from: protected)
+  total = shown_counts(thin(traffic, 100, step_count), apart_from: protected).sum()
+  expect 100 * added.sum() >= detail * total
+  expect added.all(rarest => 100 * added.filter(count => count > rarest).sum() < detail * total)
 }

@@ -1,0 +1,44 @@
+import ./event_log
+import ./picture
+import ./samples { Few }
+import ./shops { Journeys, Shop }
+import ./thinning { Percent }
+import ./viewer
+
+// The rows below a table's header, with one space between their cells.
+fn rows_of(report: Str, header: Str) -> List<Text> {
+  part = report.split_text("\n\n").first_where(part => part.starts_with(header)) else return []
+  part.lines()[1..].map(line => line.words().list().join(" "))
+}
+
+test "the tables have the picture's steps and arrows, with the shop's numbers" (
+  journeys: Journeys,
+  detail: Percent,
+  step_count: Few,
+) {
+  shop = Shop(journeys)
+  found = discovery.discover(event_log.parse(shop.csv()), detail, step_count)
+  (report, view) = (text(found), viewer.look_at(picture.svg(found)))
+  expect "{report.lines()[0]}. {report.lines()[1]}." == view.words[1]
+
+  arrows = view.moves().map(((from, to), count) => "{from} {to} {count}")
+  expect rows_of(report, "From").sorted() == arrows.sorted()
+
+  steps = shop.steps().filter(step => view.shows(step))
+  var places = steps.sorted_by(step => -shop.visits(step))
+  places.insert(0, "(start)")
+  expect rows_of(report, "Step") == places.map(place => {
+    (sessions, visits) = (shop.reaching(place), shop.visits(place))
+    shown = view.arrows.filter(arrow => view.source(arrow) == place).sum(arrow => arrow.count())
+    "{place} {sessions} {visits - sessions} {visits} {shown} {visits - shown}"
+  })
+
+  expect rows_of(report, "Either order")
+    == shop.pairs(steps).map(((a, b)) => "{a} {b} {shop.in_order(a, b)} {shop.in_order(b, a)}")
+}
+
+test "a step's name can't add a line or a terminal's command" {
+  log = event_log.parse("session,step,time\na,\"x\n\u{1b}[2J\",1\n")
+  report = text(discovery.discover(log, 100, 40, log.find_step("x\n\u{1b}[2J")))
+  expect report.lines().size == 10 and not report.contains("\u{1b}")
+}
