@@ -16,6 +16,16 @@ pub data Discovery {
 pub data Arrow { from: Place, to: Place, count: Int }
 
 pub fn discover(log: EventLog, detail: Percent, step_count: Int, goal: Place? = none) -> Discovery {
+  claim result.names == log.names and result.goal == goal
+  claim result.map.stops.size == log.names.size
+
+  // The start, the ending and the goal are on the map, and so are the busiest steps.
+  claim result.map.stops[start].is_visible and result.map.stops[ending].is_visible
+  claim if goal is some(step) { result.map.stops[step].is_visible }
+  claim every place, stop in result.map.stops {
+    stop.is_visible or thinning.visible_rivals(result.map.stops, place) >= step_count
+  }
+
   // Every visible step is on a path from the start to an ending.
   claim every place, stop in result.map.stops {
     if stop.is_visible {
@@ -39,6 +49,13 @@ pub fn discover(log: EventLog, detail: Percent, step_count: Int, goal: Place? = 
       if stop.shown.get(to) is some(count) {
         count == log.trails.sum(trail => flows.times_followed(trail, from, to))
       }
+    }
+  }
+
+  // No arrow is made up, and none leads to or from a step that isn't on the map.
+  claim every stop in result.map.stops {
+    every to, count in stop.shown {
+      count > 0 and stop.is_visible and to < log.names.size and result.map.stops[to].is_visible
     }
   }
 

@@ -29,9 +29,13 @@ pub fn count(trails: [List<Place>], place_count: Size) -> List<Traffic> {
   // Whoever comes to a place also leaves it.
   claim is_balanced(result)
 
+  // A move that never happened isn't listed.
+  claim lists_only_real_moves(result)
+
   var traffic = List.filled(place_count, Traffic {})
   for done, trail in trails {
     invariant traffic.size == place_count and is_balanced(traffic)
+    invariant lists_only_real_moves(traffic)
     invariant every place in 0..place_count {
       traffic[place].visits == trails[..done].sum(seen => seen.count_of(place))
     }
@@ -52,9 +56,16 @@ pub spec fn is_balanced(traffic: [Traffic]) -> Bool {
   every place, here in traffic { place == ending or here.next.values().sum() == here.visits }
 }
 
+pub spec fn lists_only_real_moves(traffic: [Traffic]) -> Bool {
+  every here in traffic {
+    every _, count in here.next { count > 0 }
+  }
+}
+
 fn add_trail(edit traffic: [Traffic], trail: [Place]) {
   require trail.last() == ending
   claim if is_balanced(old traffic) { is_balanced(traffic) }
+  claim if lists_only_real_moves(old traffic) { lists_only_real_moves(traffic) }
   claim every place, here in traffic {
     here.visits == (old traffic)[place].visits + trail.count_of(place)
   }
@@ -67,6 +78,7 @@ fn add_trail(edit traffic: [Traffic], trail: [Place]) {
 
   for at in 1..trail.size {
     invariant if is_balanced(old traffic) { is_balanced(traffic) }
+    invariant if lists_only_real_moves(old traffic) { lists_only_real_moves(traffic) }
     invariant every place, here in traffic {
       here.visits == (old traffic)[place].visits + trail[..at - 1].count_of(place)
     }
@@ -87,6 +99,7 @@ fn add_trail(edit traffic: [Traffic], trail: [Place]) {
 
 fn Traffic.pass_to(edit self, to: Place) {
   claim @visits == old @visits + 1
+  claim every other: Place { @next.has(other) == (other == to or (old @next).has(other)) }
   claim @next.values().sum() == (old @next).values().sum() + 1
   claim every other: Place {
     @moves_to(other) == (old self).moves_to(other) + if other == to { 1 } else { 0 }

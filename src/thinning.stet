@@ -1,5 +1,5 @@
 // Chooses which steps and arrows to show.
-part proofs/paths
+part proofs/paths, proofs/rivals
 
 import ./flows { Traffic, is_balanced }
 import ./routes { Routes }
@@ -25,6 +25,20 @@ pub fn thin(traffic: [Traffic], detail: Percent, step_count: Int, goal: Place? =
     }
   }
 
+  // The map is never empty, and no arrow leads to or from a step that isn't on it.
+  claim result.stops[start].is_visible and result.stops[ending].is_visible
+  claim if goal is some(step) { result.stops[step].is_visible }
+  claim every stop in result.stops {
+    every to, _ in stop.shown {
+      stop.is_visible and to < result.stops.size and result.stops[to].is_visible
+    }
+  }
+
+  // A step is only hidden if `step_count` others that are at least as busy are shown.
+  claim every place, stop in result.stops {
+    stop.is_visible or visible_rivals(result.stops, place) >= step_count
+  }
+
   // Visits and arrows are the log's own.
   claim every place, stop in result.stops { is_copied_from(stop, traffic[place]) }
 
@@ -36,6 +50,7 @@ pub fn thin(traffic: [Traffic], detail: Percent, step_count: Int, goal: Place? =
   }
 
   var wanted = busiest_steps(traffic, step_count)
+  spec busiest = wanted
   if goal is some(step) { wanted.push(step) }
   var is_wanted = List.filled_by(traffic.size, place => place < first_step)
   for step in wanted { is_wanted[step] = true }
@@ -57,7 +72,23 @@ pub fn thin(traffic: [Traffic], detail: Percent, step_count: Int, goal: Place? =
     is_on_a_whole_path(stops, found, place)
   }
 
+  prove every step in busiest { stops[step].is_visible }
+  prove every place, stop in stops {
+    if not stop.is_visible { visible_rivals(stops, place) >= step_count }
+  } by {
+    prove first_step <= place and not busiest.has(place)
+    are_rivals(busiest, stops, place)
+  }
+
   Thinned { stops, routes: found, cutoff }
+}
+
+// The number of visible steps that are at least as busy as this one.
+pub spec fn visible_rivals(stops: [Stop], step: Int) -> Int {
+  require 0 <= step < stops.size
+
+  range_list(first_step, stops.size)
+    .count(other => stops[other].is_visible and stops[other].visits >= stops[step].visits)
 }
 
 // A path goes through visible places, and only along arrows that are shown.
@@ -82,13 +113,35 @@ pub spec fn is_copied_from(stop: Stop, traffic: Traffic) -> Bool {
 }
 
 fn busiest_steps(traffic: [Traffic], step_count: Int) -> List<Place> {
+  claim result.all_distinct(step => step)
+  claim every step in result { first_step <= step < traffic.size }
+  claim every other in first_step..traffic.size {
+    result.has(other)
+      or (result.size >= step_count
+        and every step in result { traffic[step].visits >= traffic[other].visits })
+  }
+
   steps = List.filled_by(traffic.size - first_step, at => Place(first_step + at))
-  steps.sorted_by(step => -traffic[step].visits).first_items(step_count)
+  spec by_name = steps
+  ranked = steps.sorted_by(step => -traffic[step].visits)
+  prove every other in first_step..traffic.size { ranked.has(other) } by {
+    prove by_name[other - first_step] == other
+    prove by_name.has(other)
+  }
+
+  prove every step in ranked { first_step <= step < traffic.size }
+  prove every j in 0..ranked.size {
+    every i in 0..j { traffic[ranked[i]].visits >= traffic[ranked[j]].visits }
+  }
+
+  ranked.first_items(step_count)
 }
 
 // Flags the start, the ending, these steps, and every place that a flagged place's routes use.
 fn with_their_routes(steps: [Place], found: Routes) -> List<Bool> {
   claim result.size == found.way_in.size
+  claim result.get(start) == true and result.get(ending) == true
+  claim every step in steps { result.get(step) == true }
   claim every place in 0..result.size {
     if result[place] {
       result.get(found.way_in[place].via) == true and result.get(found.way_out[place].via) == true
@@ -100,6 +153,9 @@ fn with_their_routes(steps: [Place], found: Routes) -> List<Bool> {
   pending.extend(steps)
   while pending.pop() is some(place) {
     invariant is_visible.size == found.way_in.size
+    invariant is_visible.get(start) == true or pending.has(start)
+    invariant is_visible.get(ending) == true or pending.has(ending)
+    invariant every step in steps { is_visible.get(step) == true or pending.has(step) }
     invariant every seen in 0..is_visible.size {
       if is_visible[seen] {
         (is_visible.get(found.way_in[seen].via) == true or pending.has(found.way_in[seen].via))
@@ -154,6 +210,7 @@ fn find_cutoff(counts: [Int], detail: Percent) -> Int? {
 fn thin_stop(from: Place, here: Traffic, is_visible: [Bool], found: Routes, cutoff: Int?) -> Stop {
   claim result.is_visible == is_visible[from] and is_copied_from(result, here)
   claim result.shown.values().sum() + result.hidden == here.next.values().sum()
+  claim every to, _ in result.shown { is_visible[from] and is_visible.get(to) == true }
   claim every to, _ in here.next {
     if is_visible[from] and is_visible.get(to) == true and found.use_move(from, to) {
       result.shown.has(to)
