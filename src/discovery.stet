@@ -17,7 +17,7 @@ pub data Arrow { from: Place, to: Place, count: Int }
 
 pub fn discover(log: EventLog, detail: Percent, step_count: Int, goal: Place? = none) -> Discovery {
   claim result.names == log.names and result.goal == goal
-  claim result.map.stops.size == log.names.size
+  claim result.map.stops.size == log.names.size and log.names.size >= first_step
 
   // The start, the ending and the goal are on the map, and so are the busiest steps.
   claim result.map.stops[start].is_visible and result.map.stops[ending].is_visible
@@ -56,6 +56,18 @@ pub fn discover(log: EventLog, detail: Percent, step_count: Int, goal: Place? = 
   claim every stop in result.map.stops {
     every to, count in stop.shown {
       count > 0 and stop.is_visible and to < log.names.size and result.map.stops[to].is_visible
+    }
+  }
+
+  // A visible step's loop and ending are drawn. So is any other move between visible steps at full
+  // detail, or if its count reaches the cutoff that the heading gives.
+  claim every from, stop in result.map.stops {
+    every to, target in result.map.stops {
+      count = log.trails.sum(trail => flows.times_followed(trail, from, to))
+      is_common = detail == 100 or (result.map.cutoff is some(least) and count >= least)
+      if stop.is_visible and target.is_visible and count > 0 {
+        if to == from or to == ending or is_common { stop.shown.has(to) }
+      }
     }
   }
 

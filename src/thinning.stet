@@ -1,7 +1,7 @@
 // Chooses which steps and arrows to show.
 part proofs/paths, proofs/rivals
 
-import ./flows { Traffic, is_balanced }
+import ./flows { Traffic, is_balanced, lists_only_real_moves }
 import ./routes { Routes }
 import ./sessions { Place, ending, first_step, start }
 
@@ -16,7 +16,7 @@ pub data Thinned { stops: List<Stop>, routes: Routes, cutoff: Int? }
 
 // Shows the `step_count` busiest steps, the goal, and any others that their routes go through.
 pub fn thin(traffic: [Traffic], detail: Percent, step_count: Int, goal: Place? = none) -> Thinned {
-  claim result.stops.size == traffic.size
+  claim result.stops.size == traffic.size and traffic.size >= first_step
 
   // No step is stranded.
   claim every place, stop in result.stops {
@@ -27,7 +27,7 @@ pub fn thin(traffic: [Traffic], detail: Percent, step_count: Int, goal: Place? =
 
   // The map is never empty, and no arrow leads to or from a step that isn't on it.
   claim result.stops[start].is_visible and result.stops[ending].is_visible
-  claim if goal is some(step) { result.stops[step].is_visible }
+  claim if goal is some(step) { step < traffic.size and result.stops[step].is_visible }
   claim every stop in result.stops {
     every to, _ in stop.shown {
       stop.is_visible and to < result.stops.size and result.stops[to].is_visible
@@ -41,6 +41,24 @@ pub fn thin(traffic: [Traffic], detail: Percent, step_count: Int, goal: Place? =
 
   // Visits and arrows are the log's own.
   claim every place, stop in result.stops { is_copied_from(stop, traffic[place]) }
+
+  // Between visible steps, a move is drawn just if it's protected or reaches the cutoff.
+  claim every from, stop in result.stops {
+    every to, count in traffic[from].next {
+      if stop.is_visible and result.stops.get(to)?.is_visible == true {
+        stop.shown.has(to) == deserves_an_arrow(from, to, count, result.routes, result.cutoff)
+      }
+    }
+  }
+
+  // At full detail, all of those are drawn.
+  claim if detail == 100 and lists_only_real_moves(traffic) {
+    every from, stop in result.stops {
+      every to, _ in traffic[from].next {
+        if stop.is_visible and result.stops.get(to)?.is_visible == true { stop.shown.has(to) }
+      }
+    }
+  }
 
   // Every departure is either shown or counted as hidden.
   claim if is_balanced(traffic) {
@@ -81,6 +99,15 @@ pub fn thin(traffic: [Traffic], detail: Percent, step_count: Int, goal: Place? =
   }
 
   Thinned { stops, routes: found, cutoff }
+}
+
+// Loops, endings and routes are drawn however rare they are, and other moves from the cutoff up.
+pub spec fn deserves_an_arrow(from: Int, to: Int, count: Int, found: Routes, cutoff: Int?) -> Bool {
+  from == to
+    or to == ending
+    or (found.way_in.get(to) is some(hop) and hop.via == from)
+    or (found.way_out.get(from) is some(hop) and hop.via == to)
+    or (cutoff is some(least) and count >= least)
 }
 
 // The number of visible steps that are at least as busy as this one.
@@ -181,6 +208,18 @@ fn is_protected(from: Place, to: Place, found: Routes) -> Bool {
 
 // Returns the counts of the arrows that the level of detail decides on.
 fn optional_counts(traffic: [Traffic], is_visible: [Bool], found: Routes) -> List<Int> {
+  claim if lists_only_real_moves(traffic) {
+    every count in result { count > 0 }
+  }
+
+  claim every from, here in traffic {
+    every to, count in here.next {
+      if is_visible.get(from) == true and is_visible.get(to) == true {
+        deserves_an_arrow(from, to, count, found, none) or result.has(count)
+      }
+    }
+  }
+
   var counts = List<Int>()
   for from, here in traffic {
     for to, count in here.next {
@@ -196,6 +235,10 @@ fn optional_counts(traffic: [Traffic], is_visible: [Bool], found: Routes) -> Lis
 // Returns the highest count for which the arrows with at least that count carry `detail` percent of
 // the total. Cutting by count treats equal arrows alike.
 fn find_cutoff(counts: [Int], detail: Percent) -> Int? {
+  claim if detail == 100 and every count in counts { count > 0 } {
+    every count in counts { result is some(least) and least <= count }
+  }
+
   total = counts.sum()
   var carried = 0, cutoff: Int? = none
   for count in reverse counts.sorted() {
@@ -211,9 +254,9 @@ fn thin_stop(from: Place, here: Traffic, is_visible: [Bool], found: Routes, cuto
   claim result.is_visible == is_visible[from] and is_copied_from(result, here)
   claim result.shown.values().sum() + result.hidden == here.next.values().sum()
   claim every to, _ in result.shown { is_visible[from] and is_visible.get(to) == true }
-  claim every to, _ in here.next {
-    if is_visible[from] and is_visible.get(to) == true and found.use_move(from, to) {
-      result.shown.has(to)
+  claim every to, count in here.next {
+    if is_visible[from] and is_visible.get(to) == true {
+      result.shown.has(to) == deserves_an_arrow(from, to, count, found, cutoff)
     }
   }
 
