@@ -1,5 +1,5 @@
 // Chooses which steps and arrows to show.
-part proofs/paths, proofs/rivals
+part proofs/cutoffs, proofs/paths, proofs/rivals
 
 import ./flows { Traffic, is_balanced, lists_only_real_moves }
 import ./routes { Routes }
@@ -67,21 +67,22 @@ pub fn thin(traffic: [Traffic], detail: Percent, step_count: Int, goal: Place? =
     }
   }
 
-  var wanted = busiest_steps(traffic, step_count)
-  spec busiest = wanted
-  if goal is some(step) { wanted.push(step) }
-  var is_wanted = List.filled_by(traffic.size, place => place < first_step)
-  for step in wanted { is_wanted[step] = true }
+  // The level of detail only sets the cutoff.
+  claim outline(traffic, step_count, goal) returns _
+  claim if outline(traffic, step_count, goal) returns chosen {
+    identical(result.routes, chosen.routes)
+      and (every place, stop in result.stops { chosen.is_visible.get(place) == stop.is_visible })
+      and if lists_only_real_moves(traffic) { is_cutoff(result.cutoff, chosen.optional, detail) }
+  }
 
-  found = routes.find(traffic, is_wanted)
-  is_visible = with_their_routes(wanted, found)
-  cutoff = find_cutoff(optional_counts(traffic, is_visible, found), detail)
+  Outline { routes: found, is_visible, optional } = outline(traffic, step_count, goal)
+  cutoff = find_cutoff(optional, detail)
 
   var stops = List<Stop>()
   for from, here in traffic { stops.push(thin_stop(from, here, is_visible, found, cutoff)) }
 
   // Every visible place keeps both of its routes, and joining those gives a whole path.
-  prove keeps_routes(stops, found)
+  proof routes_are_kept(stops, traffic, is_visible, found, cutoff)
   prove every place, stop in stops {
     if stop.is_visible {
       any walk: Walk { walk.goes_through(stops, place) }
@@ -90,6 +91,7 @@ pub fn thin(traffic: [Traffic], detail: Percent, step_count: Int, goal: Place? =
     is_on_a_whole_path(stops, found, place)
   }
 
+  spec busiest = busiest_steps(traffic, step_count)
   prove every step in busiest { stops[step].is_visible }
   prove every place, stop in stops {
     if not stop.is_visible { visible_rivals(stops, place) >= step_count }
@@ -99,6 +101,67 @@ pub fn thin(traffic: [Traffic], detail: Percent, step_count: Int, goal: Place? =
   }
 
   Thinned { stops, routes: found, cutoff }
+}
+
+// What's the same at every level of detail. `optional` has the counts of the arrows that it decides
+// on.
+data Outline { routes: Routes, is_visible: List<Bool>, optional: List<Int> }
+
+fn outline(traffic: [Traffic], step_count: Int, goal: Place?) -> Outline {
+  var wanted = busiest_steps(traffic, step_count)
+  if goal is some(step) { wanted.push(step) }
+  var is_wanted = List.filled_by(traffic.size, place => place < first_step)
+  for step in wanted { is_wanted[step] = true }
+
+  found = routes.find(traffic, is_wanted)
+  is_visible = with_their_routes(wanted, found)
+  optional = optional_counts(traffic, is_visible, found)
+  Outline { routes: found, is_visible, optional }
+}
+
+// Asking for more detail never takes anything off the map.
+pub proof fn more_detail_takes_nothing_away(
+  traffic: [Traffic],
+  less: Percent,
+  more: Percent,
+  step_count: Int,
+  goal: Place?,
+) {
+  require less <= more, lists_only_real_moves(traffic)
+  claim if thin(traffic, less, step_count, goal) returns coarse {
+    if thin(traffic, more, step_count, goal) returns fine { is_part_of(coarse.stops, fine.stops) }
+  }
+
+  if outline(traffic, step_count, goal) returns chosen {
+    if thin(traffic, less, step_count, goal) returns coarse {
+      if thin(traffic, more, step_count, goal) returns fine {
+        cutoff_never_rises(chosen.optional, less, more, coarse.cutoff, fine.cutoff)
+        prove every place in 0..traffic.size {
+          coarse.stops[place].is_visible == fine.stops[place].is_visible
+        } by {
+          prove chosen.is_visible.get(place) == coarse.stops[place].is_visible
+          prove chosen.is_visible.get(place) == fine.stops[place].is_visible
+        }
+
+        prove every from, stop in coarse.stops {
+          every to, count in stop.shown { fine.stops[from].shown.get(to) == count }
+        } by {
+          prove traffic[from].next.get(to) == count
+          prove deserves_an_arrow(from, to, count, coarse.routes, coarse.cutoff)
+          prove deserves_an_arrow(from, to, count, fine.routes, fine.cutoff)
+          prove fine.stops[from].shown.has(to)
+        }
+      }
+    }
+  }
+}
+
+// Both maps have the same steps, and every arrow of `coarse` is in `fine`, with the same count.
+pub spec fn is_part_of(coarse: [Stop], fine: [Stop]) -> Bool {
+  coarse.size == fine.size and every place, stop in coarse {
+    stop.is_visible == fine[place].is_visible
+      and every to, count in stop.shown { fine[place].shown.get(to) == count }
+  }
 }
 
 // Loops, endings and routes are drawn however rare they are, and other moves from the cutoff up.
@@ -232,6 +295,18 @@ fn optional_counts(traffic: [Traffic], is_visible: [Bool], found: Routes) -> Lis
   counts
 }
 
+// The moves that are carried by the arrows whose counts are at least `least`.
+spec fn carried_from(counts: [Int], least: Int) -> Int {
+  counts.sum(count => if count >= least { count } else { 0 })
+}
+
+// The arrows from this count up carry `detail` percent of the moves, and those above it don't.
+spec fn is_cutoff(cutoff: Int?, counts: [Int], detail: Int) -> Bool {
+  wanted = counts.sum() * detail
+  least = cutoff else return wanted <= 0
+  carried_from(counts, least + 1) * 100 < wanted <= carried_from(counts, least) * 100
+}
+
 // Returns the highest count for which the arrows with at least that count carry `detail` percent of
 // the total. Cutting by count treats equal arrows alike.
 fn find_cutoff(counts: [Int], detail: Percent) -> Int? {
@@ -239,12 +314,31 @@ fn find_cutoff(counts: [Int], detail: Percent) -> Int? {
     every count in counts { result is some(least) and least <= count }
   }
 
+  claim if every count in counts { count > 0 } { is_cutoff(result, counts, detail) }
+
   total = counts.sum()
+  rising = counts.sorted()
   var carried = 0, cutoff: Int? = none
-  for count in reverse counts.sorted() {
+  spec var taken_from = rising.size
+  for at, count in reverse rising {
+    invariant taken_from == at and carried == rising[at..].sum() and cutoff == rising.get(at)
+    invariant at == rising.size or rising[at + 1..].sum() * 100 < total * detail
+
     if carried * 100 >= total * detail { break }
     carried += count
     cutoff = count
+    spec taken_from = at
+  }
+
+  prove if every count in counts { count > 0 } { is_cutoff(cutoff, counts, detail) } by {
+    prove every count in rising { count > 0 }
+    prove rising.sum() == total
+    prove carried * 100 >= total * detail
+    if cutoff is some(least) {
+      carried_by_sorted(rising, taken_from)
+      prove carried_from(rising, least) == carried_from(counts, least)
+      prove carried_from(rising, least + 1) == carried_from(counts, least + 1)
+    }
   }
 
   cutoff

@@ -16,6 +16,48 @@ spec fn keeps_routes(stops: [Stop], found: Routes) -> Bool {
     }
 }
 
+proof fn routes_are_kept(
+  stops: [Stop],
+  traffic: [Traffic],
+  is_visible: [Bool],
+  found: Routes,
+  cutoff: Int?,
+) {
+  require found.connect(traffic), stops.size == traffic.size, is_visible.size == traffic.size
+  require every place, stop in stops { stop.is_visible == is_visible[place] }
+  require every place in 0..stops.size {
+    if is_visible[place] {
+      is_visible[found.way_in[place].via] and is_visible[found.way_out[place].via]
+    }
+  }
+
+  require every from, stop in stops {
+    every to, count in traffic[from].next {
+      if is_visible[from] and is_visible.get(to) == true {
+        stop.shown.has(to) == deserves_an_arrow(from, to, count, found, cutoff)
+      }
+    }
+  }
+
+  claim keeps_routes(stops, found)
+
+  prove every place, stop in stops {
+    if stop.is_visible and place != start { stops[found.way_in[place].via].shown.has(place) }
+  } by {
+    before = found.way_in[place].via
+    prove traffic[before].next.get(place) is some(count)
+      and deserves_an_arrow(before, place, count, found, cutoff)
+  }
+
+  prove every place, stop in stops {
+    if stop.is_visible and place != ending { stop.shown.has(found.way_out[place].via) }
+  } by {
+    after = found.way_out[place].via
+    prove traffic[place].next.get(after) is some(count)
+      and deserves_an_arrow(place, after, count, found, cutoff)
+  }
+}
+
 spec fn path_from_start(stops: [Stop], found: Routes, place: Place) -> [Int] {
   require keeps_routes(stops, found), place < stops.size, stops[place].is_visible
   decreases found.way_in[place].distance

@@ -1,0 +1,38 @@
+// Shows what the arrows above a cutoff carry, and that more detail never raises the cutoff.
+part of thinning
+
+proof fn carried_by_sorted(rising: [Int], at: Int) {
+  require 0 <= at < rising.size, every count in rising { count > 0 }
+  require every j in 0..rising.size {
+    every i in 0..j { rising[i] <= rising[j] }
+  }
+
+  claim carried_from(rising, rising[at]) >= rising[at..].sum()
+  claim carried_from(rising, rising[at] + 1) <= rising[at + 1..].sum()
+
+  least = rising[at]
+  prove carried_from(rising, least)
+    == carried_from(rising[..at], least) + carried_from(rising[at..], least)
+  prove carried_from(rising[..at], least) >= 0
+  prove carried_from(rising[at..], least) == rising[at..].sum()
+  prove carried_from(rising, least + 1)
+    == carried_from(rising[..at + 1], least + 1) + carried_from(rising[at + 1..], least + 1)
+  prove carried_from(rising[..at + 1], least + 1) == 0
+  prove carried_from(rising[at + 1..], least + 1) <= rising[at + 1..].sum()
+}
+
+proof fn cutoff_never_rises(counts: [Int], less: Int, more: Int, before: Int?, after: Int?) {
+  require less <= more, every count in counts { count > 0 }
+  require is_cutoff(before, counts, less), is_cutoff(after, counts, more)
+  claim if before is some(high) { after is some(low) and low <= high }
+
+  prove counts.sum() >= 0
+  prove counts.sum() * less <= counts.sum() * more
+
+  if before is some(high) {
+    prove carried_from(counts, high + 1) >= 0
+    if after is some(low) and low > high {
+      prove carried_from(counts, low) <= carried_from(counts, high + 1)
+    }
+  }
+}
