@@ -38,6 +38,12 @@ pub fn discover(log: EventLog, detail: Percent, step_count: Int, goal: Place? = 
     stop.visits == log.trails.sum(trail => trail.count_of(place))
   }
 
+  // The sessions that reach a step, which give its repeats and the goal's share, count once each.
+  claim result.sessions.size == log.names.size
+  claim every place, count in result.sessions {
+    count == log.trails.count(trail => trail.has(place))
+  }
+
   // Shown and hidden departures add up to visits.
   claim every place, stop in result.map.stops {
     place == ending or stop.shown.values().sum() + stop.hidden == stop.visits

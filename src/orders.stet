@@ -15,10 +15,33 @@ pub data FirstArrivals {
 pub data Pair { first: Place, second: Place, usual: Int, swapped: Int }
 
 pub fn first_arrivals(trails: [List<Place>], place_count: Size) -> FirstArrivals {
+  // A session counts once for each place that it reaches, however often it comes back.
+  claim result.sessions.size == place_count
+  claim every place in 0..place_count {
+    result.sessions[place] == trails.count(trail => trail.has(place))
+  }
+
   var found = FirstArrivals { sessions: List.filled(place_count, 0), moves: Map() }
   var last_session = List<Int?>.filled(place_count, none)
   for session, trail in trails {
+    invariant found.sessions.size == place_count and last_session.size == place_count
+    invariant every last in last_session { last is not some(earlier) or earlier < session }
+    invariant every place in 0..place_count {
+      found.sessions[place] == trails[..session].count(seen => seen.has(place))
+    }
+
     for at, place in trail {
+      invariant found.sessions.size == place_count and last_session.size == place_count
+      invariant every last in last_session { last is not some(earlier) or earlier <= session }
+      invariant every other in 0..place_count {
+        (last_session[other] == session) == trail[..at].has(other)
+      }
+
+      invariant every other in 0..place_count {
+        found.sessions[other]
+          == trails[..session].count(seen => seen.has(other)) + Int(last_session[other] == session)
+      }
+
       if last_session[place] == session { continue }
       last_session[place] = session
       found.sessions[place] += 1
