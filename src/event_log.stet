@@ -1,6 +1,6 @@
 // Reads a CSV log, with one row for each event, into the trails of its sessions.
 import csv
-import ./sessions { Event, Place, Sessions, first_step }
+import ./sessions { Event, Place, Sessions, Time, first_step }
 import ./times
 
 // The names of the columns to read. Any others are ignored.
@@ -8,7 +8,37 @@ pub data Columns { session: Str = "session", step: Str = "step", time: Str = "ti
 
 // `names` has a name for each place. The steps are numbered in order of their names, so that
 // nothing made from a log depends on the order of its rows.
-pub data EventLog { names: List<Text>, trails: List<List<Place>> }
+pub type EventLog {
+  pub readonly names: List<Text>,
+  pub readonly trails: List<List<Place>>,
+  rows: ProofOnly<List<Row>>,
+  events: ProofOnly<Map<Text, List<Event>>>,  // By session.
+}
+  // No step has two numbers.
+  claim @names.size >= first_step and @names[first_step..].all_distinct(name => name)
+
+  // A session's events are all of the rows that have its id, and no others.
+  claim every row in @rows { @events.has(row.session) }
+  claim every id, events in @events {
+    events.size > 0 and are_events_of(events, rows_of(@rows, id), @names)
+  }
+
+  // Each session has one trail, which is its own events in order of time.
+  claim @trails.size == @events.size
+  claim every at, events in @events.values() { sessions.is_trail_of(@trails[at], events) }
+
+spec data Row { session: Text, step: Text, time: Time }
+
+spec fn rows_of(rows: [Row], id: Str) -> [Row] { rows.filter(row => row.session == id) }
+
+// Each event has its row's time, and the number of the step that its row names.
+spec fn are_events_of(events: [Event], rows: [Row], names: [Text]) -> Bool {
+  events.size == rows.size and every at, event in events {
+    event.time == rows[at].time
+      and event.step >= first_step
+      and names.get(event.step) == rows[at].step
+  }
+}
 
 pub fn EventLog.find_step(self, name: Str) -> Place? {
   first_step + try @names[first_step..].find_where(step => step == name)
@@ -94,7 +124,23 @@ fn find_column(rows: csv.Reader, name: Str) -> Int {
 }
 
 // What the rows so far have held. Until they're all read, steps are numbered as they're met.
-type Findings { sessions: Sessions, steps: Map<Text, Place> = Map(), style: times.Style? = none }
+type Findings {
+  sessions: Sessions,
+  steps: Map<Text, Place> = Map(),
+  style: times.Style? = none,
+  rows: ProofOnly<List<Row>> = proof_only([]),
+}
+  claim every at, place in @steps.values() { place == first_step + at }
+  claim every row in @rows { @sessions.events.has(row.session) }
+  claim every id, events in @sessions.events {
+    events.size > 0 and are_numbered_by(events, rows_of(@rows, id), @steps)
+  }
+
+spec fn are_numbered_by(events: [Event], rows: [Row], steps: Map<Text, Place>) -> Bool {
+  events.size == rows.size and every at, event in events {
+    event.time == rows[at].time and steps.get(rows[at].step) == event.step
+  }
+}
 
 fn Findings.add_row(edit self, session: Str, step_name: Str, time_text: Str) {
   // Rows with no session would all be taken for one shopper's.
@@ -106,20 +152,40 @@ fn Findings.add_row(edit self, session: Str, step_name: Str, time_text: Str) {
 
   unused = first_step + @steps.size
   @sessions.add(session, Event { time, step: @steps.get_or_insert(step_name, unused) })
+  @rows = proof_only(@rows + [Row { session, step: step_name, time }])
 }
 
 fn Findings.into_log(take self) -> EventLog {
+  claim result.rows == old @rows
+
+  (names, places) = number_by_name(@steps)
+  var grouped = take @sessions
+  grouped.renumber(places)
+  EventLog { names, trails: grouped.trails(), rows: @rows, events: proof_only(grouped.events) }
+}
+
+// Returns the name of each place, and the new place for each of the numbers in `steps`.
+fn number_by_name(steps: Map<Text, Place>) -> (List<Text>, List<Place>) {
+  proved require every at, place in steps.values() { place == first_step + at }
+  claim result.0.size >= first_step and result.0[first_step..].all_distinct(name => name)
+  claim every name, met in steps {
+    result.1.get(met) is some(place) and place >= first_step and result.0.get(place) == name
+  }
+
   var names: List<Text> = ["(start)", "(end)"]
-  var renumbered = List.filled_by(first_step + @steps.size, place => Place(place))
-  for step in @steps.entry_list().sorted_by(step => step.key[..]) {
-    renumbered[step.value] = names.size
+  var places = List.filled_by(first_step + steps.size, place => Place(place))
+  by_name = steps.entry_list().sorted_by(step => step.key[..])
+  prove by_name.all_distinct(step => step.key)
+  prove by_name.all_distinct(step => step.value)
+  for done, step in by_name {
+    invariant names.size == first_step + done
+    invariant every at in 0..done {
+      names[first_step + at] == by_name[at].key and places.get(by_name[at].value) == first_step + at
+    }
+
+    places[step.value] = names.size
     names.push(step.key)
   }
 
-  var trails = @sessions.trails()
-  for edit trail in trails {
-    for edit place in trail { place = renumbered[place] }
-  }
-
-  EventLog { names, trails }
+  (names, places)
 }

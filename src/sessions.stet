@@ -29,10 +29,36 @@ spec fn Sessions.events_of(self, session: Str) -> [Event] {
   if @events.get(session) is some(events) { events } else { [] }
 }
 
-// Returns the places that one session went through. Events at the same time keep their order.
+// Gives every event the number that `places` has for its step.
+pub fn Sessions.renumber(edit self, places: [Place]) {
+  claim @events.keys() == (old @events).keys()
+  claim every at, events in @events.values() {
+    is_renumbered(events, (old @events).values()[at], places)
+  }
+
+  for _, edit events in @events { renumber_each(edit events, places) }
+}
+
+fn renumber_each(edit events: [Event], places: [Place]) {
+  claim is_renumbered(events, old events, places)
+
+  for edit event in events { event.step = places[event.step] }
+}
+
+pub spec fn is_renumbered(events: [Event], before: [Event], places: [Place]) -> Bool {
+  events.size == before.size and every at, event in events {
+    event.time == before[at].time and places.get(before[at].step) == event.step
+  }
+}
+
+// Events at the same time keep their order.
+pub spec fn is_trail_of(places: [Place], events: [Event]) -> Bool {
+  places == [start] + events.sorted_by(event => event.time).map(event => event.step) + [ending]
+}
+
+// Returns the places that one session went through.
 fn trail(events: [Event]) -> List<Place> {
-  claim result
-    == [start] + events.sorted_by(event => event.time).map(event => event.step) + [ending]
+  claim is_trail_of(result, events)
 
   var places: List<Place> = [start]
   places.append(events.sorted_by(event => event.time).map(event => event.step))
@@ -43,7 +69,7 @@ fn trail(events: [Event]) -> List<Place> {
 pub fn Sessions.trails(self) -> List<List<Place>> {
   // Each session gives one trail, which is made from its events alone.
   claim result.size == @events.size
-  claim every at, events in @events.values() { result[at] == trail(events) }
+  claim every at, events in @events.values() { is_trail_of(result[at], events) }
 
   @events.map((_, events) => trail(events))
 }
