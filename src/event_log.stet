@@ -1,4 +1,6 @@
 // Reads a CSV log, with one row for each event, into the trails of its sessions.
+part proofs/records
+
 import csv
 import ./sessions { Event, Place, Sessions, Time, first_step }
 import ./times
@@ -27,7 +29,7 @@ pub type EventLog {
   claim @trails.size == @events.size
   claim every at, events in @events.values() { sessions.is_trail_of(@trails[at], events) }
 
-spec data Row { session: Text, step: Text, time: Time }
+data Row { session: Text, step: Text, time_text: Text, time: Time }
 
 spec fn rows_of(rows: [Row], id: Str) -> [Row] { rows.filter(row => row.session == id) }
 
@@ -75,6 +77,13 @@ pub fn BadLog.message(self) -> Text {
 }
 
 pub fn parse(bytes: [u8], columns: Columns = Columns {}) -> EventLog {
+  // No row is skipped, repeated or made up.
+  claim if succeeds {
+    bytes.utf8() is some(text)
+      and result.is_read_from(records_in(text, csv.guess_separator(text)), columns)
+      and has_their_times(result.rows)
+  }
+
   text = bytes.utf8() else fail BadLog { line: first_line_not_utf8(bytes), problem: :not_utf8 }
   parse_text(text, columns) catch csv.ParseError(e) {
     fail BadLog { line: e.line, problem: :not_csv(e.kind) }
@@ -91,29 +100,66 @@ fn first_line_not_utf8(bytes: [u8]) -> Int {
   number
 }
 
+// The columns that hold each part of an event.
+data Positions { session: Int, step: Int, time: Int }
+
 fn parse_text(text: Str, columns: Columns) -> EventLog {
+  spec records = records_in(text, csv.guess_separator(text))
+  claim if succeeds {
+    result.is_read_from(records, columns) and has_their_times(result.rows)
+  }
+
   if text.is_blank() { fail BadLog { line: 1, problem: :no_events } }
   var rows = csv.named_reader(text, csv.guess_separator(text))
-  session_at = find_column(rows, columns.session)
-  step_at = find_column(rows, columns.step)
-  time_at = find_column(rows, columns.time)
+  at = Positions {
+    session: find_column(rows, columns.session),
+    step: find_column(rows, columns.step),
+    time: find_column(rows, columns.time),
+  }
 
+  proof csv.table_splits_at_first_record(
+    rows.names,
+    csv.without_bom(text, true),
+    rows.separator_byte(),
+  )
+  prove records.size > 0 and records[1..] == unread(rows)
+  prove at.are_named(records[0], columns)
+  found = read_rows(edit rows, at)
+  if found.steps.is_empty() { fail BadLog { line: 1, problem: :no_events } }
+  found.into_log()
+}
+
+fn read_rows(edit rows: csv.Reader, at: Positions) -> Findings {
+  proved require not rows.is_exact()
+  claim if succeeds {
+    are_rows_of(result.rows, unread(old rows), at) and has_their_times(result.rows)
+  }
+
+  spec records = unread(rows)
   var found = Findings { sessions: Sessions.new() }
   while rows.next() {
+    invariant not rows.is_exact()
+    invariant found.rows.size <= records.size and unread(rows) == records[found.rows.size..]
+    invariant are_rows_of(found.rows, records[..found.rows.size], at)
+    invariant has_their_times(found.rows)
+
     found.add_row(
-      rows.row[session_at],
-      rows.row[step_at].trim(),
-      rows.row[time_at].trim(),
+      rows.row[at.session],
+      rows.row[at.step].trim(),
+      rows.row[at.time].trim(),
     ) catch problem {
       fail BadLog { line: rows.line, problem }
     }
   }
 
-  if found.steps.is_empty() { fail BadLog { line: 1, problem: :no_events } }
-  found.into_log()
+  found
 }
 
 fn find_column(rows: csv.Reader, name: Str) -> Int {
+  claim if succeeds {
+    0 <= result < rows.names.size and rows.names[result].trim().equals_no_case_ascii(name)
+  }
+
   is_match = rows.names.map(header => header.trim().equals_no_case_ascii(name))
   at = is_match.find(true) else fail BadLog { line: rows.line, problem: :missing_column(name) }
   if is_match[at + 1..].has(true) {
@@ -143,6 +189,11 @@ spec fn are_numbered_by(events: [Event], rows: [Row], steps: Map<Text, Place>) -
 }
 
 fn Findings.add_row(edit self, session: Str, step_name: Str, time_text: Str) {
+  claim if succeeds {
+    times.parse(time_text) is some((_, time))
+      and @rows == old @rows + [Row { session, step: step_name, time_text, time }]
+  }
+
   // Rows with no session would all be taken for one shopper's.
   if session.is_blank() { fail Problem.blank_session }
   if step_name.is_empty() { fail Problem.blank_step }
@@ -152,7 +203,21 @@ fn Findings.add_row(edit self, session: Str, step_name: Str, time_text: Str) {
 
   unused = first_step + @steps.size
   @sessions.add(session, Event { time, step: @steps.get_or_insert(step_name, unused) })
-  @rows = proof_only(@rows + [Row { session, step: step_name, time }])
+  spec row = Row { session, step: step_name, time_text, time }
+  @rows = proof_only(@rows + [row])
+
+  // The steps that were met before keep their numbers, and only this session gains a row.
+  prove every name, place in old @steps { @steps.get(name) == place }
+  prove rows_of(@rows, session) == rows_of(old @rows, session) + [row]
+  prove every id, events in @sessions.events {
+    if id != session { are_numbered_by(events, rows_of(@rows, id), @steps) }
+  } by {
+    prove rows_of(@rows, id) == rows_of(old @rows, id)
+    prove are_numbered_by(events, rows_of(old @rows, id), old @steps)
+  }
+
+  prove are_numbered_by((old @sessions).events_of(session), rows_of(old @rows, session), old @steps)
+  prove are_numbered_by(@sessions.events_of(session), rows_of(@rows, session), @steps)
 }
 
 fn Findings.into_log(take self) -> EventLog {

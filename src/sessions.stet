@@ -25,7 +25,7 @@ pub fn Sessions.add(edit self, session: Str, event: Event) {
   @events.get_or_insert(session, []).push(event)
 }
 
-spec fn Sessions.events_of(self, session: Str) -> [Event] {
+pub spec fn Sessions.events_of(self, session: Str) -> [Event] {
   if @events.get(session) is some(events) { events } else { [] }
 }
 
