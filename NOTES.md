@@ -16,8 +16,9 @@
 
 ## Other rules
 - Session ids are compared exactly. Step names and times lose the spaces around them, and columns' names also ignore case.
-- Cells may be separated by commas, semicolons, tabs or bars. The log has to be UTF-8.
+- Cells may be separated by commas, semicolons, tabs or bars. The log has to be UTF-8. Empty lines are skipped, and no two columns may have the same name, even if they're ignored.
 - Events of one session at the same time keep the order of their rows. Apart from that, the order of the rows doesn't affect the output.
+- Times are compared to nine decimal places, so those that differ only after that are the same time.
 - Two identical rows are two visits.
 - All of a log's times have to be in one style: numbers, times with a zone, or times with none. Times with no zone are compared as written, so a clock change can put them out of order.
 - A log with no events is refused, and so is a `--goal` that isn't one of its steps, or an `--out` that is the log named on the command line.

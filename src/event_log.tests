@@ -1,3 +1,5 @@
+import ./samples { Few, Rows }
+
 // Returns each session as its places' names.
 fn named_trails(text: Str, columns: Columns = Columns {}) -> List<Text> {
   log = parse(text, columns)
@@ -57,4 +59,86 @@ test "a damaged log is read or refused, and never panics" (position: u16, new_by
   index = Int(position) % bytes.size
   if new_byte is some(byte) { bytes[index] = byte } else { bytes.truncate(index) }
   _ = refusal(bytes)
+}
+
+// These look alike, or have characters that mean something in CSV.
+const awkward_ids: List<Text> = ["7", "07", "7 ", "a,b;c", "a\n\"b\"", "A|B\tC"]
+const awkward_steps: List<Text> = ["pay", "Pay", "p,a;y", "(end)", "\"p\"\r\nay", "é|a\tb"]
+
+// In order of time, though not as text.
+const rising_times: [[Str; 6]; 3] = [
+  ["0.9", "9", "9.09", "09.1", "10", "1799312400123456789"],
+  [
+    "1969-12-31T23:59:59.25Z",
+    "1969-12-31T23:59:59.5Z",
+    "2027-01-07T11:00:00+03:00",
+    "2027-01-07T09:00:00Z",
+    "2027-01-06T23:30:00-10:00",
+    "9999-12-31T23:59:59Z",
+  ],
+  [
+    "1900-01-01T00:00:00",
+    "2027-01-07T09:00:00",
+    "2027-01-07 09:00:00.09",
+    "2027-01-07T09:00:00.1",
+    "2027-01-07 10:00:00",
+    "9999-12-31 23:59:59",
+  ],
+]
+
+fn quoted(cell: Str) -> Text { "\"{cell.replace("\"", "\"\"")}\"" }
+
+test "each session's own steps are read back in order, however the log is written" (rows: Rows) {
+  (separator, written_times) = (each(",", ";", "\t", "|"), rising_times[each(0..3)])
+  var text = ["time", "note", "step", "session"].join(separator)
+  for row in rows {
+    cells = [written_times[row.time], "", awkward_steps[row.step], awkward_ids[row.session]]
+    text.add("\n{cells.map(cell => quoted(cell)).join(separator)}")
+  }
+
+  var expected = List<Text>()
+  for session in 0..=5 {
+    var steps = ""
+    for time in 0..=5 {
+      for row in rows {
+        if row.session == session and row.time == time { steps.add("{awkward_steps[row.step]} ") }
+      }
+    }
+
+    if not steps.is_empty() { expected.push("(start) {steps}(end)") }
+  }
+
+  expect named_trails(text).sorted() == expected.sorted()
+}
+
+test "a bad row is refused with its own line, wherever it is" (rows: Rows, position: Few) {
+  // A blank line and a line break inside a cell both count as lines.
+  var lines =
+    rows.map(row => "u{row.session},\"s\n{row.step}\",{row.time}\n{"\n".repeat(row.time)}")
+  at = 1 + position % rows.size
+  bad_row = each(",s,1", "u,,1", "u,s,", "u,s,x", "u,s,2027-01-07T09:00:00Z", "u,s", "u,s,1,", " ")
+  lines.insert(at, "{bad_row}\n")
+  above = lines[..at].join("").count("\n")
+  expect refusal("session,step,time\n{lines.join("")}").starts_with("line {above + 2}: ")
+}
+
+test "no two styles of time may be mixed" {
+  (first, second) = (each(0..3), each(0..3))
+  log = "session,step,time\na,x,{rising_times[first][1]}\nb,x,{rising_times[second][1]}\n"
+  expect (refusal(log) == "accepted") == (first == second)
+}
+
+test "two identical rows are two visits, and a long pause doesn't end a session" {
+  expect named_trails("session,step,time\na,x,1\na,x,1\na,y,9223372036854775807\n")
+    == ["(start) x x y (end)"]
+}
+
+test "times are compared to nine decimal places" {
+  expect named_trails("session,step,time\na,x,1.0000000019\na,y,1.000000001\na,z,1.0000000009\n")
+    == ["(start) z x y (end)"]
+}
+
+test "a header that's written twice is refused, even for a column that's ignored" {
+  expect refusal("session,step,time,note,note\na,x,1,,\n")
+    == "line 1: two columns have the same name"
 }
