@@ -54,6 +54,30 @@ def read_picture(svg):
     return arrows, boxes
 
 
+def check_lines(svg):
+    """Each line runs between the boxes that its title names, and a busier one is never thinner."""
+    elements = list(ElementTree.fromstring(svg).find(SVG + "g"))
+    frames = {
+        "(start)" if name.text == "Start" else name.text: [float(box.get(part)) for part in ("x", "y", "width", "height")]
+        for box, name in zip(elements, elements[1:])
+        if box.tag == SVG + "rect"
+    }
+
+    def touches(point, step):
+        (x, y), (left, top, width, height) = map(float, point.split(",")), frames[step]
+        return abs(min(x - left, left + width - x, y - top, top + height - y)) < 0.21
+
+    weights = []
+    for arrow in (element for element in elements if element.tag == SVG + "g"):
+        source, target, count = re.fullmatch(r"(.*) → (.*): (\d+)", arrow.find(SVG + "title").text).groups()
+        line, head = arrow.find(SVG + "path"), arrow.find(SVG + "polygon")
+        assert touches(re.match(r"M([-\d.,]+)", line.get("d"))[1], source), (source, target)
+        assert target == "(end)" or touches(head.get("points").split()[1], target), (source, target)
+        weights.append((int(count), float(line.get("stroke-width"))))
+    widths = [width for _, width in sorted(weights)]
+    assert widths == sorted(widths)
+
+
 def check(sessions, runs):
     """Each run has its options, and the fewest and most steps that it may show."""
     rows = [f"{n},{step},{time}\n" for n, steps in enumerate(sessions) for time, step in enumerate(steps)]
@@ -67,6 +91,7 @@ def check(sessions, runs):
         svg = subprocess.check_output([os.environ["PROGRAM"], "log.csv", *options.split()])
         arrows, boxes = read_picture(svg)
         assert fewest <= len(boxes) - 1 <= most, (options, len(boxes))
+        check_lines(svg)
 
         shown = Counter()
         for move, count in arrows.items():
