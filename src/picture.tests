@@ -100,7 +100,8 @@ test "each line leaves the box of one step, and points at the box of a step that
     (from, to) = (view.source(arrow), view.target(arrow))
     expect moves.get((from, to)) == arrow.count()
     expect arrow.title == "{from} → {to}: {arrow.count()}"
-    expect arrow.stroke.reaches_its_head()
+    expect arrow.stroke.reaches_its_head() and arrow.stroke.head_color == arrow.stroke.color
+    expect arrow.is_by_its_label()
   }
 }
 
@@ -317,4 +318,23 @@ test "the pairs that have an arrow are listed with their sessions, and the rest 
 
   if not expected.is_empty() { expected.insert(0, "In either order") }
   expect view.words[3..] == expected
+}
+
+fn expect_all_in_sight(view: View) {
+  areas = view.boxes.map(step => step.area) + view.arrows.map(arrow => arrow.label_area)
+  for at, area in areas {
+    expect view.page.holds(area)
+    expect not areas[..at].any(other => other.overlaps(area))
+  }
+}
+
+test "no box or count is off the page, or covers another" (
+  journeys: Journeys,
+  detail: thinning.Percent,
+) {
+  expect_all_in_sight(view_of(Shop(journeys), detail, 40))
+}
+
+test "the page grows to hold a map that's wider than its heading" {
+  expect_all_in_sight(view_of(Shop.of(List.filled_by(12, at => (1, "s{at} s{at}"))), 100, 40))
 }

@@ -5,15 +5,24 @@
 const slack = 0.21
 
 pub data Spot { x: F64, y: F64 }
+pub data Area { low: Spot, high: Spot }
 
 // `texts` has the step's name, and then its notes.
-pub data StepBox { low: Spot, high: Spot, texts: List<Text> = [] }
+pub data StepBox { area: Area, texts: List<Text> = [] }
 
 // `line` has the point at which each piece of the line ends.
-pub data Stroke { line: List<Spot>, head: List<Spot>, thickness: F64, color: Text }
-pub data SeenArrow { title: Text, label: Text, stroke: Stroke }
+pub data Stroke {
+  line: List<Spot>,
+  head: List<Spot>,
+  thickness: F64,
+  color: Text,
+  head_color: Text,
+}
+
+pub data SeenArrow { title: Text, label: Text, label_area: Area, stroke: Stroke }
 
 pub data View {
+  page: Area,                    // In the map's coordinates.
   words: List<Text> = [],        // The lines above and below the map, apart from the key.
   key: Map<Text, Text> = Map(),  // The meaning of each color.
   boxes: List<StepBox> = [],
@@ -22,7 +31,10 @@ pub data View {
 
 pub fn look_at(document: Str) -> View {
   (page, some(map)) = document.cut_text("<g transform=") else panic("the picture has a map")
-  var view = View {}
+  [left, top] =
+    between(map, "(", ")").words().map(word => number(word)) else panic("the map has an offset")
+  high = Spot { x: measure(page, "width") - left, y: measure(page, "height") - top }
+  var view = View { page: Area { low: Spot { x: -left, y: -top }, high } }
   view.read_page(page.lines())
   view.read_map(map.lines())
   view
@@ -48,18 +60,17 @@ fn View.read_map(edit self, lines: [Str]) {
       @arrows.push(SeenArrow {
         title: between(line, "<title>", "<"),
         stroke: stroke_of(lines[at + 1]),
+        label_area: area_of(lines[at + 2]),
         label: between(lines[at + 3], ">", "<"),
       })
 
       at += 4
     } else if line.starts_with("<rect") {
-      low = Spot { x: measure(line, "x"), y: measure(line, "y") }
-      high = Spot { x: low.x + measure(line, "width"), y: low.y + measure(line, "height") }
-      @boxes.push(StepBox { low, high })
+      @boxes.push(StepBox { area: area_of(line) })
     } else {
       spot = Spot { x: measure(line, "x"), y: measure(line, "y") }
-      edit around =
-        @boxes.first_where(each => each.depth(spot) > 0.0) else panic("this is in no box: {line}")
+      edit around = @boxes.first_where(each => each.area.depth(spot) > 0.0)
+        else panic("this is in no box: {line}")
       around.texts.push(between(line, ">", "<"))
     }
 
@@ -75,7 +86,10 @@ pub fn View.source(self, arrow: SeenArrow) -> Text {
 // The name of the step whose box the arrow points into. An ending points at none.
 pub fn View.target(self, arrow: SeenArrow) -> Text {
   target = @box_touching(arrow.stroke.head[1]) else return "(end)"
-  if target.depth(arrow.stroke.head_base()) >= 0.0 { panic("{arrow.title} points out of its box") }
+  if target.area.depth(arrow.stroke.head_base()) >= 0.0 {
+    panic("{arrow.title} points out of its box")
+  }
+
   target.name()
 }
 
@@ -94,16 +108,31 @@ pub fn View.shows(self, name: Str) -> Bool {
 }
 
 fn View.box_touching(self, spot: Spot) -> read StepBox? {
-  @boxes.first_where(each => each.depth(spot).abs() < slack)
+  @boxes.first_where(each => each.area.depth(spot).abs() < slack)
 }
 
 pub fn StepBox.name(self) -> Text {
   if @texts[0] == "Start" { "(start)" } else { @texts[0] }
 }
 
-// How far inside the box this is. It's 0 on the edge, and negative outside.
-fn StepBox.depth(self, spot: Spot) -> F64 {
+// How far inside the area this is. It's 0 on the edge, and negative outside.
+fn Area.depth(self, spot: Spot) -> F64 {
   min(min(spot.x - @low.x, @high.x - spot.x), min(spot.y - @low.y, @high.y - spot.y))
+}
+
+pub fn Area.holds(self, other: Area) -> Bool {
+  @depth(other.low) > 0.0 and @depth(other.high) > 0.0
+}
+
+pub fn Area.overlaps(self, other: Area) -> Bool {
+  min(@high.x, other.high.x) - max(@low.x, other.low.x) > slack
+    and min(@high.y, other.high.y) - max(@low.y, other.low.y) > slack
+}
+
+// The label of an upright arrow is on its line, and that of a loop or an ending is just beside it.
+pub fn SeenArrow.is_by_its_label(self) -> Bool {
+  reach = if @stroke.points_up() or @stroke.points_down() { slack } else { 25.0 }
+  @stroke.line.any(spot => @label_area.depth(spot) > -reach)
 }
 
 pub fn SeenArrow.count(self) -> Int { leading_number(@label) }
@@ -142,7 +171,13 @@ fn stroke_of(element: Str) -> Stroke {
     head: attribute(element, "points").words().map(corner => spot_of(corner)),
     thickness: measure(element, "stroke-width"),
     color: attribute(element, "stroke"),
+    head_color: attribute(between(element, "<polygon", ">"), "fill"),
   }
+}
+
+fn area_of(rect: Str) -> Area {
+  low = Spot { x: measure(rect, "x"), y: measure(rect, "y") }
+  Area { low, high: Spot { x: low.x + measure(rect, "width"), y: low.y + measure(rect, "height") } }
 }
 
 fn spot_of(text: Str) -> Spot {
