@@ -122,8 +122,6 @@ fn parse_text(text: Str, columns: Columns) -> EventLog {
     csv.without_bom(text, true),
     rows.separator_byte(),
   )
-  prove records.size > 0 and records[1..] == unread(rows)
-  prove at.are_named(records[0], columns)
   found = read_rows(edit rows, at)
   if found.steps.is_empty() { fail BadLog { line: 1, problem: :no_events } }
   found.into_log()
@@ -138,10 +136,8 @@ fn read_rows(edit rows: csv.Reader, at: Positions) -> Findings {
   spec records = unread(rows)
   var found = Findings { sessions: Sessions.new() }
   while rows.next() {
-    invariant not rows.is_exact()
     invariant found.rows.size <= records.size and unread(rows) == records[found.rows.size..]
     invariant are_rows_of(found.rows, records[..found.rows.size], at)
-    invariant has_their_times(found.rows)
 
     found.add_row(
       rows.row[at.session],
@@ -240,8 +236,6 @@ fn number_by_name(steps: Map<Text, Place>) -> (List<Text>, List<Place>) {
   var names: List<Text> = ["(start)", "(end)"]
   var places = List.filled_by(first_step + steps.size, place => Place(place))
   by_name = steps.entry_list().sorted_by(step => step.key[..])
-  prove by_name.all_distinct(step => step.key)
-  prove by_name.all_distinct(step => step.value)
   for done, step in by_name {
     invariant names.size == first_step + done
     invariant every at in 0..done {

@@ -24,14 +24,12 @@ pub fn first_arrivals(trails: [List<Place>], place_count: Size) -> FirstArrivals
   var found = FirstArrivals { sessions: List.filled(place_count, 0), moves: Map() }
   var last_session = List<Int?>.filled(place_count, none)
   for session, trail in trails {
-    invariant found.sessions.size == place_count and last_session.size == place_count
-    invariant every last in last_session { last is not some(earlier) or earlier < session }
+    // The counts are right for the sessions that are done.
     invariant every place in 0..place_count {
       found.sessions[place] == trails[..session].count(seen => seen.has(place))
     }
 
     for at, place in trail {
-      invariant found.sessions.size == place_count and last_session.size == place_count
       invariant every last in last_session { last is not some(earlier) or earlier <= session }
       invariant every other in 0..place_count {
         (last_session[other] == session) == trail[..at].has(other)

@@ -91,6 +91,7 @@ pub fn thin(traffic: [Traffic], detail: Percent, step_count: Int, goal: Place? =
     is_on_a_whole_path(stops, found, place)
   }
 
+  // The busiest steps are all visible, and they're the rivals of any step that isn't.
   spec busiest = busiest_steps(traffic, step_count)
   prove every step in busiest { stops[step].is_visible }
   prove every place, stop in stops {
@@ -138,16 +139,12 @@ pub proof fn more_detail_takes_nothing_away(
         cutoff_never_rises(chosen.optional, less, more, coarse.cutoff, fine.cutoff)
         prove every place in 0..traffic.size {
           coarse.stops[place].is_visible == fine.stops[place].is_visible
-        } by {
-          prove chosen.is_visible.get(place) == coarse.stops[place].is_visible
-          prove chosen.is_visible.get(place) == fine.stops[place].is_visible
         }
 
         prove every from, stop in coarse.stops {
           every to, count in stop.shown { fine.stops[from].shown.get(to) == count }
         } by {
           prove traffic[from].next.get(to) == count
-          prove deserves_an_arrow(from, to, count, coarse.routes, coarse.cutoff)
           prove deserves_an_arrow(from, to, count, fine.routes, fine.cutoff)
           prove fine.stops[from].shown.has(to)
         }
@@ -216,12 +213,6 @@ fn busiest_steps(traffic: [Traffic], step_count: Int) -> List<Place> {
   ranked = steps.sorted_by(step => -traffic[step].visits)
   prove every other in first_step..traffic.size { ranked.has(other) } by {
     prove by_name[other - first_step] == other
-    prove by_name.has(other)
-  }
-
-  prove every step in ranked { first_step <= step < traffic.size }
-  prove every j in 0..ranked.size {
-    every i in 0..j { traffic[ranked[i]].visits >= traffic[ranked[j]].visits }
   }
 
   ranked.first_items(step_count)
@@ -242,7 +233,6 @@ fn with_their_routes(steps: [Place], found: Routes) -> List<Bool> {
   var pending: List<Place> = [start, ending]
   pending.extend(steps)
   while pending.pop() is some(place) {
-    invariant is_visible.size == found.way_in.size
     invariant is_visible.get(start) == true or pending.has(start)
     invariant is_visible.get(ending) == true or pending.has(ending)
     invariant every step in steps { is_visible.get(step) == true or pending.has(step) }

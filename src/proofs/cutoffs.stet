@@ -9,16 +9,6 @@ proof fn carried_by_sorted(rising: [Int], at: Int) {
 
   claim carried_from(rising, rising[at]) >= rising[at..].sum()
   claim carried_from(rising, rising[at] + 1) <= rising[at + 1..].sum()
-
-  least = rising[at]
-  prove carried_from(rising, least)
-    == carried_from(rising[..at], least) + carried_from(rising[at..], least)
-  prove carried_from(rising[..at], least) >= 0
-  prove carried_from(rising[at..], least) == rising[at..].sum()
-  prove carried_from(rising, least + 1)
-    == carried_from(rising[..at + 1], least + 1) + carried_from(rising[at + 1..], least + 1)
-  prove carried_from(rising[..at + 1], least + 1) == 0
-  prove carried_from(rising[at + 1..], least + 1) <= rising[at + 1..].sum()
 }
 
 proof fn cutoff_never_rises(counts: [Int], less: Int, more: Int, before: Int?, after: Int?) {
@@ -27,12 +17,4 @@ proof fn cutoff_never_rises(counts: [Int], less: Int, more: Int, before: Int?, a
   claim if before is some(high) { after is some(low) and low <= high }
 
   prove counts.sum() >= 0
-  prove counts.sum() * less <= counts.sum() * more
-
-  if before is some(high) {
-    prove carried_from(counts, high + 1) >= 0
-    if after is some(low) and low > high {
-      prove carried_from(counts, low) <= carried_from(counts, high + 1)
-    }
-  }
 }

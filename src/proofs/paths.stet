@@ -40,22 +40,6 @@ proof fn routes_are_kept(
   }
 
   claim keeps_routes(stops, found)
-
-  prove every place, stop in stops {
-    if stop.is_visible and place != start { stops[found.way_in[place].via].shown.has(place) }
-  } by {
-    before = found.way_in[place].via
-    prove traffic[before].next.get(place) is some(count)
-      and deserves_an_arrow(before, place, count, found, cutoff)
-  }
-
-  prove every place, stop in stops {
-    if stop.is_visible and place != ending { stop.shown.has(found.way_out[place].via) }
-  } by {
-    after = found.way_out[place].via
-    prove traffic[place].next.get(after) is some(count)
-      and deserves_an_arrow(place, after, count, found, cutoff)
-  }
 }
 
 spec fn path_from_start(stops: [Stop], found: Routes, place: Place) -> [Int] {

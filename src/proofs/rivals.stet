@@ -14,10 +14,7 @@ proof fn are_rivals(busiest: [Place], stops: [Stop], step: Int) {
   steps = range_list(first_step, stops.size)
   rivals =
     steps.filter(other => stops[other].is_visible and stops[other].visits >= stops[step].visits)
-  prove every other in busiest { rivals.has(other) } by {
-    prove steps[other - first_step] == other
-    prove steps.has(other)
-  }
+  prove every other in busiest { rivals.has(other) } by { prove steps[other - first_step] == other }
 
   pigeonhole(busiest, other => Int(other), rivals)
 }
