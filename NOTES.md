@@ -5,6 +5,7 @@
 - **What counts as "either order"?** Taken literally, `payment, declined, payment` has both orders, but that's a retry. Here a pair needs sessions that reach A and then B for the first time, and others that reach B and then A. The rarer order has to be at least a tenth of the two, so that one stray session doesn't make a pair.
 - **May a step be hidden?** The brief speaks of "every visible step", so here it may, but only by a limit on the number of steps, and never by the level of detail. That limit is 40 unless `--steps` sets another, since a log of page addresses can have thousands.
 - **Does a long pause end a session?** Not here. A session is whatever shares an id.
+- **Should a step that's named like the start or the end be told apart?** A step called `Start`, `(start)` or `(end)` is counted as a step of its own, but it's shown under that name, so a reader could take it for the real one.
 
 ## Rules that must always hold
 1. Sessions are never mixed: one shopper's step never counts as following another's.

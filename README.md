@@ -41,15 +41,24 @@ The whole log is held in memory: 8.5 million events (360 MB) took 3 seconds and 
 - The **protected** arrows are a visible step's loop, its ending, and its strongest routes from the start and to an ending. A route is as strong as its rarest arrow.
 
 ## What's proved, and what's tested
+The proofs run from the log's text to the map's steps, arrows and counts. They stop before the picture and the tables are written, and they don't say that a run gives a map at all.
+
 Proved, for every run that gives a map:
-- An event joins its own session and no other, and a session's path is made from its own events, sorted by time.
-- A shown arrow's count is exactly the number of times that its move appears inside those paths.
-- Each step's visits are the number of times that it appears in them, and its shown and hidden departures add up to its visits.
+- No row is skipped, repeated or made up, and each is read from the columns that were named.
+- Sessions are never mixed. Each session id gives one path, which has the steps of just the rows with that id, in order of time.
+- A shown arrow's count is exactly the number of times that its move appears inside those paths, and it's never 0. Both of its ends are on the map.
+- Each step's visits are the number of times that it appears in the paths, and its shown and hidden departures add up to its visits. A session counts once among those that reach a step, however often it comes back.
+- The start and the goal are on the map. A step is only hidden if `--steps` others that are at least as busy are shown.
+- Between visible steps, a move is drawn just if it's protected or its count reaches the cutoff. Full detail draws them all.
+- More detail keeps the same steps, and takes no arrow away.
 
 Checked on every run: the search for routes gives every step a way in and a way out, along moves that happened. Given that check, it's proved that every visible step is on a path of shown arrows from the start to an ending, however much is thinned.
 
 Only tested:
-- reading the CSV and its times, and numbering the steps
-- which steps and arrows are chosen, that the routes are the strongest, and that more detail takes nothing away
-- repeats, and pairs in either order
-- the layout, and that the picture and the tables show the proved numbers. test/large.py reads the finished SVG for logs of up to a million events, and checks its counts, sums and paths against a count of its own.
+- guessing the separator, what a time means, which logs are refused, and the line that a refusal names
+- passing on the options, finding the goal by its name, and saving the output
+- that the routes are the strongest, that no more steps are shown than are needed, how ties are broken, and that the cutoff gives the share that `--detail` asks for
+- pairs in either order, and the sums and shares that are made from the proved counts: repeats, the heading's totals and the goal's share
+- the layout, the picture and the tables. The tests read the finished SVG as a viewer would (src/viewer.tests), and compare it with a plain count of made-up shops (src/shops.tests). They check which boxes each line joins, its thickness, its color against the key, the numbers in its words, and that no box or count is clipped or covered by another. test/large.py checks counts, sums, paths and lines for logs of up to a million events.
+
+Nothing checks that text fits its box in a real font, since the viewer chooses the font.
