@@ -22,6 +22,11 @@ printf 'session,step,time\na,cart,1\nb,cart,2\na,pay,3\n' > log.csv
 expect_exit 0 "$PROGRAM" log.csv --out saved
 expect_text saved '2 sessions, 3 events'
 
+cp log.csv before.csv
+expect_exit 2 "$PROGRAM" --out log.csv < log.csv
+expect_text err 'would overwrite the log'
+cmp log.csv before.csv
+
 printf 'b,pay,noon\n' >> log.csv
 expect_exit 1 "$PROGRAM" log.csv
 expect_text err 'line 5'
