@@ -1,6 +1,6 @@
 // These tests run the real main on a simulated machine.
 import server/scenarios {
-  CommandResult, check_all_or_nothing, read_file, run_command, start_command,
+  CommandResult, check_all_or_nothing, read_file, run_command, start_command, write_file,
 }
 import ./samples { Row, Rows }
 
@@ -88,6 +88,31 @@ test "each kind of trouble has its exit code, and leaves the files alone" with s
     expect run_command("log.csv --steps 9223372036854775807") == run_command("log.csv")
     expect run_command("log.csv --out nowhere/map").exit_code == 3
     expect read_file("saved") == "old" and read_file("log.csv") == small_log
+  })
+}
+
+test "a file that the events came from is never replaced, however they arrive" (
+  rows: Rows,
+  later: List<Row>,
+) with scenarios {
+  with_tool(() => {
+    // The file may have more rows than were read, as when the log is still growing.
+    log = samples.csv_of(rows + later)
+    write_file("events.csv", log)
+    command = each("", "- ", "events.csv ") + "--out " + each("events.csv", "./events.csv")
+    expect run_command(command, input: samples.csv_of(rows))
+      == refused(2, "--out would overwrite the log")
+    expect read_file("events.csv") == log
+  })
+}
+
+test "an earlier map is replaced, however the events arrive" (rows: Rows) with scenarios {
+  with_tool(() => {
+    log = samples.csv_of(rows)
+    write_file("events.csv", log)
+    write_file("saved", each("", run_command("log.csv").stdout))
+    expect run_command(each("", "events.csv ") + "--out saved", input: log) == CommandResult {}
+    expect read_file("saved") == run_command("events.csv").stdout
   })
 }
 
