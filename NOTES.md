@@ -22,7 +22,7 @@
 - Times are compared to nine decimal places, so those that differ only after that are the same time.
 - Two identical rows are two visits.
 - All of a log's times have to be in one style: numbers, times with a zone, or times with none. Times with no zone are compared as written, so a clock change can put them out of order.
-- A log with no events is refused, and so is a `--goal` that isn't one of its steps, or an `--out` that is the log named on the command line.
+- A log with no events is refused, and so is a `--goal` that isn't one of its steps, or an `--out` that is the log. Any file that begins with all that was read counts as the log, even a copy. A log that's changed on its way through a pipe isn't recognized.
 - Unprotected arrows with the same count are shown or hidden together. Among equally busy steps, `--steps` takes them in order of their names.
 - A route goes through as few steps outside `--steps` as it can, even if that makes it weaker.
 - An arrow is drawn as going back if it would close a circle of protected ways in and busier arrows.

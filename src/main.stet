@@ -43,13 +43,23 @@ table Trouble | exit_code: u8 {
 
 data Failure { trouble: Trouble, message: Text }
 
+// A pipe doesn't say which file it's fed from, so this also goes by what `out` holds. A log that's
+// still being written has more than was read.
+fn is_the_log(out: Path, log: Path?, input: [u8]) -> Bool {
+  if log is some(path) and io.is_same_file(path, out) { return true }
+  stat = io.stat(out) else return false
+  if stat.kind != :file or input.is_empty() or stat.size < input.size { return false }
+  io.open(out).read_exact(0, input.size) == input
+}
+
 fn read_input(options: Options) -> List<u8> {
   path = options.log?.path()
-  if path is some(input) and options.out is some(out) and io.is_same_file(input, out.path()) {
+  input = io.reader_or_stdin(path).read_all()
+  if options.out is some(out) and is_the_log(out.path(), path, input) {
     fail Failure { trouble: :bad_command, message: "--out would overwrite the log" }
   }
 
-  io.reader_or_stdin(path).read_all()
+  input
 }
 
 fn read_log(options: Options) -> event_log.EventLog {
