@@ -138,7 +138,11 @@ test "times are compared to nine decimal places" {
     == ["(start) z x y (end)"]
 }
 
-test "a header that's written twice is refused, even for a column that's ignored" {
-  expect refusal("session,step,time,note,note\na,x,1,,\n")
-    == "line 1: two columns have the same name"
+test "a column that's ignored may hold several lines of code" {
+  log = "session,step,time,error\na,cart,1,\na,pay,2,\"if (a)\n  b();\n  c();\n  d();\n  e();\n\"\n"
+  expect named_trails(log) == ["(start) cart pay (end)"]
+}
+
+test "columns that are ignored may have the same name, as after a join" {
+  expect named_trails("id,session,step,time,id\n1,a,cart,1,7\n") == ["(start) cart (end)"]
 }
