@@ -146,3 +146,46 @@ test "a column that's ignored may hold several lines of code" {
 test "columns that are ignored may have the same name, as after a join" {
   expect named_trails("id,session,step,time,id\n1,a,cart,1,7\n") == ["(start) cart (end)"]
 }
+
+// Each of these would pass for rows of its own under some separator.
+const stray_cells: List<Text> = [
+  "",
+  "net, gross, tax, fee, total, due",
+  "a;b\nc;d\ne;f\ng;h\n",
+  "a,b\r\nc,d\r\ne,f\r\ng,h\r\n",
+  "a\tb\tc\td\te\tf\tg",
+  "\"a\"|b\nc|d\ne|f\ng|h",
+]
+
+// A column whose name and cells are among the stray ones.
+data OtherColumn { position: Few, name: Few, cell: Few }
+
+// Quotes only the cells that need it, as most programs do.
+fn line_of(cells: [Text], separator: Str) -> Text {
+  cells
+    .map(cell => {
+      is_plain = ["\"", "\n", separator].all(special => not cell.contains(special))
+      if is_plain { copy cell } else { quoted(cell) }
+    })
+    .join(separator)
+}
+
+test "other columns make no difference, whatever they're called or hold" (
+  rows: Rows,
+  others: List<OtherColumn>,
+) {
+  var lines: List<List<Text>> = [["session", "step", "time"]]
+  for row in rows { lines.push(["u{row.session}", "s{row.step}", "{row.time}"]) }
+  for other in others {
+    for at, edit cells in lines {
+      cells.insert(
+        min(other.position, cells.size),
+        stray_cells[if at == 0 { other.name } else { other.cell }],
+      )
+    }
+  }
+
+  separator = each(",", ";", "\t", "|")
+  expect named_trails(lines.map(cells => line_of(cells, separator)).join("\n"))
+    == named_trails(samples.csv_of(rows))
+}
