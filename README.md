@@ -55,7 +55,7 @@ Proved, for every run that gives a map:
 Checked on every run: the search for routes gives every step a way in and a way out, along moves that happened. Given that check, it's proved that every visible step is on a path of shown arrows from the start to an ending, however much is thinned.
 
 Only tested:
-- guessing the separator, what a time means, which logs are refused, and the line that a refusal names
+- finding the separator, what a time means, which logs are refused, and the line that a refusal names
 - passing on the options, finding the goal by its name, and saving the output
 - that the routes are the strongest, that no more steps are shown than are needed, how ties are broken, and that the cutoff gives the share that `--detail` asks for
 - pairs in either order, and the sums and shares that are made from the proved counts: repeats, the heading's totals and the goal's share

@@ -80,7 +80,7 @@ pub fn parse(bytes: [u8], columns: Columns = Columns {}) -> EventLog {
   // No row is skipped, repeated or made up.
   claim if succeeds {
     bytes.utf8() is some(text)
-      and result.is_read_from(records_in(text, csv.guess_separator(text)), columns)
+      and result.is_read_from(records_in(text, find_separator(text, columns)), columns)
       and has_their_times(result.rows)
   }
 
@@ -103,30 +103,49 @@ fn first_line_not_utf8(bytes: [u8]) -> Int {
 // The columns that hold each part of an event.
 data Positions { session: Int, step: Int, time: Int }
 
+const separators: [csv.Separator; 4] = [',', ';', '\t', '|']
+
+// Goes by the header alone, since the cells below it can hold anything. If no separator gives the
+// columns, the one that gives the most cells lets the refusal say which is missing.
+fn find_separator(text: Str, columns: Columns) -> csv.Separator {
+  separators.max_by(separator => {
+    header = first_row(text, separator)
+    found = [columns.session, columns.step, columns.time].count(
+      name => header.any(cell => is_called(cell, name))
+    )
+    (found, header.size)
+  }) else panic("there are separators")
+}
+
+// It has no cells if it isn't CSV with this separator.
+fn first_row(text: Str, separator: csv.Separator) -> List<Text> {
+  var rows = csv.reader(text, separator)
+  _ = rows.next() catch _ { return [] }
+  rows.row
+}
+
+fn is_called(header: Str, name: Str) -> Bool { header.trim().equals_no_case_ascii(name) }
+
 fn parse_text(text: Str, columns: Columns) -> EventLog {
-  spec records = records_in(text, csv.guess_separator(text))
+  spec records = records_in(text, find_separator(text, columns))
   claim if succeeds {
     result.is_read_from(records, columns) and has_their_times(result.rows)
   }
 
-  if text.is_blank() { fail BadLog { line: 1, problem: :no_events } }
-  var rows = csv.named_reader(text, csv.guess_separator(text))
+  var rows = csv.reader(text, find_separator(text, columns))
+  if text.is_blank() or not rows.next() { fail BadLog { line: 1, problem: :no_events } }
   at = Positions {
     session: find_column(rows, columns.session),
     step: find_column(rows, columns.step),
     time: find_column(rows, columns.time),
   }
 
-  proof csv.table_splits_at_first_record(
-    rows.names,
-    csv.without_bom(text, true),
-    rows.separator_byte(),
-  )
   found = read_rows(edit rows, at)
   if found.steps.is_empty() { fail BadLog { line: 1, problem: :no_events } }
   found.into_log()
 }
 
+// `rows` has just read the header.
 fn read_rows(edit rows: csv.Reader, at: Positions) -> Findings {
   proved require not rows.is_exact()
   claim if succeeds {
@@ -134,10 +153,15 @@ fn read_rows(edit rows: csv.Reader, at: Positions) -> Findings {
   }
 
   spec records = unread(rows)
+  column_count = rows.row.size
   var found = Findings { sessions: Sessions.new() }
   while rows.next() {
     invariant found.rows.size <= records.size and unread(rows) == records[found.rows.size..]
     invariant are_rows_of(found.rows, records[..found.rows.size], at)
+
+    if rows.row.size != column_count {
+      fail BadLog { line: rows.line, problem: :not_csv(:wrong_cell_count) }
+    }
 
     found.add_row(
       rows.row[at.session],
@@ -151,12 +175,13 @@ fn read_rows(edit rows: csv.Reader, at: Positions) -> Findings {
   found
 }
 
+// `rows` has just read the header.
 fn find_column(rows: csv.Reader, name: Str) -> Int {
   claim if succeeds {
-    0 <= result < rows.names.size and rows.names[result].trim().equals_no_case_ascii(name)
+    0 <= result < rows.row.size and is_called(rows.row[result], name)
   }
 
-  is_match = rows.names.map(header => header.trim().equals_no_case_ascii(name))
+  is_match = rows.row.map(header => is_called(header, name))
   at = is_match.find(true) else fail BadLog { line: rows.line, problem: :missing_column(name) }
   if is_match[at + 1..].has(true) {
     fail BadLog { line: rows.line, problem: :repeated_column(name) }

@@ -54,6 +54,14 @@ test "a bad log is refused with its line" {
   }
 }
 
+test "a missing or repeated column is named, whatever the separator" {
+  separator = each(",", ";", "\t", "|")
+  expect refusal(["who", "what", "when"].map(cell => quoted(cell)).join(separator))
+    == `line 1: no column is called "session"`
+  expect refusal(["session", "step", "time", "time"].join(separator))
+    == `line 1: more than one column is called "time"`
+}
+
 test "a damaged log is read or refused, and never panics" (position: u16, new_byte: u8?) {
   var bytes = copy "session,step,time\na,\"cart\",1.5\r\nb,pay,2\n".bytes
   index = Int(position) % bytes.size
