@@ -197,3 +197,13 @@ test "other columns make no difference, whatever they're called or hold" (
   expect named_trails(lines.map(cells => line_of(cells, separator)).join("\n"))
     == named_trails(samples.csv_of(rows))
 }
+
+test "a no-break space doesn't split a step in two, or pass for one" {
+  expect parse("session,step,time\na,cart,1\nb,cart\u{a0},1\n").names[first_step..] == ["cart"]
+  expect refusal("session,step,time\na,\u{a0},1\n") == "line 2: the step is blank"
+}
+
+test "an accented letter in a column's name may be in either case" {
+  expect named_trails("session,Étape,time\na,cart,1\n", Columns { step: "étape" })
+    == ["(start) cart (end)"]
+}
