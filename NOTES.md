@@ -16,7 +16,7 @@
 6. A log that can't be understood is refused, with the line at fault. No row is skipped quietly.
 
 ## Other rules
-- Session ids are compared exactly. Step names and times lose the spaces around them, and columns' names also ignore case.
+- Session ids are compared exactly. Step names, `--goal` and times lose the spaces around them, including no-break ones, and columns' names also ignore case.
 - Cells may be separated by commas, semicolons, tabs or bars, and the header decides which. The log has to be UTF-8. Empty lines are skipped, and every row has as many cells as the header. Only columns that are ignored may share a name.
 - Events of one session at the same time keep the order of their rows. Apart from that, the order of the rows doesn't affect the output.
 - Times are compared to nine decimal places, so those that differ only after that are the same time.

@@ -2,6 +2,7 @@
 part proofs/records
 
 import csv
+import unicode
 import ./sessions { Event, Place, Sessions, Time, first_step }
 import ./times
 
@@ -43,7 +44,7 @@ spec fn are_events_of(events: [Event], rows: [Row], names: [Text]) -> Bool {
 }
 
 pub fn EventLog.find_step(self, name: Str) -> Place? {
-  first_step + try @names[first_step..].find_where(step => step == name)
+  first_step + try @names[first_step..].find_where(step => step == unicode.trim(name))
 }
 
 pub data BadLog { line: Int, problem: Problem }
@@ -124,7 +125,7 @@ fn first_row(text: Str, separator: csv.Separator) -> List<Text> {
   rows.row
 }
 
-fn is_called(header: Str, name: Str) -> Bool { header.trim().equals_no_case_ascii(name) }
+fn is_called(header: Str, name: Str) -> Bool { unicode.name_key(header) == unicode.name_key(name) }
 
 fn parse_text(text: Str, columns: Columns) -> EventLog {
   spec records = records_in(text, find_separator(text, columns))
@@ -140,6 +141,12 @@ fn parse_text(text: Str, columns: Columns) -> EventLog {
     time: find_column(rows, columns.time),
   }
 
+  prove records.size > 0 and records[0].size == rows.row.size and records[1..] == unread(rows)
+  prove every column, cell in rows.row { records[0][column] == cell.bytes }
+  prove every column, cell in rows.row { text_in(records[0], column) == cell }
+  prove is_named(records[0], at.session, columns.session)
+  prove is_named(records[0], at.step, columns.step)
+  prove is_named(records[0], at.time, columns.time)
   found = read_rows(edit rows, at)
   if found.steps.is_empty() { fail BadLog { line: 1, problem: :no_events } }
   found.into_log()
@@ -165,8 +172,8 @@ fn read_rows(edit rows: csv.Reader, at: Positions) -> Findings {
 
     found.add_row(
       rows.row[at.session],
-      rows.row[at.step].trim(),
-      rows.row[at.time].trim(),
+      unicode.trim(rows.row[at.step]),
+      unicode.trim(rows.row[at.time]),
     ) catch problem {
       fail BadLog { line: rows.line, problem }
     }
@@ -217,7 +224,7 @@ fn Findings.add_row(edit self, session: Str, step_name: Str, time_text: Str) {
 
   // Rows with no session would all be taken for one shopper's.
   if session.is_blank() { fail Problem.blank_session }
-  if step_name.is_empty() { fail Problem.blank_step }
+  if step_name.is_blank() { fail Problem.blank_step }
   (style, time) = times.parse(time_text) else fail Problem.bad_time(time_text)
   if @style is some(earlier) and earlier != style { fail Problem.mixed_times(earlier, style) }
   @style = style

@@ -207,3 +207,9 @@ test "an accented letter in a column's name may be in either case" {
   expect named_trails("session,Étape,time\na,cart,1\n", Columns { step: "étape" })
     == ["(start) cart (end)"]
 }
+
+test "any kind of space is dropped from around a step, a time, a column's name and the goal" {
+  space = each(" ", "\t", "\u{a0}", "\u{202f}", "\u{3000}")
+  log = parse("session,{space}step,time{space}\na,{space}cart,1{space}\na,cart{space},{space}2\n")
+  expect log.trails == [[0, 2, 2, 1]] and log.find_step(each("cart", "cart{space}")) == 2
+}

@@ -24,8 +24,16 @@ spec fn Positions.are_named(self, header: [List<u8>], columns: Columns) -> Bool 
     and is_named(header, @time, columns.time)
 }
 
+// Only a proof's text can be too large to pass to the Unicode library.
+spec fn text_in(cells: [List<u8>], at: Int) -> Str? {
+  cell = try cells.get(at)
+  if cell.size <= Size.max_items() { cell.utf8() } else { none }
+}
+
 spec fn is_named(header: [List<u8>], at: Int, name: Str) -> Bool {
-  0 <= at < header.size and header[at].trim().equals_no_case_ascii(name)
+  text_in(header, at) is some(cell)
+    and name.size <= Size.max_items()
+    and unicode.name_key(cell) == unicode.name_key(name)
 }
 
 // There's one row for each record, in the same order, and it holds that record's cells.
@@ -35,8 +43,8 @@ spec fn are_rows_of(rows: [Row], records: [List<List<u8>>], at: Positions) -> Bo
 
 spec fn Row.is_read_from(self, cells: [List<u8>], at: Positions) -> Bool {
   (cells.get(at.session) is some(session) and @session.bytes == session)
-    and (cells.get(at.step) is some(step) and @step.bytes == step.trim())
-    and (cells.get(at.time) is some(time) and @time_text.bytes == time.trim())
+    and (text_in(cells, at.step) is some(step) and @step == unicode.trim(step))
+    and (text_in(cells, at.time) is some(time) and @time_text == unicode.trim(time))
 }
 
 spec fn unread(rows: csv.Reader) -> [List<List<u8>>] {
