@@ -51,6 +51,13 @@ test "rare steps are shown if a busy one can't be reached or left without them" 
   expect shown_arrows(map) == [(0, 2), (2, 3), (3, 3), (3, 4), (4, 1)]
 }
 
+test "a rare step isn't shown just because it's a short way from the start to the ending" {
+  log = event_log.parse(Shop.of([(9, "home cart pay pay"), (1, "help")]).csv())
+  map = thin(flows.count(log.trails, log.names.size), 100, 1)
+  expect log.names[first_step..] == ["cart", "help", "home", "pay"]
+  expect map.stops[first_step..].map(stop => stop.is_visible) == [true, false, true, true]
+}
+
 test "the busiest steps, their repeats and their endings are always shown" (
   rows: Rows,
   detail: Percent,
