@@ -105,22 +105,41 @@ fn traffic_in(shop: Shop) -> List<Traffic> {
   flows.count(log.trails, log.names.size)
 }
 
-test "a step that wasn't asked for is shown only to connect another" (
+// Whether the moves that happened lead from one place to another, through only these places.
+fn leads(traffic: [Traffic], from: Int, to: Int, places: [Int]) -> Bool {
+  var reached: List<Int> = [from]
+  while places.first_where(
+    next => not reached.has(next) and reached.any(place => traffic[place].next.has(next))
+  ) is some(next) {
+    reached.push(next)
+  }
+
+  reached.has(to)
+}
+
+test "a step that wasn't asked for is shown only if one that was would be stranded without it" (
   journeys: Journeys,
   step_count: Few,
+  goal_step: Few,
 ) {
-  traffic = traffic_in(Shop(journeys))
-  map = thin(traffic, 100, step_count)
+  log = event_log.parse(Shop(journeys).csv())
+  traffic = flows.count(log.trails, log.names.size)
+  goal = each(none, log.find_step("s{goal_step}"))
+  map = thin(traffic, 100, step_count, goal)
+  var asked: List<Int> = [start, ending], visible: List<Int> = [start, ending]
   for step in first_step..traffic.size {
     rank = traffic[first_step..step].count(other => other.visits >= traffic[step].visits)
       + traffic[step..].count(other => other.visits > traffic[step].visits)
-    var is_needed = rank < step_count
-    for other, stop in map.stops {
-      (before, after) = (map.routes.way_in[other].via, map.routes.way_out[other].via)
-      if stop.is_visible and (before == step or after == step) { is_needed = true }
-    }
+    if rank < step_count or goal == step { asked.push(step) }
+    if map.stops[step].is_visible { visible.push(step) }
+  }
 
-    expect map.stops[step].is_visible == is_needed
+  expect asked.all(step => visible.has(step))
+  for extra in visible.filter(step => not asked.has(step)) {
+    others = visible.filter(step => step != extra)
+    expect not asked.all(
+      step => leads(traffic, start, step, others) and leads(traffic, step, ending, others)
+    )
   }
 }
 
