@@ -24,7 +24,7 @@
 - All of a log's times have to be in one style: numbers, times with a zone, or times with none. Times with no zone are compared as written, so a clock change can put them out of order.
 - A log with no events is refused, and so is a `--goal` that isn't one of its steps, or an `--out` that is the log. Any file that begins with all that was read counts as the log, even a copy. A log that's changed on its way through a pipe isn't recognized.
 - Unprotected arrows with the same count are shown or hidden together. Among equally busy steps, `--steps` takes them in order of their names.
-- A route goes through as few steps outside `--steps` as it can, even if that makes it weaker.
+- A step outside `--steps` is shown only if one that was asked for would be stranded without it. These come from the routes that have the fewest such steps, and where there's a choice, the rarest is dropped first. That needn't give the smallest possible map. The protected routes are the strongest among the visible steps.
 - An arrow is drawn as going back if it would close a circle of protected ways in and busier arrows.
 - The tables list every pair in either order whose steps are both visible. The picture lists those with an arrow on the map, and counts the rest.
 - A session that reaches the goal and goes on counts as having reached it, and as leaving from its last step.

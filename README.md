@@ -57,7 +57,7 @@ Checked on every run: the search for routes gives every step a way in and a way 
 Only tested:
 - finding the separator, what a time means, which logs are refused, and the line that a refusal names
 - passing on the options, finding the goal by its name, and saving the output
-- that the routes are the strongest, that no more steps are shown than are needed, how ties are broken, and that the cutoff gives the share that `--detail` asks for
+- that the routes are the strongest, that each step which wasn't asked for is needed, how ties are broken, and that the cutoff gives the share that `--detail` asks for
 - pairs in either order, and the sums and shares that are made from the proved counts: repeats, the heading's totals and the goal's share
 - the layout, the picture and the tables. The tests read the finished SVG as a viewer would (src/viewer.tests), and compare it with a plain count of made-up shops (src/shops.tests). They check which boxes each line joins, its thickness, its color against the key, the numbers in its words, and that no box or count is clipped or covered by another. test/large.py checks counts, sums, paths and lines for logs of up to a million events.
 

@@ -1,6 +1,7 @@
 // Chooses which steps and arrows to show.
 part proofs/cutoffs, proofs/paths, proofs/rivals
 
+import ./connectors
 import ./flows { Traffic, is_balanced, lists_only_real_moves }
 import ./routes { Routes }
 import ./sessions { Place, ending, first_step, start }
@@ -14,7 +15,7 @@ pub data Stop { is_visible: Bool, visits: Int, shown: Map<Place, Int>, hidden: I
 // `cutoff` is the lowest count at which an arrow is shown without being protected, if there is one.
 pub data Thinned { stops: List<Stop>, routes: Routes, cutoff: Int? }
 
-// Shows the `step_count` busiest steps, the goal, and any others that their routes go through.
+// Shows the `step_count` busiest steps, the goal, and any others that it takes to connect them.
 pub fn thin(traffic: [Traffic], detail: Percent, step_count: Int, goal: Place? = none) -> Thinned {
   claim result.stops.size == traffic.size and traffic.size >= first_step
 
@@ -114,7 +115,10 @@ fn outline(traffic: [Traffic], step_count: Int, goal: Place?) -> Outline {
   var is_wanted = List.filled_by(traffic.size, place => place < first_step)
   for step in wanted { is_wanted[step] = true }
 
-  found = routes.find(traffic, is_wanted)
+  // A step that's added brings its own routes, and so more steps than the wanted ones need. Once
+  // those are dropped, the routes are found again among the rest.
+  is_candidate = with_their_routes(wanted, routes.find(traffic, is_wanted))
+  found = routes.find(traffic, connectors.without_spares(traffic, is_wanted, is_candidate))
   is_visible = with_their_routes(wanted, found)
   optional = optional_counts(traffic, is_visible, found)
   Outline { routes: found, is_visible, optional }

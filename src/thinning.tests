@@ -58,6 +58,14 @@ test "a rare step isn't shown just because it's a short way from the start to th
   expect map.stops[first_step..].map(stop => stop.is_visible) == [true, false, true, true]
 }
 
+test "where either of two steps would connect the others, the busier one is shown" {
+  // The way in to x is through a, and the way out of y is through b, but each serves for both.
+  shop = Shop.of([(1, "a x x x x"), (2, "y y y y b"), (1, "y b x"), (1, "y a")])
+  log = event_log.parse(shop.csv())
+  map = thin(flows.count(log.trails, log.names.size), 100, 2)
+  expect map.stops[first_step..].map(stop => stop.is_visible) == [false, true, true, true]
+}
+
 test "the busiest steps, their repeats and their endings are always shown" (
   rows: Rows,
   detail: Percent,

@@ -117,3 +117,13 @@ check([list(wandering(20_000)) for _ in range(50_000)], [("", 40, 50), ("--steps
 
 # One long session, in which every step is needed.
 check([[f"page {n}" for n in range(5_000)]], [("--steps 1", 5_000, 5_000)])
+
+# A crawler, which visits each page once, and one of 40 indexes after every tenth page. Hundreds of
+# pages are added to connect the indexes, and the map comes apart without any one of them.
+crawl = [step for n in range(20_000) for step in [f"page {n}"] + [f"index {rng.randrange(40)}"] * (n % 10 == 9)]
+check([crawl], [("", 40, 40 + 40 * 2 * 10)])  # Each index needs at most ten pages in, and ten out.
+arrows, boxes = read_picture(subprocess.check_output([os.environ["PROGRAM"], "log.csv", "--detail", "100"]))
+indexes = {f"index {n}" for n in range(40)}
+for page in set(boxes) - indexes - {"(start)"}:
+    others = [move for move in arrows if page not in move]
+    assert not indexes <= reached("(start)", others) & reached("(end)", [(b, a) for a, b in others]), page
