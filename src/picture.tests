@@ -249,6 +249,13 @@ test "the heading names the lowest count that's drawn without being protected" {
   expect view_of(shop, 51, 40).words[2] == "Counts below 6 are hidden, apart from {kept}."
 }
 
+test "the heading doesn't say that repeats are drawn when a retry is hidden" {
+  shop =
+    Shop.of([(20, "cart pay done"), (9, "cart pay declined"), (1, "cart pay declined pay done")])
+  view = view_of(shop, 0, 40)
+  expect not view.moves().has(("declined", "pay")) and not view.words[2].contains("repeats")
+}
+
 test "what the heading says is hidden is just what's hidden" (
   journeys: Journeys,
   detail: thinning.Percent,
