@@ -279,6 +279,31 @@ test "what the heading says is hidden is just what's hidden" (
   }
 }
 
+// Whether these words of the heading tell a reader that the move into `names[at]` is drawn.
+fn promises(words: Str, view: View, names: [Text], at: Int) -> Bool {
+  (from, to) = (names[at - 1], names[at])
+  is_covered = view.shows(from) or not words.contains("each shown step")
+  is_covered
+    and ((words.contains("repeat") and names[..at].has(to))
+      or (words.contains("loop") and to == from)
+      or (words.contains("ending") and to == "(end)"))
+}
+
+test "each kind of move that the heading says is always drawn is drawn" (
+  journeys: Journeys,
+  detail: thinning.Percent,
+  step_count: Few,
+) {
+  shop = Shop(journeys)
+  view = view_of(shop, detail, step_count)
+  drawn = view.moves()
+  for names in shop.sessions {
+    for at in 1..names.size {
+      if promises(view.words[2], view, names, at) { expect drawn.has((names[at - 1], names[at])) }
+    }
+  }
+}
+
 test "each box has its step's visits and repeats, and all that's missing from its arrows" (
   journeys: Journeys,
   detail: thinning.Percent,
