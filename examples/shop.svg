@@ -2,7 +2,7 @@
 <rect width="100%" height="100%" fill="#f7f9fc"/>
 <text x="28.0" y="46.7" text-anchor="start" font-size="22.0" font-weight="700" fill="#1c2838">Checkout paths</text>
 <text x="28.0" y="71.2" text-anchor="start" font-size="12.0" font-weight="400" fill="#5d6b7c">5,000 sessions, 21,318 events, 2,629 reached confirmed (52.6%). Showing 9 of 9 steps and 25,960 of 26,318 moves.</text>
-<text x="28.0" y="89.2" text-anchor="start" font-size="12.0" font-weight="400" fill="#5d6b7c">Counts below 195 are hidden, apart from repeats, endings and each step&#39;s strongest routes.</text>
+<text x="28.0" y="89.2" text-anchor="start" font-size="12.0" font-weight="400" fill="#5d6b7c">Counts below 195 are hidden, apart from each shown step&#39;s loop, ending and strongest routes.</text>
 <path d="M28.0,111.0H45.2" fill="none" stroke="#3f6fa8" stroke-width="3.0"/><polygon points="45.2,106.0 54.0,111.0 45.2,116.0" fill="#3f6fa8"/>
 <text x="60.0" y="115.2" text-anchor="start" font-size="12.0" font-weight="400" fill="#1c2838">Moved on</text>
 <path d="M126.4,111.0H143.6" fill="none" stroke="#8348c2" stroke-width="3.0"/><polygon points="143.6,106.0 152.4,111.0 143.6,116.0" fill="#8348c2"/>

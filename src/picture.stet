@@ -44,7 +44,7 @@ pub fn svg(found: Discovery) -> Text {
 
 fn describe_cutoff(map: Thinned) -> Text {
   if map.stops.all(stop => stop.hidden == 0) { return "Nothing is hidden." }
-  kept = "repeats, endings and each step's strongest routes"
+  kept = "each shown step's loop, ending and strongest routes"
   match map.cutoff {
     none => "Only {kept} are drawn."
     some(1) => "Every move between these steps is drawn."

@@ -77,7 +77,7 @@ test "pairs whose arrows are both hidden are counted, and not listed" {
 test "the heading says what's hidden" {
   log = event_log.parse(small_log)
   expect svg(discovery.discover(log, 100, 40)).contains(">Nothing is hidden.<")
-  expect svg(discovery.discover(log, 0, 40)).contains(">Only repeats, endings and each step")
+  expect svg(discovery.discover(log, 0, 40)).contains(">Only each shown step")
 
   with_rare_step = event_log.parse(small_log + "di,help,{noon}\ne,cart,{noon}\n")
   expect svg(discovery.discover(with_rare_step, 100, 4))
@@ -244,7 +244,7 @@ test "the heading's totals are the shop's" (
 
 test "the heading names the lowest count that's drawn without being protected" {
   shop = Shop.of([(20, "a b c"), (7, "a c"), (6, "b c"), (1, "c")])
-  kept = "repeats, endings and each step's strongest routes"
+  kept = "each shown step's loop, ending and strongest routes"
   expect view_of(shop, 50, 40).words[2] == "Counts below 7 are hidden, apart from {kept}."
   expect view_of(shop, 51, 40).words[2] == "Counts below 6 are hidden, apart from {kept}."
 }

@@ -257,7 +257,7 @@ fn with_their_routes(steps: [Place], found: Routes) -> List<Bool> {
   is_visible
 }
 
-// Routes hold the map together. Repeats and endings are what a reader looks for, and they're drawn
+// Routes hold the map together. Loops and endings are what a reader looks for, and they're drawn
 // beside their step, where they cross nothing.
 fn is_protected(from: Place, to: Place, found: Routes) -> Bool {
   from == to or to == ending or found.use_move(from, to)
