@@ -5,7 +5,13 @@
 - **What counts as "either order"?** Taken literally, `payment, declined, payment` has both orders, but that's a retry. Here a pair needs sessions that reach A and then B for the first time, and others that reach B and then A. The rarer order has to be at least a tenth of the two, so that one stray session doesn't make a pair.
 - **May a step be hidden?** The brief speaks of "every visible step", so here it may, but only by a limit on the number of steps, and never by the level of detail. That limit is 40 unless `--steps` sets another, since a log of page addresses can have thousands.
 - **Does a long pause end a session?** Not here. A session is whatever shares an id.
-- **Should a step that's named like the start or the end be told apart?** A step called `Start`, `(start)` or `(end)` is counted as a step of its own, but it's shown under that name, so a reader could take it for the real one.
+- **Which of two events at the same time came first?** Here it's the one in the higher row. So an export that's newest first, with times in whole seconds, can show `done → pay` with no warning. Times with no zone can be reversed by a clock change too. The alternative is to say on the map how many moves rest on a tie, or to add an option for newest first.
+- **Is `NULL` a session?** Only a blank id is refused. All the rows whose id is `NULL`, `\N` or `(not set)` become one session, which mixes those shoppers. The alternative is to refuse a list of such words.
+- **Is leaving after the goal still leaving?** Here it is. If every buyer goes on from `done` to `receipt`, the heading counts them as having reached the goal, but the map shows them all in red as "left". The alternative is to split each ending by whether the session had reached the goal.
+- **Should the endings of hidden steps be totaled?** They're only in the heading's count of moves. In a log of page addresses with order numbers, the endings on the map came to 26,647 of 50,000 sessions.
+- **May the steps of a pair have others between them?** Not here. If `address, address_ok` and `delivery, delivery_ok` are done in either order, no pair is found, and `delivery_ok → address` is drawn as going back, though nobody returned to a step.
+- **Should `--steps` be a hard limit?** It isn't, since a step can't be stranded. If a shop has fewer than 40 steps, a crawler's pages take the spare places, and each page between them is needed. One crawl of 100,000 pages gave as many boxes. A lower `--steps` avoids that. The alternative is to leave out a step that takes too many others to connect.
+- **Should steps whose names look alike be told apart?** A step called `Start`, `(start)` or `(end)` is counted as a step of its own, but it's shown under that name. In the picture the real start is blue, but in the tables `(start)` and `(end)` can't be told from the real ones. Two spellings of `café`, with the accent as one character or two, are two steps that look the same.
 
 ## Rules that must always hold
 1. Sessions are never mixed: one shopper's step never counts as following another's.

@@ -12,7 +12,7 @@ Build it with `stet build`, which writes tmp/main.
     tmp/main tmp/shop.csv --detail 0 --steps 5 > tmp/outline.svg
     tmp/main --format text < examples/small.csv
 
-The log is CSV with a header, and has a row for each event, in any order. Other columns are ignored. A time is RFC 3339, with or without its zone, or a number such as Unix time.
+The log is CSV with a header, and has a row for each event, in any order, except that a session's events at the same time are taken in the order of their rows. Other columns are ignored. A time is RFC 3339, with or without its zone, or a number such as Unix time.
 
     session,step,time
     ann,cart,2027-01-05T09:00:00Z
@@ -38,7 +38,7 @@ The whole log is held in memory: 8.5 million events (360 MB) took 3 seconds and 
 - **Left** counts the sessions that ended at a step.
 - **Hidden departures** were thinned away. With the arrows that leave the step, they add up to its visits.
 - Purple arrows join two steps that are done in **either order**. The list below the map counts the sessions that first reached one straight from the other, so going back and forth doesn't count.
-- The **protected** arrows are a visible step's loop, its ending, and its strongest routes from the start and to an ending. A route is as strong as its rarest arrow.
+- The **protected** arrows are a visible step's loop, its ending, and its strongest routes through visible steps, from the start and to an ending. A route is as strong as its rarest arrow.
 
 ## What's proved, and what's tested
 The proofs run from the log's text to the map's steps, arrows and counts. They stop before the picture and the tables are written, and they don't say that a run gives a map at all.
@@ -56,7 +56,7 @@ Checked on every run: the search for routes gives every step a way in and a way 
 
 Only tested:
 - finding the separator, what a time means, which logs are refused, and the line that a refusal names
-- passing on the options, finding the goal by its name, and saving the output
+- passing on the options, finding the goal by its name, saving the output, and not saving it over the log
 - that the routes are the strongest, that each step which wasn't asked for is needed, how ties are broken, and that the cutoff gives the share that `--detail` asks for
 - pairs in either order, and the sums and shares that are made from the proved counts: repeats, the heading's totals and the goal's share
 - the layout, the picture and the tables. The tests read the finished SVG as a viewer would (src/viewer.tests), and compare it with a plain count of made-up shops (src/shops.tests). They check which boxes each line joins, its thickness, its color against the key, the numbers in its words, and that no box or count is clipped or covered by another. test/large.py checks counts, sums, paths and lines for logs of up to a million events.
