@@ -141,12 +141,13 @@ fn parse_text(text: Str, columns: Columns) -> EventLog {
     time: find_column(rows, columns.time),
   }
 
+  // The header is the first record, so that has the three names at these positions.
   prove records.size > 0 and records[0].size == rows.row.size and records[1..] == unread(rows)
-  prove every column, cell in rows.row { records[0][column] == cell.bytes }
   prove every column, cell in rows.row { text_in(records[0], column) == cell }
   prove is_named(records[0], at.session, columns.session)
   prove is_named(records[0], at.step, columns.step)
   prove is_named(records[0], at.time, columns.time)
+
   found = read_rows(edit rows, at)
   if found.steps.is_empty() { fail BadLog { line: 1, problem: :no_events } }
   found.into_log()

@@ -149,7 +149,6 @@ pub proof fn more_detail_takes_nothing_away(
           every to, count in stop.shown { fine.stops[from].shown.get(to) == count }
         } by {
           prove traffic[from].next.get(to) == count
-          prove deserves_an_arrow(from, to, count, fine.routes, fine.cutoff)
           prove fine.stops[from].shown.has(to)
         }
       }

@@ -15,6 +15,4 @@ proof fn cutoff_never_rises(counts: [Int], less: Int, more: Int, before: Int?, a
   require less <= more, every count in counts { count > 0 }
   require is_cutoff(before, counts, less), is_cutoff(after, counts, more)
   claim if before is some(high) { after is some(low) and low <= high }
-
-  prove counts.sum() >= 0
 }
