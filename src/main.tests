@@ -10,6 +10,9 @@ fn with_tool(scene: fn()) {
   scenarios.run(main, autostart: false, files: [("log.csv", small_log), ("saved", "old")], scene)
 }
 
+// `rows` has a space between each row and the next.
+fn log_of(rows: Str) -> Text { "session,step,time\n{rows.replace(" ", "\n")}\n" }
+
 fn refused(exit_code: u8, message: Str) -> CommandResult {
   CommandResult { exit_code, stderr: "checkout-paths: {message}\n" }
 }
@@ -63,6 +66,39 @@ test "--goal tells finishing from leaving, and is shown however rare it is" with
     expect run_command("--steps 1 --goal done", input: rare).stdout.contains(">done<")
     expect run_command("log.csv --goal paid")
       == refused(2, `--goal: the log has no step called "paid"`)
+  })
+}
+
+test "a buyer who goes on from the goal has finished, and hasn't left" with scenarios {
+  with_tool(() => {
+    drawn = run_command("--goal done", input: log_of("a,cart,1 a,done,2 a,receipt,3")).stdout
+    expect drawn.contains(">1 finished<") and not drawn.contains(" left<")
+
+    log = log_of(
+      "a,cart,1 a,done,2 a,receipt,3 b,cart,1 b,done,2 b,cart,3 c,cart,1 d,cart,1 d,done,2 e,cart,1"
+    )
+    expect run_command("--format text -d 100 --goal done", input: log) == CommandResult {
+      stdout: """
+        5 sessions, 10 events, 3 reached done (60.0%)
+        Showing 3 of 3 steps and 15 of 15 moves
+
+        Step     Sessions  Repeats  Visits  Shown  Hidden  Finished  Left
+        (start)         5        0       5      5       0         0     0
+        cart            5        1       6      6       0         1     2
+        done            3        0       3      3       0         1     0
+        receipt         1        0       1      1       0         1     0
+
+        From     To       Count
+        (start)  cart         5
+        cart     (end)        3
+        cart     done         3
+        done     (end)        1
+        done     cart         1
+        done     receipt      1
+        receipt  (end)        1
+
+        """,
+    }
   })
 }
 
