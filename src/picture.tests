@@ -84,8 +84,10 @@ test "the heading says what's hidden" {
     .contains(">Every move between these steps is drawn.<")
 }
 
-fn view_of(shop: Shop, detail: thinning.Percent, step_count: Int) -> View {
-  viewer.look_at(svg(discovery.discover(event_log.parse(shop.csv()), detail, step_count)))
+// There's no goal unless the shop has a step of that name.
+fn view_of(shop: Shop, detail: thinning.Percent, step_count: Int, goal: Str = "") -> View {
+  log = event_log.parse(shop.csv())
+  viewer.look_at(svg(discovery.discover(log, detail, step_count, log.find_step(goal))))
 }
 
 test "each line leaves the box of one step, and points at the box of a step that came next" (
@@ -190,6 +192,27 @@ test "the key is true of every arrow" (
     }
 
     expect view.meaning(arrow) == expected
+  }
+}
+
+test "a step's ending has the sessions that reached the goal as finished, and the rest as left" (
+  journeys: Journeys,
+  detail: thinning.Percent,
+  step_count: Few,
+  goal_step: Few,
+) {
+  (shop, goal) = (Shop(journeys), "s{goal_step}")
+  view = view_of(shop, detail, step_count, goal)
+  for step in view.boxes {
+    (finished, left) = shop.endings(step.name(), goal)
+    var expected = List<Text>()
+    if finished > 0 { expected.push("Finished: {finished} finished") }
+    if left > 0 { expected.push("Left: {left} left") }
+
+    drawn = view.arrows.filter(
+      arrow => view.source(arrow) == step.name() and view.target(arrow) == "(end)"
+    )
+    expect drawn.map(arrow => "{view.meaning(arrow)}: {arrow.label}") == expected
   }
 }
 

@@ -15,9 +15,11 @@ test "the tables have the picture's steps and arrows, with the shop's numbers" (
   journeys: Journeys,
   detail: Percent,
   step_count: Few,
+  goal_step: Few,
 ) {
-  shop = Shop(journeys)
-  found = discovery.discover(event_log.parse(shop.csv()), detail, step_count)
+  (shop, goal) = (Shop(journeys), each("", "s{goal_step}"))
+  log = event_log.parse(shop.csv())
+  found = discovery.discover(log, detail, step_count, log.find_step(goal))
   (report, view) = (text(found), viewer.look_at(picture.svg(found)))
   expect "{report.lines()[0]}. {report.lines()[1]}." == view.words[1]
 
@@ -30,7 +32,9 @@ test "the tables have the picture's steps and arrows, with the shop's numbers" (
   expect rows_of(report, "Step") == places.map(place => {
     (sessions, visits) = (shop.reaching(place), shop.visits(place))
     shown = view.arrows.filter(arrow => view.source(arrow) == place).sum(arrow => arrow.count())
+    (finished, left) = shop.endings(place, goal)
     "{place} {sessions} {visits - sessions} {visits} {shown} {visits - shown}"
+      + if shop.reaching(goal) > 0 { " {finished} {left}" } else { "" }
   })
 
   expect rows_of(report, "Either order")

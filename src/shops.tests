@@ -51,6 +51,12 @@ pub fn Shop.reaching(self, step: Str) -> Int {
   @sessions.count(names => names.any(name => name == step))
 }
 
+// Of the sessions whose last step this is, those that reached the goal and those that didn't.
+pub fn Shop.endings(self, step: Str, goal: Str) -> (Int, Int) {
+  ended = Shop { sessions: @sessions.filter(names => names[names.size - 2] == step) }
+  (ended.reaching(goal), ended.sessions.size - ended.reaching(goal))
+}
+
 pub fn Shop.moves(self) -> Map<(Text, Text), Int> {
   var moves = Map<(Text, Text), Int>()
   for names in @sessions {
