@@ -7,7 +7,6 @@
 - **Does a long pause end a session?** Not here. A session is whatever shares an id.
 - **Which of two events at the same time came first?** Here it's the one in the higher row. So an export that's newest first, with times in whole seconds, can show `done → pay` with no warning. Times with no zone can be reversed by a clock change too. The alternative is to say on the map how many moves rest on a tie, or to add an option for newest first.
 - **Is `NULL` a session?** Only a blank id is refused. All the rows whose id is `NULL`, `\N` or `(not set)` become one session, which mixes those shoppers. The alternative is to refuse a list of such words.
-- **Is leaving after the goal still leaving?** Here it is. If every buyer goes on from `done` to `receipt`, the heading counts them as having reached the goal, but the map shows them all in red as "left". The alternative is to split each ending by whether the session had reached the goal.
 - **Should the endings of hidden steps be totaled?** They're only in the heading's count of moves. In a log of page addresses with order numbers, the endings on the map came to 26,647 of 50,000 sessions.
 - **May the steps of a pair have others between them?** Not here. If `address, address_ok` and `delivery, delivery_ok` are done in either order, no pair is found, and `delivery_ok → address` is drawn as going back, though nobody returned to a step.
 - **Should `--steps` be a hard limit?** It isn't, since a step can't be stranded. If a shop has fewer than 40 steps, a crawler's pages take the spare places, and each page between them is needed. One crawl of 100,000 pages gave as many boxes. A lower `--steps` avoids that. The alternative is to leave out a step that takes too many others to connect.
@@ -20,6 +19,7 @@
 4. Each step's shown and hidden departures add up to its visits.
 5. Asking for more detail never takes anything off the map, and full detail hides no arrow between visible steps.
 6. A log that can't be understood is refused, with the line at fault. No row is skipped quietly.
+7. No session that reached the goal is shown as having left.
 
 ## Other rules
 - Session ids are compared exactly. Step names, `--goal` and times lose the spaces around them, including no-break ones, and columns' names also ignore case.
@@ -33,4 +33,4 @@
 - A step outside `--steps` is shown only if one that was asked for would be stranded without it. These come from the routes that have the fewest such steps, and where there's a choice, the rarest is dropped first. That needn't give the smallest possible map. The protected routes are the strongest among the visible steps.
 - An arrow is drawn as going back if it would close a circle of protected ways in and busier arrows.
 - The tables list every pair in either order whose steps are both visible. The picture lists those with an arrow on the map, and counts the rest.
-- A session that reaches the goal and goes on counts as having reached it, and as leaving from its last step.
+- An ending that has both finished sessions and others is drawn as two arrows, with the green one above. It's still one move, so its tooltip, like its row in the table of arrows, gives their sum.

@@ -23,7 +23,7 @@ The log is CSV with a header, and has a row for each event, in any order, except
 |-|-|
 | `-d`, `--detail N` | From 0 to 100, and 90 by default. At 0 only the protected arrows are drawn. Above that, the busiest of the others are added until they carry N% of those others' moves. |
 | `--steps N` | Shows the N busiest steps, 40 by default, and any others that it takes to connect them. |
-| `--goal STEP` | Names the step that completes a checkout. It's always shown, and sessions that end there have finished and not left. |
+| `--goal STEP` | Names the step that completes a checkout. It's always shown, and a session that reaches it at any point has finished. |
 | `--format text` | Gives the same map as tables. |
 | `-o`, `--out FILE` | Saves to a file, whole or not at all. |
 | `--session-column`, `--step-column`, `--time-column` | Give the columns' names, if yours differ. |
@@ -35,7 +35,7 @@ The whole log is held in memory: 8.5 million events (360 MB) took 3 seconds and 
 ## Reading the map
 - An arrow's number is how many times one step came straight after the other in the same session.
 - A step's **repeats** are visits by a session that had been there before. A loop marked **again** counts those that came at once.
-- **Left** counts the sessions that ended at a step.
+- A step's ending counts the sessions that ended there. With `--goal`, those that had reached the goal are **finished**, in green, and only the others have **left**, in red. The table of steps then has a column for each.
 - **Hidden departures** were thinned away. With the arrows that leave the step, they add up to its visits.
 - Purple arrows join two steps that are done in **either order**. The list below the map counts the sessions that first reached one straight from the other, so going back and forth doesn't count.
 - The **protected** arrows are a visible step's loop, its ending, and its strongest routes through visible steps, from the start and to an ending. A route is as strong as its rarest arrow.

@@ -7,6 +7,7 @@ import ./shapes { Font, Ink }
 
 const line_height = 17.0
 const ending_length = 40.0
+const ending_spacing = 22.0  // This leaves room for two labels, or two of the widest arrowheads.
 
 pub data Drawing { width: F64, height: F64, content: Html }
 
@@ -63,13 +64,17 @@ fn titled(found: Discovery, arrow: Arrow, content: Html) -> Html {
   "<g><title>{found.names[arrow.from]} → {found.names[arrow.to]}: {arrow.count}</title>\n{content}</g>\n"
 }
 
-// A step's box, with the two arrows that are drawn beside it.
-data Card { place: Place, name: Text, notes: List<Text>, again: Side?, leaving: Side? }
-data Side { arrow: Arrow, label: Text, ink: Ink }
+// A step's box, with the arrows that are drawn beside it.
+data Card { place: Place, name: Text, notes: List<Text>, again: Side?, endings: List<Side> }
+data Side { count: Int, label: Text, ink: Ink }
+
+fn Side.new(count: Int, word: Str, ink: Ink) -> Side {
+  Side { count, label: "{count.with_commas()} {word}", ink }
+}
 
 fn card_for(found: Discovery, place: Place) -> Card {
   stop = found.map.stops[place]
-  is_goal = found.goal == place
+  ended = found.endings[place]
   repeats = found.repeats(place)
   var visits = counted(stop.visits, if place == start { "session" } else { "visit" })
   if repeats > 0 { visits.add(", {counted(repeats, "repeat")}") }
@@ -80,16 +85,11 @@ fn card_for(found: Discovery, place: Place) -> Card {
     place,
     name: if place == start { "Start" } else { found.names[place] },
     notes,
-    again: stop.shown.get(place).map(count => Side {
-      arrow: Arrow { from: place, to: place, count },
-      label: "{count.with_commas()} again",
-      ink: :again,
-    }),
-    leaving: stop.shown.get(ending).map(count => Side {
-      arrow: Arrow { from: place, to: ending, count },
-      label: "{count.with_commas()} {if is_goal { "finished" } else { "left" }}",
-      ink: if is_goal { :finished } else { :leaving },
-    }),
+    again: stop.shown.get(place).map(count => Side(count, "again", :again)),
+    endings: [
+      Side(ended.finished, "finished", :finished),
+      Side(ended.left, "left", :leaving),
+    ].filter(side => side.count > 0),
   }
 }
 
@@ -101,7 +101,8 @@ fn Card.block(self, parent: Size) -> Block {
     width: max(width + 24.0, 110.0),
     height: 18.0 + line_height * F64(1 + @notes.size),
     left: @again.map(side => shapes.loop_width + shapes.tag_width(side.label)) else 0.0,
-    right: @leaving.map(side => ending_length + shapes.tag_width(side.label)) else 0.0,
+    right: @endings.map(side => ending_length + shapes.tag_width(side.label)).max_by(x => x)
+      else 0.0,
   }
 }
 
@@ -110,21 +111,18 @@ fn Card.draw(self, found: Discovery, frame: Frame, scale: Scale) -> Html {
   var parts = List<Html>()
   if @again is some(side) {
     edge = Point { x: x - frame.width / 2.0, y }
-    line = shapes.loop_arrow(edge, scale.thickness(side.arrow.count), side.ink)
+    line = shapes.loop_arrow(edge, scale.thickness(side.count), side.ink)
     label_x = edge.x - shapes.loop_width - shapes.tag_width(side.label) / 2.0
+    label = shapes.tag(side.label, Point { x: label_x, y }, side.ink)
     parts.push(
-      titled(found, side.arrow, "{line}{shapes.tag(side.label, Point { x: label_x, y }, side.ink)}")
+      titled(found, Arrow { from: @place, to: @place, count: side.count }, "{line}{label}")
     )
   }
 
-  if @leaving is some(side) {
-    edge = Point { x: x + frame.width / 2.0, y }
-    line =
-      shapes.rightward_arrow(edge, ending_length - 2.0, scale.thickness(side.arrow.count), side.ink)
-    label_x = edge.x + ending_length + shapes.tag_width(side.label) / 2.0
-    parts.push(
-      titled(found, side.arrow, "{line}{shapes.tag(side.label, Point { x: label_x, y }, side.ink)}")
-    )
+  // An ending is one move, with one title, even if it's drawn in two colors.
+  if found.map.stops[@place].shown.get(ending) is some(count) {
+    lines = draw_endings(@endings, Point { x: x + frame.width / 2.0, y }, scale)
+    parts.push(titled(found, Arrow { from: @place, to: ending, count }, lines))
   }
 
   ink: Ink = if @place == start {
@@ -142,6 +140,22 @@ fn Card.draw(self, found: Discovery, frame: Frame, scale: Scale) -> Html {
     parts.push(
       shapes.centered_text(note, Point { x, y: name_y + line_height * F64(at + 1) }, :note, :muted)
     )
+  }
+
+  Html.join(parts)
+}
+
+// `edge` is the middle of the box's right edge.
+fn draw_endings(sides: [Side], edge: Point, scale: Scale) -> Html {
+  var parts = List<Html>()
+  for at, side in sides {
+    y = edge.y + ending_spacing * (F64(at) - F64(sides.size - 1) / 2.0)
+    thickness = scale.thickness(side.count)
+    parts.push(
+      shapes.rightward_arrow(Point { ..edge, y }, ending_length - 2.0, thickness, side.ink)
+    )
+    label_x = edge.x + ending_length + shapes.tag_width(side.label) / 2.0
+    parts.push(shapes.tag(side.label, Point { x: label_x, y }, side.ink))
   }
 
   Html.join(parts)

@@ -1,4 +1,5 @@
 // Gathers all that's found in a log, for the report and the picture.
+import ./endings { Endings, ends_at, reaches }
 import ./event_log { EventLog }
 import ./flows
 import ./orders { Pair }
@@ -8,9 +9,10 @@ import ./thinning { Percent, Thinned }
 pub data Discovery {
   names: List<Text>,
   map: Thinned,
-  sessions: List<Int>,  // For each place, the sessions that reach it.
-  pairs: List<Pair>,    // The pairs of visible steps that happen in either order.
-  goal: Place?,         // The step that completes a checkout.
+  sessions: List<Int>,     // For each place, the sessions that reach it.
+  endings: List<Endings>,  // For each place, the sessions that end there.
+  pairs: List<Pair>,       // The pairs of visible steps that happen in either order.
+  goal: Place?,            // The step that completes a checkout.
 }
 
 pub data Arrow { from: Place, to: Place, count: Int }
@@ -42,6 +44,13 @@ pub fn discover(log: EventLog, detail: Percent, step_count: Int, goal: Place? = 
   claim result.sessions.size == log.names.size
   claim every place, count in result.sessions {
     count == log.trails.count(trail => trail.has(place))
+  }
+
+  // A session that reached the goal has finished, wherever it ends, and only the others have left.
+  claim result.endings.size == log.names.size
+  claim every place, here in result.endings {
+    here.finished == log.trails.count(trail => ends_at(trail, place) and reaches(trail, goal))
+      and here.left == log.trails.count(trail => ends_at(trail, place) and not reaches(trail, goal))
   }
 
   // Shown and hidden departures add up to visits.
@@ -81,7 +90,8 @@ pub fn discover(log: EventLog, detail: Percent, step_count: Int, goal: Place? = 
   arrivals = orders.first_arrivals(log.trails, log.names.size)
   pairs = arrivals.pairs()
     .filter(pair => map.stops[pair.first].is_visible and map.stops[pair.second].is_visible)
-  Discovery { names: log.names, map, sessions: arrivals.sessions, pairs, goal }
+  ended = endings.count(log.trails, log.names.size, goal)
+  Discovery { names: log.names, map, sessions: arrivals.sessions, endings: ended, pairs, goal }
 }
 
 // The visible steps, busiest first.

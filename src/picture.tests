@@ -94,14 +94,16 @@ test "each line leaves the box of one step, and points at the box of a step that
   journeys: Journeys,
   detail: thinning.Percent,
   step_count: Few,
+  goal_step: Few,
 ) {
   shop = Shop(journeys)
-  view = view_of(shop, detail, step_count)
-  moves = shop.moves()
+  view = view_of(shop, detail, step_count, each("", "s{goal_step}"))
+  (moves, drawn) = (shop.moves(), view.moves())
   for arrow in view.arrows {
     (from, to) = (view.source(arrow), view.target(arrow))
-    expect moves.get((from, to)) == arrow.count()
-    expect arrow.title == "{from} → {to}: {arrow.count()}"
+    expect moves.get((from, to)) == drawn[(from, to)]
+    expect to == "(end)" or arrow.count() == drawn[(from, to)]
+    expect arrow.title == "{from} → {to}: {drawn[(from, to)]}"
     expect arrow.stroke.reaches_its_head() and arrow.stroke.head_color == arrow.stroke.color
     expect arrow.is_by_its_label()
   }
@@ -133,8 +135,9 @@ test "following the lines leads from the start to every box, and from every box 
 test "a busier arrow is never thinner, and one that's twice as busy is thicker" (
   journeys: Journeys,
   detail: thinning.Percent,
+  goal_step: Few,
 ) {
-  arrows = view_of(Shop(journeys), detail, 40).arrows
+  arrows = view_of(Shop(journeys), detail, 40, each("", "s{goal_step}")).arrows
   for arrow in arrows {
     expect arrow.stroke.thickness >= 0.5
     for other in arrows {
@@ -182,7 +185,7 @@ test "the key is true of every arrow" (
   for arrow in view.arrows {
     (from, to) = (view.source(arrow), view.target(arrow))
     expected = if to == "(end)" {
-      if from == "s{goal_step}" { "Finished" } else { "Left" }
+      if arrow.label.ends_with("finished") { "Finished" } else { "Left" }
     } else if shop.has_either_order(from, to) {
       "Either order"
     } else if from == to or arrow.stroke.points_up() {
@@ -386,8 +389,9 @@ fn expect_all_in_sight(view: View) {
 test "no box or count is off the page, or covers another" (
   journeys: Journeys,
   detail: thinning.Percent,
+  goal_step: Few,
 ) {
-  expect_all_in_sight(view_of(Shop(journeys), detail, 40))
+  expect_all_in_sight(view_of(Shop(journeys), detail, 40, each("", "s{goal_step}")))
 }
 
 test "the page grows to hold a map that's wider than its heading" {

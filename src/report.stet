@@ -16,21 +16,25 @@ pub fn text(found: Discovery) -> Text {
 
 fn step_table(found: Discovery) -> Text {
   var rows: List<List<Text>> = [["Step", "Sessions", "Repeats", "Visits", "Shown", "Hidden"]]
+  if found.goal is not none { rows[0].append(["Finished", "Left"]) }
   var places = found.steps()
   places.insert(0, start)
   for place in places {
     stop = found.map.stops[place]
-    rows.push([
+    var row: List<Text> = [
       found.names[place],
       "{found.sessions[place]}",
       "{found.repeats(place)}",
       "{stop.visits}",
       "{stop.shown.values().sum()}",
       "{stop.hidden}",
-    ])
+    ]
+    ended = found.endings[place]
+    if found.goal is not none { row.append(["{ended.finished}", "{ended.left}"]) }
+    rows.push(row)
   }
 
-  unicode.format_table(rows, [:left, :right, :right, :right, :right, :right])
+  unicode.format_table(rows, [:left, :right, :right, :right, :right, :right, :right, :right])
 }
 
 fn arrow_table(found: Discovery) -> Text {

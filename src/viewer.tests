@@ -57,14 +57,18 @@ fn View.read_map(edit self, lines: [Str]) {
   while lines[at] != "</g>" {
     line = lines[at]
     if line.starts_with("<g><title>") {
-      @arrows.push(SeenArrow {
-        title: between(line, "<title>", "<"),
-        stroke: stroke_of(lines[at + 1]),
-        label_area: area_of(lines[at + 2]),
-        label: between(lines[at + 3], ">", "<"),
-      })
+      // An ending can have two arrows under its title.
+      at += 1
+      while lines[at] != "</g>" {
+        @arrows.push(SeenArrow {
+          title: between(line, "<title>", "<"),
+          stroke: stroke_of(lines[at]),
+          label_area: area_of(lines[at + 1]),
+          label: between(lines[at + 2], ">", "<"),
+        })
 
-      at += 4
+        at += 3
+      }
     } else if line.starts_with("<rect") {
       @boxes.push(StepBox { area: area_of(line) })
     } else {
@@ -98,9 +102,14 @@ pub fn View.meaning(self, arrow: SeenArrow) -> Text {
   @key.get(arrow.stroke.color) else panic("the key doesn't have the color of {arrow.title}")
 }
 
-// The count on the arrow between each two steps.
+// The count on the arrow between each two steps, with the parts of an ending added up.
 pub fn View.moves(self) -> Map<(Text, Text), Int> {
-  Map.of(@arrows, arrow => ((@source(arrow), @target(arrow)), arrow.count()))
+  var moves = Map<(Text, Text), Int>()
+  for arrow in @arrows {
+    moves.get_or_insert((@source(arrow), @target(arrow)), 0) += arrow.count()
+  }
+
+  moves
 }
 
 pub fn View.shows(self, name: Str) -> Bool {
