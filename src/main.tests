@@ -102,6 +102,59 @@ test "a buyer who goes on from the goal has finished, and hasn't left" with scen
   })
 }
 
+test "events at the same time are taken from the bottom up, only if the log is newest first"
+    with scenarios {
+  with_tool(() => {
+    // No session's time rises here, though the log's does.
+    newest_first = "a,done,3 a,pay,3 b,pay,7 a,cart,1 b,cart,7"
+    rising_and_falling = "a,pay,3 a,done,3 a,cart,1 b,cart,7 b,pay,8"
+    log = log_of(each(newest_first, rising_and_falling))
+    expect run_command("--format text -d 100", input: log) == CommandResult {
+      stdout: """
+        2 sessions, 5 events
+        Showing 3 of 3 steps and 7 of 7 moves
+
+        Step     Sessions  Repeats  Visits  Shown  Hidden
+        (start)         2        0       2      2       0
+        cart            2        0       2      2       0
+        pay             2        0       2      2       0
+        done            1        0       1      1       0
+
+        From     To     Count
+        (start)  cart       2
+        cart     pay        2
+        done     (end)      1
+        pay      (end)      1
+        pay      done       1
+
+        """,
+    }
+  })
+}
+
+test "a log whose time only falls between sessions isn't newest first" with scenarios {
+  with_tool(() => {
+    log = log_of("a,cart,9 a,pay,9 b,cart,4 b,pay,4")
+    expect run_command("--format text -d 100", input: log) == CommandResult {
+      stdout: """
+        2 sessions, 4 events
+        Showing 2 of 2 steps and 6 of 6 moves
+
+        Step     Sessions  Repeats  Visits  Shown  Hidden
+        (start)         2        0       2      2       0
+        cart            2        0       2      2       0
+        pay             2        0       2      2       0
+
+        From     To     Count
+        (start)  cart       2
+        cart     pay        2
+        pay      (end)      2
+
+        """,
+    }
+  })
+}
+
 test "--out saves what would be printed" with scenarios {
   with_tool(() => {
     expect run_command("log.csv --out saved") == CommandResult {}
