@@ -96,7 +96,8 @@ const rising_times: [[Str; 6]; 3] = [
 
 fn quoted(cell: Str) -> Text { "\"{cell.replace("\"", "\"\"")}\"" }
 
-test "each session's own steps are read back in order, however the log is written" (rows: Rows) {
+test "each session's own steps are read back in order, however the log is written" (drawn: Rows) {
+  rows = samples.in_some_order(drawn)
   (separator, written_times) = (each(",", ";", "\t", "|"), rising_times[each(0..3)])
   var text = ["time", "note", "step", "session"].join(separator)
   for row in rows {
@@ -105,10 +106,11 @@ test "each session's own steps are read back in order, however the log is writte
   }
 
   var expected = List<Text>()
+  upright = samples.right_way_up(rows)
   for session in 0..=5 {
     var steps = ""
     for time in 0..=5 {
-      for row in rows {
+      for row in upright {
         if row.session == session and row.time == time { steps.add("{awkward_steps[row.step]} ") }
       }
     }

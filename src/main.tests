@@ -224,8 +224,10 @@ fn step_after(rows: [Row], at: Int) -> Text {
   if next is some(best) { "s{rows[best].step}" } else { "(end)" }
 }
 
-test "at full detail, the printed arrows match a plain count of the rows" (rows: Rows)
+test "at full detail, the printed arrows match a plain count of the rows" (drawn: Rows)
     with scenarios {
+  written = samples.in_some_order(drawn)
+  rows = samples.right_way_up(written)
   var counts = Map<Text, Int>()
   for at, row in rows {
     counts.increment("s{row.step} {step_after(rows, at)}")
@@ -235,7 +237,7 @@ test "at full detail, the printed arrows match a plain count of the rows" (rows:
   }
 
   with_tool(() => {
-    printed = run_command("--format text --detail 100", input: samples.csv_of(rows)).stdout
+    printed = run_command("--format text --detail 100", input: samples.csv_of(written)).stdout
     arrows =
       printed.split_text("\n\n").list()[2].lines()[1..].map(line => line.words().list().join(" "))
     expect arrows.sorted() == counts.map((move, count) => "{move} {count}").sorted()

@@ -1,6 +1,6 @@
 import ./event_log
 import ./picture
-import ./samples { Few }
+import ./samples { Few, Row, Rows }
 import ./shops { Journeys, Shop }
 import ./thinning { Percent }
 import ./viewer
@@ -39,6 +39,26 @@ test "the tables have the picture's steps and arrows, with the shop's numbers" (
 
   expect rows_of(report, "Either order")
     == shop.pairs(steps).map(((a, b)) => "{a} {b} {shop.in_order(a, b)} {shop.in_order(b, a)}")
+}
+
+test "turning an oldest-first log upside down changes neither the tables nor the picture" (
+  rows: Rows,
+  detail: Percent,
+  step_count: Few,
+  goal_step: Few,
+) {
+  // Some session has to have two different times.
+  both_times = [Row { ..rows[0], time: 0 }, Row { ..rows[0], time: 1 }]
+  is_by_session = each(false, true)
+  oldest_first =
+    (rows + both_times).sorted_by(row => (if is_by_session { row.session } else { 0 }, row.time))
+  maps = [oldest_first, oldest_first.reversed()].map(written => {
+    log = samples.log_of(written)
+    found = discovery.discover(log, detail, step_count, log.find_step("s{goal_step}"))
+    text(found) + picture.svg(found)
+  })
+
+  expect maps[0] == maps[1]
 }
 
 test "a step's name can't add a line or a terminal's command" {

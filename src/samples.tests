@@ -10,3 +10,25 @@ pub fn csv_of(rows: [Row]) -> Text {
 }
 
 pub fn log_of(rows: [Row]) -> EventLog { event_log.parse(csv_of(rows)) }
+
+// The rows as they are, oldest first or newest first. Few generated logs are sorted by chance.
+pub fn in_some_order(rows: [Row]) -> List<Row> {
+  direction = each(0, 1, -1)
+  rows.sorted_by(row => direction * row.time)
+}
+
+// Compares every two rows of a session.
+fn is_newest_first(rows: [Row]) -> Bool {
+  var rises = false, falls = false
+  for at, row in rows {
+    rises = rises or rows[..at].any(above => above.session == row.session and above.time < row.time)
+    falls = falls or rows[..at].any(above => above.session == row.session and above.time > row.time)
+  }
+
+  falls and not rises
+}
+
+// The rows in an order in which, of two events at the same time, the higher came first.
+pub fn right_way_up(rows: [Row]) -> List<Row> {
+  if is_newest_first(rows) { rows.reversed() } else { copy rows }
+}
