@@ -5,7 +5,6 @@
 - **What counts as "either order"?** Taken literally, `payment, declined, payment` has both orders, but that's a retry. Here a pair needs sessions that reach A and then B for the first time, and others that reach B and then A. The rarer order has to be at least a tenth of the two, so that one stray session doesn't make a pair.
 - **May a step be hidden?** The brief speaks of "every visible step", so here it may, but only by a limit on the number of steps, and never by the level of detail. That limit is 40 unless `--steps` sets another, since a log of page addresses can have thousands.
 - **Does a long pause end a session?** Not here. A session is whatever shares an id.
-- **Which of two events at the same time came first?** Here it's the one in the higher row. So an export that's newest first, with times in whole seconds, can show `done → pay` with no warning. Times with no zone can be reversed by a clock change too. The alternative is to say on the map how many moves rest on a tie, or to add an option for newest first.
 - **Is `NULL` a session?** Only a blank id is refused. All the rows whose id is `NULL`, `\N` or `(not set)` become one session, which mixes those shoppers. The alternative is to refuse a list of such words.
 - **Should the endings of hidden steps be totaled?** They're only in the heading's count of moves. In a log of page addresses with order numbers, the endings on the map came to 26,647 of 50,000 sessions.
 - **May the steps of a pair have others between them?** Not here. If `address, address_ok` and `delivery, delivery_ok` are done in either order, no pair is found, and `delivery_ok → address` is drawn as going back, though nobody returned to a step.
@@ -20,11 +19,12 @@
 5. Asking for more detail never takes anything off the map, and full detail hides no arrow between visible steps.
 6. A log that can't be understood is refused, with the line at fault. No row is skipped quietly.
 7. No session that reached the goal is shown as having left.
+8. Turning an oldest-first log's rows upside down gives the same map, so long as some session has two different times.
 
 ## Other rules
 - Session ids are compared exactly. Step names, `--goal` and times lose the spaces around them, including no-break ones, and columns' names also ignore case.
 - Cells may be separated by commas, semicolons, tabs or bars, and the header decides which. The log has to be UTF-8. Empty lines are skipped, and every row has as many cells as the header. Only columns that are ignored may share a name.
-- Events of one session at the same time keep the order of their rows. Apart from that, the order of the rows doesn't affect the output.
+- The order of the rows only affects the output through events of one session at the same time. If no session has two different times, the log doesn't count as newest first, however it was exported.
 - Times are compared to nine decimal places, so those that differ only after that are the same time.
 - Two identical rows are two visits.
 - All of a log's times have to be in one style: numbers, times with a zone, or times with none. Times with no zone are compared as written, so a clock change can put them out of order.

@@ -12,12 +12,14 @@ Build it with `stet build`, which writes tmp/main.
     tmp/main tmp/shop.csv --detail 0 --steps 5 > tmp/outline.svg
     tmp/main --format text < examples/small.csv
 
-The log is CSV with a header, and has a row for each event, in any order, except that a session's events at the same time are taken in the order of their rows. Other columns are ignored. A time is RFC 3339, with or without its zone, or a number such as Unix time.
+The log is CSV with a header, and has a row for each event, in any order. Other columns are ignored. A time is RFC 3339, with or without its zone, or a number such as Unix time.
 
     session,step,time
     ann,cart,2027-01-05T09:00:00Z
     bo,cart,2027-01-05T09:00:20Z
     ann,address,2027-01-05T09:01:00Z
+
+A session's events at the same time are taken in the order of their rows, or from the bottom row up if the log is newest first. It's newest first if no session's time ever rises from one of its rows to its next, and at least one session's time falls.
 
 | Option | What it does |
 |-|-|

@@ -28,7 +28,9 @@ pub type EventLog {
 
   // Each session has one trail, which is its own events in order of time.
   claim @trails.size == @events.size
-  claim every at, events in @events.values() { sessions.is_trail_of(@trails[at], events) }
+  claim every at, events in @events.values() {
+    sessions.is_trail_of(@trails[at], events, sessions.are_newest_first(@events.values()))
+  }
 
 data Row { session: Text, step: Text, time_text: Text, time: Time }
 

@@ -144,7 +144,7 @@ test "two identical rows are two visits, and a long pause doesn't end a session"
 }
 
 test "times are compared to nine decimal places" {
-  expect named_trails("session,step,time\na,x,1.0000000019\na,y,1.000000001\na,z,1.0000000009\n")
+  expect named_trails("session,step,time\na,x,1.0000000019\na,z,1.0000000009\na,y,1.000000001\n")
     == ["(start) z x y (end)"]
 }
 

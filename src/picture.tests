@@ -60,7 +60,10 @@ test "the order of the sessions in the log makes no difference" (
   detail: thinning.Percent,
   step_count: Few,
 ) {
-  regrouped = rows.sorted_by(row => (-row.time, -row.session))
+  regrouped = each(
+    rows.sorted_by(row => -row.session),
+    samples.right_way_up(rows).sorted_by(row => (row.time, -row.session)),
+  )
   expect svg(discovery.discover(samples.log_of(regrouped), detail, step_count))
     == svg(discovery.discover(samples.log_of(rows), detail, step_count))
 }

@@ -51,17 +51,51 @@ pub spec fn is_renumbered(events: [Event], before: [Event], places: [Place]) -> 
   }
 }
 
-// Events at the same time keep their order.
-pub spec fn is_trail_of(places: [Place], events: [Event]) -> Bool {
-  places == [start] + events.sorted_by(event => event.time).map(event => event.step) + [ending]
+// No session's time ever rises from one event to its next, and some session's time falls.
+pub spec fn are_newest_first(sessions: [List<Event>]) -> Bool {
+  (every events in sessions { not rises(events) }) and any events in sessions { falls(events) }
+}
+
+spec fn rises(events: [Event]) -> Bool {
+  any at in 1..events.size { events[at - 1].time < events[at].time }
+}
+
+spec fn falls(events: [Event]) -> Bool {
+  any at in 1..events.size { events[at - 1].time > events[at].time }
+}
+
+fn Sessions.is_newest_first(self) -> Bool {
+  claim result == are_newest_first(@events.values())
+
+  var has_fallen = false
+  for _, events in @events {
+    for at in 1..events.size {
+      if events[at - 1].time < events[at].time { return false }
+      if events[at - 1].time > events[at].time { has_fallen = true }
+    }
+  }
+
+  has_fallen
+}
+
+// Events at the same time keep their order, or in a log that's newest first, its reverse.
+pub spec fn is_trail_of(places: [Place], events: [Event], is_newest_first: Bool) -> Bool {
+  upright = if is_newest_first { events.reversed() } else { events }
+  places == [start] + upright.sorted_by(event => event.time).map(event => event.step) + [ending]
 }
 
 // Returns the places that one session went through.
-fn trail(events: [Event]) -> List<Place> {
-  claim is_trail_of(result, events)
+fn trail(events: [Event], is_newest_first: Bool) -> List<Place> {
+  claim is_trail_of(result, events, is_newest_first)
+
+  in_order = if is_newest_first {
+    events.reversed().sorted_by(event => event.time)
+  } else {
+    events.sorted_by(event => event.time)
+  }
 
   var places: List<Place> = [start]
-  places.append(events.sorted_by(event => event.time).map(event => event.step))
+  places.append(in_order.map(event => event.step))
   places.push(ending)
   places
 }
@@ -69,9 +103,53 @@ fn trail(events: [Event]) -> List<Place> {
 pub fn Sessions.trails(self) -> List<List<Place>> {
   // Each session gives one trail, which is made from its events alone.
   claim result.size == @events.size
-  claim every at, events in @events.values() { is_trail_of(result[at], events) }
+  claim every at, events in @events.values() {
+    is_trail_of(result[at], events, are_newest_first(@events.values()))
+  }
 
-  @events.map((_, events) => trail(events))
+  is_newest_first = @is_newest_first()
+  @events.map((_, events) => trail(events, is_newest_first))
+}
+
+// Turning an oldest-first log upside down reverses each session's events, and may reorder the
+// sessions. If some session has two different times, each of them keeps its trail.
+pub proof fn upside_down_keeps_each_trail(
+  log: [List<Event>],
+  turned: [List<Event>],
+  events: [Event],
+  places: [Place],
+) {
+  require every session in log { not falls(session) }
+  require any session in log { rises(session) }
+  require every session in log {
+    any other in turned { other == session.reversed() }
+  }
+
+  require every other in turned {
+    any session in log { other == session.reversed() }
+  }
+
+  claim is_trail_of(places, events, are_newest_first(log))
+    == is_trail_of(places, events.reversed(), are_newest_first(turned))
+
+  prove every session in log {
+    rises(session.reversed()) == falls(session) and falls(session.reversed()) == rises(session)
+  } by {
+    reversing_swaps(session)
+  }
+
+  prove are_newest_first(turned) and not are_newest_first(log)
+
+  reversed_twice(events)
+}
+
+proof fn reversing_swaps(events: [Event]) {
+  claim rises(events.reversed()) == falls(events) and falls(events.reversed()) == rises(events)
+
+  prove every at in 1..events.size {
+    events.reversed()[events.size - at] == events[at - 1]
+      and events.reversed()[events.size - at - 1] == events[at]
+  }
 }
 
 test "interleaved sessions are kept apart, and each is put in order of time" {
