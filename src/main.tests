@@ -155,6 +155,14 @@ test "a log whose time only falls between sessions isn't newest first" with scen
   })
 }
 
+test "an id that stands for a missing one is refused, at its first line" with scenarios {
+  with_tool(() => {
+    log = "session,step,time\nnull-7,cart,1\na-b,cart,2\n Null ,cart,3\n\\N,pay,4\n"
+    expect run_command("--format text -d 100", input: log)
+      == refused(1, `line 4: the session is "Null", which stands for a missing id`)
+  })
+}
+
 test "--out saves what would be printed" with scenarios {
   with_tool(() => {
     expect run_command("log.csv --out saved") == CommandResult {}
