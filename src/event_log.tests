@@ -215,3 +215,47 @@ test "any kind of space is dropped from around a step, a time, a column's name a
   log = parse("session,{space}step,time{space}\na,{space}cart,1{space}\na,cart{space},{space}2\n")
   expect log.trails == [[0, 2, 2, 1]] and log.find_step(each("cart", "cart{space}")) == 2
 }
+
+const missing_ids: List<Text> = ["null", "none", "undefined", "(not set)", "\\n", "-"]
+
+table Padding | spaces: Str {
+  bare        | ""
+  plain       | " "
+  mixed       | "\t  "
+  no_break    | "\u{a0}"
+  wide        | "\u{3000}"
+}
+
+// A way to write a word: which of its letters are capitals, and the spaces around it.
+data Spelling { is_capital: [Bool; 9], before: Padding, after: Padding }
+
+fn Spelling.of(self, word: Str) -> Text {
+  letters = List.filled_by(word.size, at => {
+    if @is_capital[at] { word[at..at + 1].upper_ascii() } else { copy word[at..at + 1] }
+  })
+
+  "{@before.spaces}{letters.join("")}{@after.spaces}"
+}
+
+test "no stand-in for a missing id is taken for a session, however it's written" (
+  rows: Rows,
+  position: Few,
+  spelling: Spelling,
+) {
+  at = min(position, rows.size)
+  id = spelling.of(each(missing_ids))
+  var lines = rows.map(row => "u{row.session},s{row.step},{row.time}\n")
+  lines.insert(at, "{id},cart,1\n")
+  lines.push("{id},pay,2\n")
+  expect refusal("session,step,time\n{lines.join("")}")
+    .starts_with("line {at + 2}: the session is ")
+}
+
+test "an id that only contains a stand-in is a session, and a step may be called one" (
+  spelling: Spelling,
+) {
+  word = each(missing_ids)
+  id = spelling.of(word)
+  expect named_trails("session,step,time\n{each("{id}7", "a{id}", "{id}{id}")},{word},1\n")
+    == ["(start) {word} (end)"]
+}
