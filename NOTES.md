@@ -5,7 +5,6 @@
 - **What counts as "either order"?** Taken literally, `payment, declined, payment` has both orders, but that's a retry. Here a pair needs sessions that reach A and then B for the first time, and others that reach B and then A. The rarer order has to be at least a tenth of the two, so that one stray session doesn't make a pair.
 - **May a step be hidden?** The brief speaks of "every visible step", so here it may, but only by a limit on the number of steps, and never by the level of detail. That limit is 40 unless `--steps` sets another, since a log of page addresses can have thousands.
 - **Does a long pause end a session?** Not here. A session is whatever shares an id.
-- **Is `NULL` a session?** Only a blank id is refused. All the rows whose id is `NULL`, `\N` or `(not set)` become one session, which mixes those shoppers. The alternative is to refuse a list of such words.
 - **Should the endings of hidden steps be totaled?** They're only in the heading's count of moves. In a log of page addresses with order numbers, the endings on the map came to 26,647 of 50,000 sessions.
 - **May the steps of a pair have others between them?** Not here. If `address, address_ok` and `delivery, delivery_ok` are done in either order, no pair is found, and `delivery_ok → address` is drawn as going back, though nobody returned to a step.
 - **Should `--steps` be a hard limit?** It isn't, since a step can't be stranded. If a shop has fewer than 40 steps, a crawler's pages take the spare places, and each page between them is needed. One crawl of 100,000 pages gave as many boxes. A lower `--steps` avoids that. The alternative is to leave out a step that takes too many others to connect.

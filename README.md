@@ -21,6 +21,8 @@ The log is CSV with a header, and has a row for each event, in any order. Other 
 
 A session's events at the same time are taken in the order of their rows, or from the bottom row up if the log is newest first. It's newest first if no session's time ever rises from one of its rows to its next, and at least one session's time falls.
 
+A row with no session id is refused. That's a blank id, or `null`, `none`, `undefined`, `(not set)`, `\N` or `-`, ignoring case and the spaces around it.
+
 | Option | What it does |
 |-|-|
 | `-d`, `--detail N` | From 0 to 100, and 90 by default. At 0 only the protected arrows are drawn. Above that, the busiest of the others are added until they carry N% of those others' moves. |

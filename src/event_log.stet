@@ -58,6 +58,7 @@ pub type Problem =
   | missing_column(Text)
   | repeated_column(Text)
   | blank_session
+  | stand_in_session(Text)
   | blank_step
   | bad_time(Text)
   | mixed_times(earlier: times.Style, found: times.Style)
@@ -70,6 +71,7 @@ pub fn BadLog.message(self) -> Text {
     :missing_column(name) => "no column is called \"{name}\""
     :repeated_column(name) => "more than one column is called \"{name}\""
     :blank_session => "the session is blank"
+    :stand_in_session(id) => "the session is \"{id}\", which stands for a missing id"
     :blank_step => "the step is blank"
     :bad_time(text) => "\"{text}\" isn't a time like 2027-01-07T09:30:00Z, or a number"
     :mixed_times(earlier, found) =>
@@ -219,6 +221,14 @@ spec fn are_numbered_by(events: [Event], rows: [Row], steps: Map<Text, Place>) -
   }
 }
 
+// What exports write in place of an id that's missing.
+const stand_ins: [Str; 6] = ["null", "none", "undefined", "(not set)", `\N`, "-"]
+
+fn is_stand_in(session: Str) -> Bool {
+  id = unicode.trim(session)
+  stand_ins.any(word => id.equals_no_case_ascii(word))
+}
+
 fn Findings.add_row(edit self, session: Str, step_name: Str, time_text: Str) {
   claim if succeeds {
     times.parse(time_text) is some((_, time))
@@ -227,6 +237,7 @@ fn Findings.add_row(edit self, session: Str, step_name: Str, time_text: Str) {
 
   // Rows with no session would all be taken for one shopper's.
   if session.is_blank() { fail Problem.blank_session }
+  if is_stand_in(session) { fail Problem.stand_in_session(unicode.trim(session)) }
   if step_name.is_blank() { fail Problem.blank_step }
   (style, time) = times.parse(time_text) else fail Problem.bad_time(time_text)
   if @style is some(earlier) and earlier != style { fail Problem.mixed_times(earlier, style) }
