@@ -163,6 +163,54 @@ test "an id that stands for a missing one is refused, at its first line" with sc
   })
 }
 
+test "the sessions that end at hidden steps are totaled" with scenarios {
+  with_tool(() => {
+    log = log_of("a,cart,1 a,done,2 a,receipt,3 b,cart,1 b,done,2 c,cart,1 c,help,2 d,cart,1")
+    expect run_command("--format text -d 100 --goal done --steps 2", input: log) == CommandResult {
+      stdout: """
+        4 sessions, 8 events, 2 reached done (50.0%)
+        Showing 2 of 4 steps and 8 of 12 moves
+        Sessions that end at hidden steps: 2
+
+        Step     Sessions  Repeats  Visits  Shown  Hidden  Finished  Left
+        (start)         4        0       4      4       0         0     0
+        cart            4        0       4      3       1         0     1
+        done            2        0       2      1       1         1     0
+
+        From     To     Count
+        (start)  cart       4
+        cart     done       2
+        cart     (end)      1
+        done     (end)      1
+
+        """,
+    }
+  })
+}
+
+test "there's no such total if sessions only pass through the hidden steps" with scenarios {
+  with_tool(() => {
+    log = log_of("a,cart,1 a,help,2 a,pay,3 b,cart,1 b,pay,2")
+    expect run_command("--format text -d 100 --steps 2", input: log) == CommandResult {
+      stdout: """
+        2 sessions, 5 events
+        Showing 2 of 3 steps and 5 of 7 moves
+
+        Step     Sessions  Repeats  Visits  Shown  Hidden
+        (start)         2        0       2      2       0
+        cart            2        0       2      1       1
+        pay             2        0       2      2       0
+
+        From     To     Count
+        (start)  cart       2
+        pay      (end)      2
+        cart     pay        1
+
+        """,
+    }
+  })
+}
+
 test "--out saves what would be printed" with scenarios {
   with_tool(() => {
     expect run_command("log.csv --out saved") == CommandResult {}
