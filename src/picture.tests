@@ -222,6 +222,21 @@ test "a step's ending has the sessions that reached the goal as finished, and th
   }
 }
 
+test "every session's ending is counted once, beside a box or in the heading" (
+  journeys: Journeys,
+  detail: thinning.Percent,
+  step_count: Few,
+  goal_step: Few,
+) {
+  shop = Shop(journeys)
+  view = view_of(shop, detail, step_count, each("", "s{goal_step}"))
+  drawn = view.arrows.filter(arrow => view.target(arrow) == "(end)").sum(arrow => arrow.count())
+  rest = shop.sessions.size - drawn
+  expect rest == shop.sessions.count(names => not view.shows(names[names.size - 2]))
+  expect view.words[3..].join("\n")
+    == if rest == 0 { "" } else { "Sessions that end at hidden steps: {rest}" }
+}
+
 test "an arrow goes back only if it would close a circle of ways in and busier arrows" (
   journeys: Journeys,
   detail: thinning.Percent,
@@ -378,7 +393,7 @@ test "the pairs that have an arrow are listed with their sessions, and the rest 
   }
 
   if not expected.is_empty() { expected.insert(0, "In either order") }
-  expect view.words[3..] == expected
+  expect view.footer == expected
 }
 
 fn expect_all_in_sight(view: View) {

@@ -22,6 +22,7 @@ test "the tables have the picture's steps and arrows, with the shop's numbers" (
   found = discovery.discover(log, detail, step_count, log.find_step(goal))
   (report, view) = (text(found), viewer.look_at(picture.svg(found)))
   expect "{report.lines()[0]}. {report.lines()[1]}." == view.words[1]
+  expect report.cut_text("\n\n").0.lines()[2..].join("\n") == view.words[3..].join("\n")
 
   arrows = view.moves().map(((from, to), count) => "{from} {to} {count}")
   expect rows_of(report, "From").sorted() == arrows.sorted()

@@ -23,7 +23,8 @@ pub data SeenArrow { title: Text, label: Text, label_area: Area, stroke: Stroke 
 
 pub data View {
   page: Area,                    // In the map's coordinates.
-  words: List<Text> = [],        // The lines above and below the map, apart from the key.
+  words: List<Text> = [],        // The lines of the heading.
+  footer: List<Text> = [],       // The lines below the map.
   key: Map<Text, Text> = Map(),  // The meaning of each color.
   boxes: List<StepBox> = [],
   arrows: List<SeenArrow> = [],
@@ -46,8 +47,10 @@ fn View.read_page(edit self, lines: [Str]) {
     text = between(line, ">", "<").replace("&#39;", "'")
     if lines[at - 1].starts_with("<path") {
       @key[stroke_of(lines[at - 1]).color] = text
-    } else {
+    } else if @key.is_empty() {
       @words.push(text)
+    } else {
+      @footer.push(text)
     }
   }
 }
