@@ -5,7 +5,6 @@
 - **What counts as "either order"?** Taken literally, `payment, declined, payment` has both orders, but that's a retry. Here a pair needs sessions that reach A and then B for the first time, and others that reach B and then A. The rarer order has to be at least a tenth of the two, so that one stray session doesn't make a pair.
 - **May a step be hidden?** The brief speaks of "every visible step", so here it may, but only by a limit on the number of steps, and never by the level of detail. That limit is 40 unless `--steps` sets another, since a log of page addresses can have thousands.
 - **Does a long pause end a session?** Not here. A session is whatever shares an id.
-- **Should the endings of hidden steps be totaled?** They're only in the heading's count of moves. In a log of page addresses with order numbers, the endings on the map came to 26,647 of 50,000 sessions.
 - **May the steps of a pair have others between them?** Not here. If `address, address_ok` and `delivery, delivery_ok` are done in either order, no pair is found, and `delivery_ok → address` is drawn as going back, though nobody returned to a step.
 - **Should `--steps` be a hard limit?** It isn't, since a step can't be stranded. If a shop has fewer than 40 steps, a crawler's pages take the spare places, and each page between them is needed. One crawl of 100,000 pages gave as many boxes. A lower `--steps` avoids that. The alternative is to leave out a step that takes too many others to connect.
 - **Should steps whose names look alike be told apart?** A step called `Start`, `(start)` or `(end)` is counted as a step of its own, but it's shown under that name. In the picture the real start is blue, but in the tables `(start)` and `(end)` can't be told from the real ones. Two spellings of `café`, with the accent as one character or two, are two steps that look the same.
@@ -17,7 +16,7 @@
 4. Each step's shown and hidden departures add up to its visits.
 5. Asking for more detail never takes anything off the map, and full detail hides no arrow between visible steps.
 6. A log that can't be understood is refused, with the line at fault. No row is skipped quietly.
-7. No session that reached the goal is shown as having left.
+7. Every session's ending is counted exactly once: on a step that I can see, or in the line about hidden steps. No session that reached the goal is shown as having left.
 8. Turning an oldest-first log's rows upside down gives the same map, so long as some session has two different times.
 
 ## Other rules

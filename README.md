@@ -40,6 +40,7 @@ The whole log is held in memory: 8.5 million events (360 MB) took 3 seconds and 
 - An arrow's number is how many times one step came straight after the other in the same session.
 - A step's **repeats** are visits by a session that had been there before. A loop marked **again** counts those that came at once.
 - A step's ending counts the sessions that ended there. With `--goal`, those that had reached the goal are **finished**, in green, and only the others have **left**, in red. The table of steps then has a column for each.
+- If any **sessions end at hidden steps**, the heading says how many. With the endings on the map, they add up to all the sessions.
 - **Hidden departures** were thinned away. With the arrows that leave the step, they add up to its visits.
 - Purple arrows join two steps that are done in **either order**. The list below the map counts the sessions that first reached one straight from the other, so going back and forth doesn't count.
 - The **protected** arrows are a visible step's loop, its ending, and its strongest routes through visible steps, from the start and to an ending. A route is as strong as its rarest arrow.

@@ -11,6 +11,7 @@ pub data Discovery {
   map: Thinned,
   sessions: List<Int>,     // For each place, the sessions that reach it.
   endings: List<Endings>,  // For each place, the sessions that end there.
+  hidden_endings: Int,     // The sessions that end at a step which isn't on the map.
   pairs: List<Pair>,       // The pairs of visible steps that happen in either order.
   goal: Place?,            // The step that completes a checkout.
 }
@@ -91,7 +92,20 @@ pub fn discover(log: EventLog, detail: Percent, step_count: Int, goal: Place? = 
   pairs = arrivals.pairs()
     .filter(pair => map.stops[pair.first].is_visible and map.stops[pair.second].is_visible)
   ended = endings.count(log.trails, log.names.size, goal)
-  Discovery { names: log.names, map, sessions: arrivals.sessions, endings: ended, pairs, goal }
+  var hidden_endings = 0
+  for place, here in ended {
+    if not map.stops[place].is_visible { hidden_endings += here.total() }
+  }
+
+  Discovery {
+    names: log.names,
+    map,
+    sessions: arrivals.sessions,
+    endings: ended,
+    hidden_endings,
+    pairs,
+    goal,
+  }
 }
 
 // The visible steps, busiest first.
@@ -130,6 +144,11 @@ pub fn Discovery.describe_thinning(self) -> Text {
   moves = hidden + @map.stops.sum(stop => stop.shown.values().sum())
   steps = "{@steps().size.with_commas()} of {counted(@names.size - first_step, "step")}"
   "Showing {steps} and {(moves - hidden).with_commas()} of {counted(moves, "move")}"
+}
+
+pub fn Discovery.describe_hidden_endings(self) -> Text? {
+  if @hidden_endings == 0 { return none }
+  "Sessions that end at hidden steps: {@hidden_endings.with_commas()}"
 }
 
 pub fn counted(count: Int, noun: Str) -> Text {

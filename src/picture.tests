@@ -286,6 +286,11 @@ test "the heading's totals are the shop's" (
   expect view.words[1] == "{expected}. Showing {steps} and {moves}."
 }
 
+test "a large total of hidden endings has commas" {
+  shop = Shop.of([(1, "cart cart")] + List.filled_by(2751, at => (1, "cart order{at}")))
+  expect view_of(shop, 0, 1).words[3] == "Sessions that end at hidden steps: 2,751"
+}
+
 test "the heading names the lowest count that's drawn without being protected" {
   shop = Shop.of([(20, "a b c"), (7, "a c"), (6, "b c"), (1, "c")])
   kept = "each shown step's loop, ending and strongest routes"
