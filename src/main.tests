@@ -211,6 +211,34 @@ test "there's no such total if sessions only pass through the hidden steps" with
   })
 }
 
+test "a step with the name of the start or the ending is put in quotes" with scenarios {
+  with_tool(() => {
+    log = log_of("a,Start,1 a,(start),2 a,(end),3 b,start,1")
+    expect run_command("--format text -d 100 --goal (end)", input: log) == CommandResult {
+      stdout: """
+        2 sessions, 4 events, 1 reached "(end)" (50.0%)
+        Showing 4 of 4 steps and 6 of 6 moves
+
+        Step       Sessions  Repeats  Visits  Shown  Hidden  Finished  Left
+        (start)           2        0       2      2       0         0     0
+        "(end)"           1        0       1      1       0         1     0
+        "(start)"         1        0       1      1       0         0     0
+        "Start"           1        0       1      1       0         0     0
+        start             1        0       1      1       0         0     1
+
+        From       To         Count
+        (start)    "Start"        1
+        (start)    start          1
+        "(end)"    (end)          1
+        "(start)"  "(end)"        1
+        "Start"    "(start)"      1
+        start      (end)          1
+
+        """,
+    }
+  })
+}
+
 test "--out saves what would be printed" with scenarios {
   with_tool(() => {
     expect run_command("log.csv --out saved") == CommandResult {}
