@@ -1,7 +1,7 @@
 import ./event_log
 import ./picture
 import ./samples { Few, Row, Rows }
-import ./shops { Journeys, Shop }
+import ./shops { Journey, Journeys, Shop }
 import ./thinning { Percent }
 import ./viewer
 
@@ -66,4 +66,40 @@ test "a step's name can't add a line or a terminal's command" {
   log = event_log.parse("session,step,time\na,\"x\n\u{1b}[2J\",1\n")
   report = text(discovery.discover(log, 100, 40, log.find_step("x\n\u{1b}[2J")))
   expect report.lines().size == 10 and not report.contains("\u{1b}")
+}
+
+// Each name, and how it's written. They're in order, as s0 to s5 are, until the quotes are added.
+const awkward_names: [(Str, Str); 6] = [
+  (`"Start"`, `""Start""`),
+  ("(End)", "(End)"),
+  ("(end)", `"(end)"`),
+  ("(start)", `"(start)"`),
+  ("Start", `"Start"`),
+  (`start"`, `start"`),
+]
+
+// All the words of the tables, and of the picture's texts and titles.
+fn wording(csv: Str, detail: Percent, step_count: Int, goal: Str) -> Text {
+  log = event_log.parse(csv)
+  found = discovery.discover(log, detail, step_count, log.find_step(goal))
+  drawn = picture.svg(found).split('<').map(piece => Text(piece.cut('>').1 else "")).join(" ")
+  "{text(found)} {drawn.replace("&quot;", "\"")}".words().list().join(" ")
+}
+
+test "an awkward name changes nothing but how its step is written, wherever that is" (
+  journeys: Journeys,
+  detail: Percent,
+  step_count: Few,
+  goal_step: Few,
+) {
+  // These make a pair in either order likely.
+  swapped = [Journey { steps: [2, 3], shoppers: 9 }, Journey { steps: [3, 2], shoppers: 9 }]
+  var csv = Shop(journeys + swapped).csv()
+  var expected = wording(csv, detail, step_count, "s{goal_step}")
+  for step, (name, written) in awkward_names {
+    csv = csv.replace("s{step}", "\"{name.replace("\"", "\"\"")}\"")
+    expected = expected.replace("s{step}", written)
+  }
+
+  expect wording(csv, detail, step_count, awkward_names[goal_step].0) == expected
 }
