@@ -7,7 +7,6 @@
 - **Does a long pause end a session?** Not here. A session is whatever shares an id.
 - **May the steps of a pair have others between them?** Not here. If `address, address_ok` and `delivery, delivery_ok` are done in either order, no pair is found, and `delivery_ok → address` is drawn as going back, though nobody returned to a step.
 - **Should `--steps` be a hard limit?** It isn't, since a step can't be stranded. If a shop has fewer than 40 steps, a crawler's pages take the spare places, and each page between them is needed. One crawl of 100,000 pages gave as many boxes. A lower `--steps` avoids that. The alternative is to leave out a step that takes too many others to connect.
-- **Should steps whose names look alike be told apart?** A step called `Start`, `(start)` or `(end)` is counted as a step of its own, but it's shown under that name. In the picture the real start is blue, but in the tables `(start)` and `(end)` can't be told from the real ones. Two spellings of `café`, with the accent as one character or two, are two steps that look the same.
 
 ## Rules that must always hold
 1. Sessions are never mixed: one shopper's step never counts as following another's.
@@ -32,3 +31,5 @@
 - An arrow is drawn as going back if it would close a circle of protected ways in and busier arrows.
 - The tables list every pair in either order whose steps are both visible. The picture lists those with an arrow on the map, and counts the rest.
 - An ending that has both finished sessions and others is drawn as two arrows, with the green one above. It's still one move, so its tooltip, like its row in the table of arrows, gives their sum.
+- Quotes inside a step's name are left as they are, so `"a"` is shown as `""a""`. Sorting and `--goal` use the name without the added quotes.
+- Other names that only look alike aren't told apart. Two spellings of `café`, with the accent as one character or two, are two steps that look the same.

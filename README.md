@@ -43,6 +43,7 @@ The whole log is held in memory: 8.5 million events (360 MB) took 3 seconds and 
 - If any **sessions end at hidden steps**, the heading says how many. With the endings on the map, they add up to all the sessions.
 - **Hidden departures** were thinned away. With the arrows that leave the step, they add up to its visits.
 - Purple arrows join two steps that are done in **either order**. The list below the map counts the sessions that first reached one straight from the other, so going back and forth doesn't count.
+- A step's name is put in **double quotes** if it's `Start`, `(start)` or `(end)`, or begins with a double quote, so that it can't pass for the start or the ending. Leave those quotes out of `--goal`.
 - The **protected** arrows are a visible step's loop, its ending, and its strongest routes through visible steps, from the start and to an ending. A route is as strong as its rarest arrow.
 
 ## What's proved, and what's tested

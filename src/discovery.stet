@@ -7,7 +7,7 @@ import ./sessions { Place, ending, first_step, start }
 import ./thinning { Percent, Thinned }
 
 pub data Discovery {
-  names: List<Text>,
+  names: List<Text>,  // As they're shown, with any quotes.
   map: Thinned,
   sessions: List<Int>,     // For each place, the sessions that reach it.
   endings: List<Endings>,  // For each place, the sessions that end there.
@@ -19,8 +19,19 @@ pub data Discovery {
 pub data Arrow { from: Place, to: Place, count: Int }
 
 pub fn discover(log: EventLog, detail: Percent, step_count: Int, goal: Place? = none) -> Discovery {
-  claim result.names == log.names and result.goal == goal
+  claim result.names.size == log.names.size and result.goal == goal
   claim result.map.stops.size == log.names.size and log.names.size >= first_step
+
+  // A place keeps its name, or has quotes around it. No two steps are written the same way, and
+  // none is written as the start or the ending is.
+  claim every place, name in log.names {
+    result.names[place] == name or (place >= first_step and result.names[place] == "\"{name}\"")
+  }
+
+  claim result.names[first_step..].all_distinct(name => name)
+  claim every name in result.names[first_step..] {
+    name != "Start" and name != "(start)" and name != "(end)"
+  }
 
   // The start, the ending and the goal are on the map, and so are the busiest steps.
   claim result.map.stops[start].is_visible and result.map.stops[ending].is_visible
@@ -98,7 +109,7 @@ pub fn discover(log: EventLog, detail: Percent, step_count: Int, goal: Place? = 
   }
 
   Discovery {
-    names: log.names,
+    names: shown_names(log.names),
     map,
     sessions: arrivals.sessions,
     endings: ended,
@@ -106,6 +117,15 @@ pub fn discover(log: EventLog, detail: Percent, step_count: Int, goal: Place? = 
     pairs,
     goal,
   }
+}
+
+// A name that begins with a quote gets quotes too, or it could pass for one that was given them.
+fn shown_names(names: [Text]) -> List<Text> {
+  List.filled_by(names.size, place => {
+    name = names[place]
+    is_confusing = name is "Start" | "(start)" | "(end)" or name.starts_with("\"")
+    if place >= first_step and is_confusing { "\"{name}\"" } else { copy name }
+  })
 }
 
 // The visible steps, busiest first.
