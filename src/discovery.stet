@@ -4,7 +4,7 @@ import ./event_log { EventLog }
 import ./flows
 import ./orders { Pair }
 import ./sessions { Place, ending, first_step, start }
-import ./thinning { Percent, Thinned }
+import ./thinning { Percent, Stop, Thinned }
 
 pub data Discovery {
   names: List<Text>,  // As they're shown, with any quotes.
@@ -65,6 +65,16 @@ pub fn discover(log: EventLog, detail: Percent, step_count: Int, goal: Place? = 
       and here.left == log.trails.count(trail => ends_at(trail, place) and not reaches(trail, goal))
   }
 
+  // A visible step's ending has just the sessions that end there, and every session's ending is
+  // either drawn or counted among the hidden ones, once.
+  claim every place, stop in result.map.stops {
+    if stop.is_visible {
+      drawn_endings(stop) == result.endings[place].finished + result.endings[place].left
+    }
+  }
+
+  claim result.map.stops.sum(stop => drawn_endings(stop)) + result.hidden_endings == log.trails.size
+
   // Shown and hidden departures add up to visits.
   claim every place, stop in result.map.stops {
     place == ending or stop.shown.values().sum() + stop.hidden == stop.visits
@@ -98,13 +108,30 @@ pub fn discover(log: EventLog, detail: Percent, step_count: Int, goal: Place? = 
     }
   }
 
-  map = thinning.thin(flows.count(log.trails, log.names.size), detail, step_count, goal)
+  traffic = flows.count(log.trails, log.names.size)
+  map = thinning.thin(traffic, detail, step_count, goal)
   arrivals = orders.first_arrivals(log.trails, log.names.size)
   pairs = arrivals.pairs()
     .filter(pair => map.stops[pair.first].is_visible and map.stops[pair.second].is_visible)
   ended = endings.count(log.trails, log.names.size, goal)
   var hidden_endings = 0
+  prove every place, here in ended {
+    here.finished + here.left == traffic[place].moves_to(ending)
+  } by {
+    endings.are_moves_to_the_ending(log.trails, place, goal)
+  }
+
+  prove every place, stop in map.stops {
+    drawn_endings(stop) == if stop.is_visible { traffic[place].moves_to(ending) } else { 0 }
+  } by {
+    prove thinning.is_copied_from(stop, traffic[place])
+    prove if stop.is_visible and traffic[place].next.has(ending) { stop.shown.has(ending) }
+  }
+
   for place, here in ended {
+    invariant map.stops[..place].sum(stop => drawn_endings(stop)) + hidden_endings
+      == ended[..place].sum(done => done.finished + done.left)
+
     if not map.stops[place].is_visible { hidden_endings += here.total() }
   }
 
@@ -118,6 +145,8 @@ pub fn discover(log: EventLog, detail: Percent, step_count: Int, goal: Place? = 
     goal,
   }
 }
+
+spec fn drawn_endings(stop: Stop) -> Int { stop.shown.get(ending) else 0 }
 
 // A name that begins with a quote gets quotes too, or it could pass for one that was given them.
 fn shown_names(names: [Text]) -> List<Text> {

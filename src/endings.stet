@@ -1,5 +1,6 @@
 // Counts the sessions that end at each step, by whether they had reached the goal.
-import ./sessions { Place }
+import ./flows { times_followed }
+import ./sessions { Place, ending, ends_once }
 
 pub data Endings { finished: Int = 0, left: Int = 0 }
 
@@ -18,6 +19,8 @@ pub fn count(trails: [List<Place>], place_count: Size, goal: Place?) -> List<End
       and here.left == trails.count(trail => ends_at(trail, place) and not reaches(trail, goal))
   }
 
+  claim result.sum(here => here.finished + here.left) == trails.size
+
   var endings = List.filled(place_count, Endings {})
   for trail in trails {
     edit here = endings[trail[trail.size - 2]]
@@ -25,4 +28,19 @@ pub fn count(trails: [List<Place>], place_count: Size, goal: Place?) -> List<End
   }
 
   endings
+}
+
+// The sessions that end at a step are its moves to the ending.
+pub proof fn are_moves_to_the_ending(trails: [List<Place>], step: Place, goal: Place?) {
+  require every trail in trails { ends_once(trail) }
+  claim trails.count(trail => ends_at(trail, step) and reaches(trail, goal))
+      + trails.count(trail => ends_at(trail, step) and not reaches(trail, goal))
+    == trails.sum(trail => times_followed(trail, step, ending))
+
+  if trails.last() is some(trail) {
+    are_moves_to_the_ending(trails[..trails.size - 1], step, goal)
+    prove range_list(1, trail.size - 1).count(at => trail[at - 1] == step and trail[at] == ending)
+      == 0
+    prove times_followed(trail, step, ending) == Int(ends_at(trail, step))
+  }
 }

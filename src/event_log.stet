@@ -32,6 +32,8 @@ pub type EventLog {
     sessions.is_trail_of(@trails[at], events, sessions.are_newest_first(@events.values()))
   }
 
+  claim every trail in @trails { sessions.ends_once(trail) }
+
 data Row { session: Text, step: Text, time_text: Text, time: Time }
 
 spec fn rows_of(rows: [Row], id: Str) -> [Row] { rows.filter(row => row.session == id) }

@@ -84,9 +84,15 @@ pub spec fn is_trail_of(places: [Place], events: [Event], is_newest_first: Bool)
   places == [start] + upright.sorted_by(event => event.time).map(event => event.step) + [ending]
 }
 
+// The ending is a trail's last place, and comes nowhere else in it.
+pub spec fn ends_once(places: [Place]) -> Bool {
+  places.size >= 2 and every at, place in places { (place == ending) == (at == places.size - 1) }
+}
+
 // Returns the places that one session went through.
 fn trail(events: [Event], is_newest_first: Bool) -> List<Place> {
   claim is_trail_of(result, events, is_newest_first)
+  claim if every event in events { event.step >= first_step } { ends_once(result) }
 
   in_order = if is_newest_first {
     events.reversed().sorted_by(event => event.time)
@@ -105,6 +111,10 @@ pub fn Sessions.trails(self) -> List<List<Place>> {
   claim result.size == @events.size
   claim every at, events in @events.values() {
     is_trail_of(result[at], events, are_newest_first(@events.values()))
+  }
+
+  claim every at, events in @events.values() {
+    if every event in events { event.step >= first_step } { ends_once(result[at]) }
   }
 
   is_newest_first = @is_newest_first()
