@@ -3,6 +3,7 @@
 import os
 import random
 import re
+import shlex
 import subprocess
 from collections import Counter, defaultdict
 from xml.etree import ElementTree
@@ -44,7 +45,7 @@ def read_picture(svg):
     for element in ElementTree.fromstring(svg).find(SVG + "g"):
         if element.tag == SVG + "g":
             ends = re.fullmatch(r"(.*) → (.*): \d+", element.find(SVG + "title").text).groups()
-            arrows[ends] = leading_number(element.find(SVG + "text").text)
+            arrows[ends] = sum(leading_number(label.text) for label in element.findall(SVG + "text"))
         elif element.tag == SVG + "rect":
             notes = None
         elif notes is None:
@@ -70,12 +71,30 @@ def check_lines(svg):
     weights = []
     for arrow in (element for element in elements if element.tag == SVG + "g"):
         source, target, count = re.fullmatch(r"(.*) → (.*): (\d+)", arrow.find(SVG + "title").text).groups()
-        line, head = arrow.find(SVG + "path"), arrow.find(SVG + "polygon")
-        assert touches(re.match(r"M([-\d.,]+)", line.get("d"))[1], source), (source, target)
-        assert target == "(end)" or touches(head.get("points").split()[1], target), (source, target)
-        weights.append((int(count), float(line.get("stroke-width"))))
+        lines, heads, labels = (arrow.findall(SVG + tag) for tag in ("path", "polygon", "text"))
+        assert int(count) == sum(leading_number(label.text) for label in labels), (source, target)
+        assert len(lines) == len(heads) == len(labels) <= (2 if target == "(end)" else 1), (source, target)
+        for line, head, label in zip(lines, heads, labels):
+            assert touches(re.match(r"M([-\d.,]+)", line.get("d"))[1], source), (source, target)
+            assert target == "(end)" or touches(head.get("points").split()[1], target), (source, target)
+            weights.append((leading_number(label.text), float(line.get("stroke-width"))))
     widths = [width for _, width in sorted(weights)]
     assert widths == sorted(widths)
+
+
+def check_endings(svg, sessions, boxes, goal):
+    """Each session's ending is beside its last step, as finished or left, or else in the heading."""
+    root, drawn = ElementTree.fromstring(svg), Counter()
+    for arrow in root.find(SVG + "g").findall(SVG + "g"):
+        if ending := re.fullmatch(r"(.*) → \(end\): \d+", arrow.find(SVG + "title").text):
+            for label in arrow.findall(SVG + "text"):
+                drawn[ending[1], label.text.split()[1]] += leading_number(label.text)
+    shown = [steps for steps in sessions if steps[-1] in boxes]
+    assert dict(drawn) == Counter((steps[-1], "finished" if goal in steps else "left") for steps in shown)
+
+    hidden = len(sessions) - len(shown)
+    lines = [text.text for text in root.findall(SVG + "text") if text.text.startswith("Sessions that end")]
+    assert lines == ([f"Sessions that end at hidden steps: {hidden:,}"] if hidden else [])
 
 
 def check(sessions, runs):
@@ -88,10 +107,12 @@ def check(sessions, runs):
     visits = Counter(step for steps in sessions for step in ["(start)"] + steps)
 
     for options, fewest, most in runs:
-        svg = subprocess.check_output([os.environ["PROGRAM"], "log.csv", *options.split()])
+        args = shlex.split(options)
+        svg = subprocess.check_output([os.environ["PROGRAM"], "log.csv", *args])
         arrows, boxes = read_picture(svg)
         assert fewest <= len(boxes) - 1 <= most, (options, len(boxes))
         check_lines(svg)
+        check_endings(svg, sessions, boxes, goal=args[-1] if "--goal" in args else None)
 
         shown = Counter()
         for move, count in arrows.items():
@@ -109,8 +130,23 @@ def check(sessions, runs):
 # About a million events, with nearly every possible arrow.
 check(
     [list(wandering(40)) for _ in range(140_000)],
-    [("--detail 0", 40, 40), ("", 40, 40), ("--detail 100", 40, 40), ("--steps 5", 5, 5)],
+    [
+        ("--detail 0", 40, 40),
+        ("", 40, 40),
+        ("--detail 100", 40, 40),
+        ("--steps 5", 5, 5),
+        ("--steps 20 --goal 'page 3'", 20, 20),
+    ],
 )
+
+# A log with many ties gives the same map when it's upside down.
+rows = [(n % 100 + time // 2, n, step) for n in range(50_000) for time, step in enumerate(wandering(20))]
+lines = [f"{n},{step},{time}\n" for time, n, step in sorted(rows, key=lambda row: row[0])]
+upright, upside_down = (
+    subprocess.check_output([os.environ["PROGRAM"]], input="".join(["session,step,time\n"] + lines[::way]), text=True)
+    for way in (1, -1)
+)
+assert upright == upside_down
 
 # Far more steps than a map can show. Few need to be added to connect the busiest.
 check([list(wandering(20_000)) for _ in range(50_000)], [("", 40, 50), ("--steps 200", 200, 250)])
