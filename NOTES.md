@@ -1,12 +1,7 @@
 # Notes
 
 ## Open questions
-- **What is an ending?** The brief names no final step. Here it's the end of a session, wherever that falls, so leaving is an ending too.
-- **What counts as "either order"?** Taken literally, `payment, declined, payment` has both orders, but that's a retry. Here a pair needs sessions that reach A and then B for the first time, and others that reach B and then A. The rarer order has to be at least a tenth of the two, so that one stray session doesn't make a pair.
-- **May a step be hidden?** The brief speaks of "every visible step", so here it may, but only by a limit on the number of steps, and never by the level of detail. That limit is 40 unless `--steps` sets another, since a log of page addresses can have thousands.
-- **Does a long pause end a session?** Not here. A session is whatever shares an id.
-- **May the steps of a pair have others between them?** Not here. If `address, address_ok` and `delivery, delivery_ok` are done in either order, no pair is found, and `delivery_ok → address` is drawn as going back, though nobody returned to a step.
-- **Should `--steps` be a hard limit?** It isn't, since a step can't be stranded. If a shop has fewer than 40 steps, a crawler's pages take the spare places, and each page between them is needed. One crawl of 100,000 pages gave as many boxes. A lower `--steps` avoids that. The alternative is to leave out a step that takes too many others to connect.
+None.
 
 ## Rules that must always hold
 1. Sessions are never mixed: one shopper's step never counts as following another's.
@@ -19,6 +14,10 @@
 8. Turning an oldest-first log's rows upside down gives the same map, so long as some session has two different times.
 
 ## Other rules
+- A session is whatever shares an id, however long it pauses. Its ending is wherever it stops, so leaving is an ending too.
+- Two steps are in either order if some sessions first reach B straight from A, and others first reach A straight from B. So `payment, declined, payment` is a retry, and not a pair. The rarer order has to be at least a tenth of the two.
+- If `address, address_ok` and `delivery, delivery_ok` are done in either order, no pair is found, and one arrow between them is drawn as going back, though nobody returned to a step.
+- Only `--steps` hides a step, and the level of detail never does.
 - Session ids are compared exactly. Step names, `--goal` and times lose the spaces around them, including no-break ones, and columns' names also ignore case.
 - Cells may be separated by commas, semicolons, tabs or bars, and the header decides which. The log has to be UTF-8. Empty lines are skipped, and every row has as many cells as the header. Only columns that are ignored may share a name.
 - The order of the rows only affects the output through events of one session at the same time. If no session has two different times, the log doesn't count as newest first, however it was exported.
@@ -31,5 +30,5 @@
 - An arrow is drawn as going back if it would close a circle of protected ways in and busier arrows.
 - The tables list every pair in either order whose steps are both visible. The picture lists those with an arrow on the map, and counts the rest.
 - An ending that has both finished sessions and others is drawn as two arrows, with the green one above. It's still one move, so its tooltip, like its row in the table of arrows, gives their sum.
-- Quotes inside a step's name are left as they are, so `"a"` is shown as `""a""`. Sorting and `--goal` use the name without the added quotes.
-- Other names that only look alike aren't told apart. Two spellings of `café`, with the accent as one character or two, are two steps that look the same.
+- Quotes inside a step's name are left as they are, so `"a"` is shown as `""a""`. Sorting uses the name without the added quotes.
+- Other names that only look alike aren't told apart. Two spellings of `café`, with the accent as one character or two, are two steps that look the same, and `(end)` with an invisible character in it gets no quotes.

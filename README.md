@@ -46,14 +46,22 @@ The whole log is held in memory: 8.5 million events (360 MB) took 3 seconds and 
 - A step's name is put in **double quotes** if it's `Start`, `(start)` or `(end)`, or begins with a double quote, so that it can't pass for the start or the ending. Leave those quotes out of `--goal`.
 - The **protected** arrows are a visible step's loop, its ending, and its strongest routes through visible steps, from the start and to an ending. A route is as strong as its rarest arrow.
 
+## Limits
+- Nothing can put right a clock change in times with no zone, or tied rows that an export has shuffled.
+- Other stand-ins for a missing id, such as `0` or `unknown`, still join shoppers into one session.
+- A pair in either order is missed if other steps come between its two.
+- `--steps` isn't a hard limit, since no step may be stranded, so a crawler can fill the map. A lower `--steps` can leave its pages out.
+
 ## What's proved, and what's tested
 The proofs run from the log's text to the map's steps, arrows and counts. They stop before the picture and the tables are written, and they don't say that a run gives a map at all.
 
 Proved, for every run that gives a map:
 - No row is skipped, repeated or made up, and each is read from the columns that were named.
-- Sessions are never mixed. Each session id gives one path, which has the steps of just the rows with that id, in order of time.
+- Sessions are never mixed. Each session id gives one path, which has the steps of just the rows with that id, in order of time. Ties follow the rule above, and under that rule a session keeps its path when an oldest-first log is turned upside down, if some session has two different times.
 - A shown arrow's count is exactly the number of times that its move appears inside those paths, and it's never 0. Both of its ends are on the map.
 - Each step's visits are the number of times that it appears in the paths, and its shown and hidden departures add up to its visits. A session counts once among those that reach a step, however often it comes back.
+- A step's finished sessions are just those that end there and had reached the goal, and the others that end there have left. For a visible step, the two add up to its arrow to the ending. Those arrows and the count of endings at hidden steps add up to all the sessions.
+- No two steps are given the same name, and none is given `Start`, `(start)` or `(end)`.
 - The start and the goal are on the map. A step is only hidden if `--steps` others that are at least as busy are shown.
 - Between visible steps, a move is drawn just if it's protected or its count reaches the cutoff. Full detail draws them all.
 - More detail keeps the same steps, and takes no arrow away.
@@ -64,7 +72,8 @@ Only tested:
 - finding the separator, what a time means, which logs are refused, and the line that a refusal names
 - passing on the options, finding the goal by its name, saving the output, and not saving it over the log
 - that the routes are the strongest, that each step which wasn't asked for is needed, how ties are broken, and that the cutoff gives the share that `--detail` asks for
+- that the whole map is the same when a log is turned upside down, and that no other names get quotes
 - pairs in either order, and the sums and shares that are made from the proved counts: repeats, the heading's totals and the goal's share
-- the layout, the picture and the tables. The tests read the finished SVG as a viewer would (src/viewer.tests), and compare it with a plain count of made-up shops (src/shops.tests). They check which boxes each line joins, its thickness, its color against the key, the numbers in its words, and that no box or count is clipped or covered by another. test/large.py checks counts, sums, paths and lines for logs of up to a million events.
+- the layout, the picture and the tables. The tests read the finished SVG as a viewer would (src/viewer.tests), and compare it with a plain count of made-up shops (src/shops.tests). They check which boxes each line joins, its thickness, its color against the key, the numbers in its words, and that no box or count is clipped or covered by another. test/large.py checks counts, sums, endings, paths and lines for logs of up to a million events.
 
 Nothing checks that text fits its box in a real font, since the viewer chooses the font.
