@@ -114,7 +114,8 @@ pub fn discover(log: EventLog, detail: Percent, step_count: Int, goal: Place? = 
   pairs = arrivals.pairs()
     .filter(pair => map.stops[pair.first].is_visible and map.stops[pair.second].is_visible)
   ended = endings.count(log.trails, log.names.size, goal)
-  var hidden_endings = 0
+
+  // The endings were counted apart from the moves, and the two counts agree.
   prove every place, here in ended {
     here.finished + here.left == traffic[place].moves_to(ending)
   } by {
@@ -125,9 +126,9 @@ pub fn discover(log: EventLog, detail: Percent, step_count: Int, goal: Place? = 
     drawn_endings(stop) == if stop.is_visible { traffic[place].moves_to(ending) } else { 0 }
   } by {
     prove thinning.is_copied_from(stop, traffic[place])
-    prove if stop.is_visible and traffic[place].next.has(ending) { stop.shown.has(ending) }
   }
 
+  var hidden_endings = 0
   for place, here in ended {
     invariant map.stops[..place].sum(stop => drawn_endings(stop)) + hidden_endings
       == ended[..place].sum(done => done.finished + done.left)

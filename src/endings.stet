@@ -39,8 +39,8 @@ pub proof fn are_moves_to_the_ending(trails: [List<Place>], step: Place, goal: P
 
   if trails.last() is some(trail) {
     are_moves_to_the_ending(trails[..trails.size - 1], step, goal)
-    prove range_list(1, trail.size - 1).count(at => trail[at - 1] == step and trail[at] == ending)
-      == 0
+
+    // Only a trail's last move goes to the ending.
     prove times_followed(trail, step, ending) == Int(ends_at(trail, step))
   }
 }

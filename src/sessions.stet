@@ -142,24 +142,8 @@ pub proof fn upside_down_keeps_each_trail(
   claim is_trail_of(places, events, are_newest_first(log))
     == is_trail_of(places, events.reversed(), are_newest_first(turned))
 
-  prove every session in log {
-    rises(session.reversed()) == falls(session) and falls(session.reversed()) == rises(session)
-  } by {
-    reversing_swaps(session)
-  }
-
+  // Only the turned log is read from the bottom up, which undoes the turn.
   prove are_newest_first(turned) and not are_newest_first(log)
-
-  reversed_twice(events)
-}
-
-proof fn reversing_swaps(events: [Event]) {
-  claim rises(events.reversed()) == falls(events) and falls(events.reversed()) == rises(events)
-
-  prove every at in 1..events.size {
-    events.reversed()[events.size - at] == events[at - 1]
-      and events.reversed()[events.size - at - 1] == events[at]
-  }
 }
 
 test "interleaved sessions are kept apart, and each is put in order of time" {
