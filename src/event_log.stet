@@ -5,6 +5,7 @@ import csv
 import unicode
 import ./sessions { Event, Place, Sessions, Time, first_step }
 import ./times
+import ./trails
 
 // The names of the columns to read. Any others are ignored.
 pub data Columns { session: Str = "session", step: Str = "step", time: Str = "time" }
@@ -15,7 +16,8 @@ pub type EventLog {
   pub readonly names: List<Text>,
   pub readonly trails: List<List<Place>>,
   rows: ProofOnly<List<Row>>,
-  events: ProofOnly<Map<Text, List<Event>>>,  // By session.
+  steps: ProofOnly<List<Text>>,               // As the log has them.
+  events: ProofOnly<Map<Text, List<Event>>>,  // By id.
 }
   // No step has two numbers.
   claim @names.size >= first_step and @names[first_step..].all_distinct(name => name)
@@ -23,13 +25,13 @@ pub type EventLog {
   // A session's events are all of the rows that have its id, and no others.
   claim every row in @rows { @events.has(row.session) }
   claim every id, events in @events {
-    events.size > 0 and are_events_of(events, rows_of(@rows, id), @names)
+    events.size > 0 and are_events_of(events, rows_of(@rows, id), @steps)
   }
 
   // Each session has one trail, which is its own events in order of time.
   claim @trails.size == @events.size
-  claim every at, events in @events.values() {
-    sessions.is_trail_of(@trails[at], events, sessions.are_newest_first(@events.values()))
+  claim every at, timeline in sessions.timelines_of(@events.values()) {
+    trails.is_trail_of(@trails[at], @names, timeline, @steps)
   }
 
   claim every trail in @trails { sessions.ends_once(trail) }
@@ -39,11 +41,9 @@ data Row { session: Text, step: Text, time_text: Text, time: Time }
 spec fn rows_of(rows: [Row], id: Str) -> [Row] { rows.filter(row => row.session == id) }
 
 // Each event has its row's time, and the number of the step that its row names.
-spec fn are_events_of(events: [Event], rows: [Row], names: [Text]) -> Bool {
+spec fn are_events_of(events: [Event], rows: [Row], steps: [Text]) -> Bool {
   events.size == rows.size and every at, event in events {
-    event.time == rows[at].time
-      and event.step >= first_step
-      and names.get(event.step) == rows[at].step
+    event.time == rows[at].time and steps.get(event.step) == rows[at].step
   }
 }
 
@@ -204,20 +204,20 @@ fn find_column(rows: csv.Reader, name: Str) -> Int {
   at
 }
 
-// What the rows so far have held. Until they're all read, steps are numbered as they're met.
+// What the rows so far have held. Steps are numbered as they're met.
 type Findings {
   sessions: Sessions,
-  steps: Map<Text, Place> = Map(),
+  steps: Map<Text, Size> = Map(),
   style: times.Style? = none,
   rows: ProofOnly<List<Row>> = proof_only([]),
 }
-  claim every at, place in @steps.values() { place == first_step + at }
+  claim every at, number in @steps.values() { number == at }
   claim every row in @rows { @sessions.events.has(row.session) }
   claim every id, events in @sessions.events {
     events.size > 0 and are_numbered_by(events, rows_of(@rows, id), @steps)
   }
 
-spec fn are_numbered_by(events: [Event], rows: [Row], steps: Map<Text, Place>) -> Bool {
+spec fn are_numbered_by(events: [Event], rows: [Row], steps: Map<Text, Size>) -> Bool {
   events.size == rows.size and every at, event in events {
     event.time == rows[at].time and steps.get(rows[at].step) == event.step
   }
@@ -245,13 +245,13 @@ fn Findings.add_row(edit self, session: Str, step_name: Str, time_text: Str) {
   if @style is some(earlier) and earlier != style { fail Problem.mixed_times(earlier, style) }
   @style = style
 
-  unused = first_step + @steps.size
+  unused = @steps.size
   @sessions.add(session, Event { time, step: @steps.get_or_insert(step_name, unused) })
   spec row = Row { session, step: step_name, time_text, time }
   @rows = proof_only(@rows + [row])
 
   // The steps that were met before keep their numbers, and only this session gains a row.
-  prove every name, place in old @steps { @steps.get(name) == place }
+  prove every name, number in old @steps { @steps.get(name) == number }
   prove rows_of(@rows, session) == rows_of(old @rows, session) + [row]
   prove every id, events in @sessions.events {
     if id != session { are_numbered_by(events, rows_of(@rows, id), @steps) }
@@ -267,32 +267,14 @@ fn Findings.add_row(edit self, session: Str, step_name: Str, time_text: Str) {
 fn Findings.into_log(take self) -> EventLog {
   claim result.rows == old @rows
 
-  (names, places) = number_by_name(@steps)
-  var grouped = take @sessions
-  grouped.renumber(places)
-  EventLog { names, trails: grouped.trails(), rows: @rows, events: proof_only(grouped.events) }
-}
-
-// Returns the name of each place, and the new place for each of the numbers in `steps`.
-fn number_by_name(steps: Map<Text, Place>) -> (List<Text>, List<Place>) {
-  proved require every at, place in steps.values() { place == first_step + at }
-  claim result.0.size >= first_step and result.0[first_step..].all_distinct(name => name)
-  claim every name, met in steps {
-    result.1.get(met) is some(place) and place >= first_step and result.0.get(place) == name
+  spec events = @sessions.events
+  steps = @steps.keys()
+  (names, found) = trails.of((take @sessions).into_timelines(), steps)
+  EventLog {
+    names,
+    trails: found,
+    rows: @rows,
+    steps: proof_only(steps),
+    events: proof_only(events),
   }
-
-  var names: List<Text> = ["(start)", "(end)"]
-  var places = List.filled_by(first_step + steps.size, place => Place(place))
-  by_name = steps.entry_list().sorted_by(step => step.key[..])
-  for done, step in by_name {
-    invariant names.size == first_step + done
-    invariant every at in 0..done {
-      names[first_step + at] == by_name[at].key and places.get(by_name[at].value) == first_step + at
-    }
-
-    places[step.value] = names.size
-    names.push(step.key)
-  }
-
-  (names, places)
 }
