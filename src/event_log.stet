@@ -3,6 +3,8 @@ part proofs/records
 
 import csv
 import unicode
+import ./cleaning { Cleaning, LeftOut }
+import ./rules
 import ./sessions { Event, Place, Sessions, Time, first_step }
 import ./times
 import ./trails
@@ -15,6 +17,7 @@ pub data Columns { session: Str = "session", step: Str = "step", time: Str = "ti
 pub type EventLog {
   pub readonly names: List<Text>,
   pub readonly trails: List<List<Place>>,
+  pub readonly left_out: LeftOut,
   rows: ProofOnly<List<Row>>,
   steps: ProofOnly<List<Text>>,               // As the log has them.
   events: ProofOnly<Map<Text, List<Event>>>,  // By id.
@@ -83,7 +86,11 @@ pub fn BadLog.message(self) -> Text {
   "line {@line}: {reason}"
 }
 
-pub fn parse(bytes: [u8], columns: Columns = Columns {}) -> EventLog {
+pub fn parse(
+  bytes: [u8],
+  columns: Columns = Columns {},
+  cleaning: Cleaning = Cleaning {},
+) -> EventLog {
   // No row is skipped, repeated or made up.
   claim if succeeds {
     bytes.utf8() is some(text)
@@ -92,7 +99,7 @@ pub fn parse(bytes: [u8], columns: Columns = Columns {}) -> EventLog {
   }
 
   text = bytes.utf8() else fail BadLog { line: first_line_not_utf8(bytes), problem: :not_utf8 }
-  parse_text(text, columns) catch csv.ParseError(e) {
+  parse_text(text, columns, cleaning) catch csv.ParseError(e) {
     fail BadLog { line: e.line, problem: :not_csv(e.kind) }
   }
 }
@@ -133,7 +140,7 @@ fn first_row(text: Str, separator: csv.Separator) -> List<Text> {
 
 fn is_called(header: Str, name: Str) -> Bool { unicode.name_key(header) == unicode.name_key(name) }
 
-fn parse_text(text: Str, columns: Columns) -> EventLog {
+fn parse_text(text: Str, columns: Columns, cleaning: Cleaning) -> EventLog {
   spec records = records_in(text, find_separator(text, columns))
   claim if succeeds {
     result.is_read_from(records, columns) and has_their_times(result.rows)
@@ -156,7 +163,7 @@ fn parse_text(text: Str, columns: Columns) -> EventLog {
 
   found = read_rows(edit rows, at)
   if found.steps.is_empty() { fail BadLog { line: 1, problem: :no_events } }
-  found.into_log()
+  found.into_log(cleaning)
 }
 
 // `rows` has just read the header.
@@ -264,17 +271,21 @@ fn Findings.add_row(edit self, session: Str, step_name: Str, time_text: Str) {
   prove are_numbered_by(@sessions.events_of(session), rows_of(@rows, session), @steps)
 }
 
-fn Findings.into_log(take self) -> EventLog {
+fn Findings.into_log(take self, cleaning: Cleaning) -> EventLog {
   claim result.rows == old @rows
 
   spec events = @sessions.events
-  steps = @steps.keys()
-  (names, found) = trails.of((take @sessions).into_timelines(), steps)
+  spec written = @steps.keys()
+  steps = rules.apply(cleaning.rules, @steps.keys())
+  var remaining = (take @sessions).into_timelines()
+  left_out = cleaning.clean(edit remaining, steps)
+  (names, found) = trails.of(remaining, steps.names)
   EventLog {
     names,
     trails: found,
+    left_out,
     rows: @rows,
-    steps: proof_only(steps),
+    steps: proof_only(written),
     events: proof_only(events),
   }
 }

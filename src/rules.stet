@@ -25,6 +25,25 @@ pub fn Pattern.matches(self, step: Str) -> Bool {
   true
 }
 
+pub type Fate = kept | ignored | dropped
+
+// What the rules make of each of a log's steps.
+pub data Steps { names: List<Text>, fates: List<Fate> }
+
+pub fn apply(rules: [Rule], take names: List<Text>) -> Steps {
+  var fates = List.filled(names.size, Fate.kept)
+  for step, edit name in names {
+    rule = rules.first_where(rule => rule.pattern.matches(name)) else continue
+    match rule.action {
+      :rename(new_name) => name = new_name
+      :ignore => fates[step] = :ignored
+      :drop => fates[step] = :dropped
+    }
+  }
+
+  Steps { names, fates }
+}
+
 pub data BadRule { line: Int, problem: Problem }
 
 pub table Problem | reason: Str {

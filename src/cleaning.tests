@@ -1,0 +1,44 @@
+import ./event_log
+
+// `rows` has a space between each row and the next. Returns each session's steps, and what was left
+// out.
+fn cleaned(rows: Str, cleaning: Cleaning) -> (List<Text>, LeftOut) {
+  log = event_log.parse("session,step,time\n{rows.replace(" ", "\n")}", cleaning: cleaning)
+  steps = log.trails.map(trail => trail[1..trail.size - 1].map(place => log.names[place]).join(" "))
+  (steps, log.left_out)
+}
+
+fn by_rules(text: Str) -> Cleaning { Cleaning { rules: rules.parse(text) } }
+
+test "only the first rule that matches applies, and a new name isn't matched again" {
+  cleaning = by_rules("rename a => b\nrename b => ping\nignore p*\ndrop *g\nignore a")
+  expect cleaned("u,a,1 u,b,2 u,ping,3 u,c,4", cleaning) == (["b ping c"], LeftOut { ignored: 1 })
+}
+
+test "steps with the same new name are one, and those that were left out have no place" {
+  log = event_log.parse(
+    "session,step,time\nu,a1,1\nu,z,2\nu,a2,3\nu,b,4\nu,ping,5\nbot,robots,1\nbot,admin,2",
+    cleaning: by_rules("rename a? => no\nrename a* => z\nignore ping\ndrop robots"),
+  )
+  expect log.names[sessions.first_step..] == ["b", "z"] and log.trails == [[0, 3, 3, 3, 2, 1]]
+}
+
+test "a drop takes all of its id's rows, even those that would be ignored" {
+  expect cleaned("bot,a,1 u,a,1 bot,ping,2 bot,robots,3", by_rules("ignore ping\ndrop robots"))
+    == (["a"], LeftOut { dropped: 3 })
+}
+
+test "rows that are left out still say which way up the log is" {
+  cleaning = by_rules("ignore ping\ndrop robots")
+  expect cleaned("u,b,5 u,a,5 " + each("u,ping,1", "bot,robots,2 bot,x,1"), cleaning).0 == ["a b"]
+  expect cleaned("u,b,5 u,c,5 u,a,1 " + each("u,ping,2", "bot,robots,1 bot,x,2"), cleaning).0
+    == ["a b c"]
+}
+
+test "the line on what's left out has all three numbers, unless they're all 0" {
+  expect LeftOut {}.describe() is none
+  expect LeftOut { dropped: 3000, after_goal: 1212 }.describe()
+    == "Rows left out: 3,000 dropped, 0 ignored, 1,212 after the goal"
+  expect LeftOut { ignored: 1000 }.describe()
+    == "Rows left out: 0 dropped, 1,000 ignored, 0 after the goal"
+}
