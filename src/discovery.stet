@@ -1,4 +1,5 @@
 // Gathers all that's found in a log, for the report and the picture.
+import ./cleaning { LeftOut }
 import ./endings { Endings, ends_at, reaches }
 import ./event_log { EventLog }
 import ./flows
@@ -14,6 +15,7 @@ pub data Discovery {
   hidden_endings: Int,     // The sessions that end at a step which isn't on the map.
   pairs: List<Pair>,       // The pairs of visible steps that happen in either order.
   goal: Place?,            // The step that completes a checkout.
+  left_out: LeftOut,       // The rows that aren't in any session.
 }
 
 pub data Arrow { from: Place, to: Place, count: Int }
@@ -144,6 +146,7 @@ pub fn discover(log: EventLog, detail: Percent, step_count: Int, goal: Place? = 
     hidden_endings,
     pairs,
     goal,
+    left_out: log.left_out,
   }
 }
 

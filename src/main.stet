@@ -2,10 +2,12 @@
 import cli
 import io
 import system
+import ./cleaning { Cleaning }
 import ./discovery
 import ./event_log
 import ./picture
 import ./report
+import ./rules { Rule }
 import ./thinning { Percent }
 
 // Discovers the real steps of a checkout from a CSV log of session events, and maps them.
@@ -16,6 +18,7 @@ data Options {
   detail: Percent = 90,              // from 0, for only the protected arrows, to 100, for all
   steps: StepCount = 40,             // show the N busiest steps, and any that connect them
   goal: Text?,                       // the step that completes a checkout
+  rules: cli.File?,                  // rename, ignore or drop rows by this file's rules
   session_column: Text = "session",  // the column that says whose event it is
   step_column: Text = "step",        // the column that says what happened
   time_column: Text = "time",        // the column that says when
@@ -45,44 +48,59 @@ data Failure { trouble: Trouble, message: Text }
 
 // A pipe doesn't say which file it's fed from, so this also goes by what `out` holds. A log that's
 // still being written has more than was read.
-fn is_the_log(out: Path, log: Path?, input: [u8]) -> Bool {
-  if log is some(path) and io.is_same_file(path, out) { return true }
+fn is_the_input(out: Path, source: Path?, input: [u8]) -> Bool {
+  if source is some(path) and io.is_same_file(path, out) { return true }
   stat = io.stat(out) else return false
   if stat.kind != :file or input.is_empty() or stat.size < input.size { return false }
   io.open(out).read_exact(0, input.size) == input
 }
 
-fn read_input(options: Options) -> List<u8> {
-  path = options.log?.path()
-  input = io.reader_or_stdin(path).read_all()
-  if options.out is some(out) and is_the_log(out.path(), path, input) {
-    fail Failure { trouble: :bad_command, message: "--out would overwrite the log" }
-  }
+// Reads standard input if there's no path.
+fn read_input(path: Path?, description: Str, options: Options) -> List<u8> {
+  {
+    input = io.reader_or_stdin(path).read_all()
+    if options.out is some(out) and is_the_input(out.path(), path, input) {
+      fail Failure { trouble: :bad_command, message: "--out would overwrite {description}" }
+    }
 
-  input
+    input
+  } catch io.Error(e) {
+    fail Failure { trouble: :bad_command, message: "{e}" }
+  }
+}
+
+fn read_rules(options: Options) -> List<Rule> {
+  file = options.rules else return []
+  rules.parse(read_input(file.path(), "the rules", options)) catch rules.BadRule(e) {
+    fail Failure { trouble: :bad_command, message: "--rules: {e.message()}" }
+  }
 }
 
 fn read_log(options: Options) -> event_log.EventLog {
-  input = read_input(options) catch io.Error(e) {
-    fail Failure { trouble: :bad_command, message: "{e}" }
-  }
-
+  cleaning = Cleaning { rules: read_rules(options) }
+  input = read_input(options.log?.path(), "the log", options)
   columns = event_log.Columns {
     session: options.session_column,
     step: options.step_column,
     time: options.time_column,
   }
 
-  event_log.parse(input, columns) catch e {
+  event_log.parse(input, columns, cleaning) catch e {
     fail Failure { trouble: :bad_log, message: e.message() }
   }
 }
 
 fn run(options: Options) {
   log = read_log(options)
+  if log.trails.is_empty() {
+    left_out = log.left_out.describe() else panic("a log with no rows is refused")
+    fail Failure { trouble: :bad_log, message: "no event remains. {left_out}" }
+  }
+
+  searched = if options.rules is none { "the log has" } else { "the rules leave" }
   goal = options.goal.map(name => log.find_step(name) else fail Failure {
     trouble: :bad_command,
-    message: "--goal: the log has no step called \"{name}\"",
+    message: "--goal: {searched} no step called \"{name}\"",
   })
 
   found = discovery.discover(log, options.detail, options.steps, goal)

@@ -239,6 +239,145 @@ test "a step with the name of the start or the ending is put in quotes" with sce
   })
 }
 
+test "--rules renames steps, and --goal goes by the new names" with scenarios {
+  with_tool(() => {
+    write_file(
+      "rules.txt",
+      "# pages\n\nrename /p/gift => gift\n  rename /p/*=>product  \nrename /cart?* => cart\nrename /order/*/confirmed => confirmed\n",
+    )
+    log = """
+      session,step,time
+      a,/p/1,1
+      a,/p/,2
+      a,/cart?x=1,3
+      a,/order/71/confirmed,4
+      b,/P/1,1
+      b,/p/gift,2
+      b,cart,3
+      b,/order/9/confirmed/print,4
+      c,/cartsx,1
+      c,/order/8/confirmed,2
+
+      """
+    command = "--format text -d 100 --goal confirmed --rules rules.txt"
+    expect run_command(command, input: log) == CommandResult {
+      stdout: """
+        3 sessions, 10 events, 2 reached confirmed (66.7%)
+        Showing 7 of 7 steps and 13 of 13 moves
+
+        Step                      Sessions  Repeats  Visits  Shown  Hidden  Finished  Left
+        (start)                          3        0       3      3       0         0     0
+        cart                             2        0       2      2       0         0     0
+        confirmed                        2        0       2      2       0         2     0
+        product                          1        1       2      2       0         0     0
+        /P/1                             1        0       1      1       0         0     0
+        /cartsx                          1        0       1      1       0         0     0
+        /order/9/confirmed/print         1        0       1      1       0         0     1
+        gift                             1        0       1      1       0         0     0
+
+        From                      To                        Count
+        confirmed                 (end)                         2
+        (start)                   /P/1                          1
+        (start)                   /cartsx                       1
+        (start)                   product                       1
+        /P/1                      gift                          1
+        /cartsx                   confirmed                     1
+        /order/9/confirmed/print  (end)                         1
+        cart                      /order/9/confirmed/print      1
+        cart                      confirmed                     1
+        gift                      cart                          1
+        product                   cart                          1
+        product                   product                       1
+
+        """,
+    }
+  })
+}
+
+test "an ignored event is passed over, and a hidden step isn't" with scenarios {
+  with_tool(() => {
+    write_file("rules.txt", "ignore ping*\n")
+    log = """
+      session,step,time
+      a,cart,1
+      a,ping 1,2
+      a,ping 2,3
+      a,pay,4
+      b,cart,1
+      b,help,2
+      b,pay,3
+      c,ping,1
+      d,ping,1
+      d,cart,2
+      d,faq,3
+      d,ping,4
+
+      """
+    expect run_command("--format text -d 100 --steps 2 --rules rules.txt", input: log)
+      == CommandResult {
+        stdout: """
+          3 sessions, 7 events
+          Showing 2 of 4 steps and 6 of 10 moves
+          Sessions that end at hidden steps: 1
+          Rows left out: 0 dropped, 5 ignored, 0 after the goal
+
+          Step     Sessions  Repeats  Visits  Shown  Hidden
+          (start)         3        0       3      3       0
+          cart            3        0       3      1       2
+          pay             2        0       2      2       0
+
+          From     To     Count
+          (start)  cart       3
+          pay      (end)      2
+          cart     pay        1
+
+          """,
+      }
+  })
+}
+
+test "a rules file that's bad or can't be read is refused" with scenarios {
+  with_tool(() => {
+    write_file("rules.txt", "# pages\n\nrename /p/* =>\nignore ping\n")
+    expect run_command("--format text --rules rules.txt", input: log_of("a,cart,1"))
+      == refused(2, "--rules: line 3: the name is empty")
+    expect run_command("log.csv --rules x") == refused(2, `"x": no such file or folder`)
+  })
+}
+
+test "the rules are never overwritten, even if there are none" with scenarios {
+  with_tool(() => {
+    text = each("", "ignore cart\n")
+    write_file("rules.txt", text)
+    expect run_command("log.csv --rules rules.txt --out " + each("rules.txt", "./rules.txt"))
+      == refused(2, "--out would overwrite the rules")
+    expect read_file("rules.txt") == text
+  })
+}
+
+test "a row that would be left out is still checked" with scenarios {
+  with_tool(() => {
+    write_file("rules.txt", each("ignore ping\n", "drop ping\n"))
+    log = log_of("a,cart,1 a,pay,2 a,ping,soon")
+    expect run_command("--format text --rules rules.txt", input: log)
+      == refused(1, `line 4: "soon" isn't a time like 2027-01-07T09:30:00Z, or a number`)
+  })
+}
+
+test "there's no map if no event remains, or none that remains is the goal" with scenarios {
+  with_tool(() => {
+    write_file("rules.txt", "rename cart => basket\ndrop robots\nignore ping")
+    left_out = "Rows left out: 2 dropped, 1 ignored, 0 after the goal"
+    rows = "bot,robots,1 bot,cart,2 a,ping,1"
+    expect run_command("--rules rules.txt" + each("", " --goal basket"), input: log_of(rows))
+      == refused(1, "no event remains. {left_out}")
+
+    goal = each("cart", "basket", "robots", "ping")
+    expect run_command("--rules rules.txt --goal {goal}", input: log_of("{rows} a,pay,2"))
+      == refused(2, "--goal: the rules leave no step called \"{goal}\"")
+  })
+}
+
 test "--out saves what would be printed" with scenarios {
   with_tool(() => {
     expect run_command("log.csv --out saved") == CommandResult {}

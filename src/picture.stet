@@ -22,6 +22,7 @@ pub fn svg(found: Discovery) -> Text {
   page.add_line("{found.describe_log()}. {found.describe_thinning()}.", :note, :muted)
   page.add_line(describe_cutoff(found.map), :note, :muted)
   if found.describe_hidden_endings() is some(line) { page.add_line(line, :note, :muted) }
+  if found.left_out.describe() is some(line) { page.add_line(line, :note, :muted) }
   page.add_key(has_goal: found.goal is not none)
 
   map = diagram.draw(found)

@@ -8,6 +8,7 @@ pub fn text(found: Discovery) -> Text {
   var heading =
     "{printf.replace_control_chars(found.describe_log())}\n{found.describe_thinning()}\n"
   if found.describe_hidden_endings() is some(line) { heading.add("{line}\n") }
+  if found.left_out.describe() is some(line) { heading.add("{line}\n") }
   var parts: List<Text> = [heading, step_table(found), arrow_table(found)]
   if not found.pairs.is_empty() { parts.push(pair_table(found)) }
   parts.join("\n")
