@@ -18,6 +18,7 @@ pub type EventLog {
   pub readonly names: List<Text>,
   pub readonly trails: List<List<Place>>,
   pub readonly left_out: LeftOut,
+  pub readonly unused_rule_lines: List<Int>,
   rows: ProofOnly<List<Row>>,
   steps: ProofOnly<List<Text>>,               // As the log has them.
   events: ProofOnly<Map<Text, List<Event>>>,  // By id.
@@ -284,6 +285,7 @@ fn Findings.into_log(take self, cleaning: Cleaning) -> EventLog {
     names,
     trails: found,
     left_out,
+    unused_rule_lines: steps.unused_lines,
     rows: @rows,
     steps: proof_only(written),
     events: proof_only(events),

@@ -92,6 +92,10 @@ fn read_log(options: Options) -> event_log.EventLog {
 
 fn run(options: Options) {
   log = read_log(options)
+  for line in log.unused_rule_lines {
+    Log.line("checkout-paths: warning: --rules: line {line}: this rule applies to no row")
+  }
+
   if log.trails.is_empty() {
     left_out = log.left_out.describe() else panic("a log with no rows is refused")
     fail Failure { trouble: :bad_log, message: "no event remains. {left_out}" }

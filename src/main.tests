@@ -336,6 +336,51 @@ test "an ignored event is passed over, and a hidden step isn't" with scenarios {
   })
 }
 
+test "a rule that applies to no row gets a warning, and the map is still given" with scenarios {
+  with_tool(() => {
+    write_file("rules.txt", "rename basket => cart\nrename cart => (end)\nignore ping\ndrop pin*\n")
+    log = log_of("a,quit,7 a,basket,7 a,ping,2 b,cart,4")
+    expect run_command("--format text -d 100 --rules rules.txt", input: log) == CommandResult {
+      stdout: """
+        2 sessions, 3 events
+        Showing 3 of 3 steps and 5 of 5 moves
+        Rows left out: 0 dropped, 1 ignored, 0 after the goal
+
+        Step     Sessions  Repeats  Visits  Shown  Hidden
+        (start)         2        0       2      2       0
+        "(end)"         1        0       1      1       0
+        cart            1        0       1      1       0
+        quit            1        0       1      1       0
+
+        From     To       Count
+        (start)  "(end)"      1
+        (start)  cart         1
+        "(end)"  (end)        1
+        cart     quit         1
+        quit     (end)        1
+
+        """,
+      stderr: "checkout-paths: warning: --rules: line 4: this rule applies to no row\n",
+    }
+  })
+}
+
+test "each unused rule's warning comes before a refusal that it may explain" with scenarios {
+  with_tool(() => {
+    write_file("rules.txt", "rename /Order/* => done\nignore ping\n\ndrop robots")
+    expect run_command("--rules rules.txt --goal done", input: log_of("a,/order/7,1 a,ping,2"))
+      == CommandResult {
+        exit_code: 2,
+        stderr: """
+          checkout-paths: warning: --rules: line 1: this rule applies to no row
+          checkout-paths: warning: --rules: line 4: this rule applies to no row
+          checkout-paths: --goal: the rules leave no step called "done"
+
+          """,
+      }
+  })
+}
+
 test "a rules file that's bad or can't be read is refused" with scenarios {
   with_tool(() => {
     write_file("rules.txt", "# pages\n\nrename /p/* =>\nignore ping\n")

@@ -27,21 +27,28 @@ pub fn Pattern.matches(self, step: Str) -> Bool {
 
 pub type Fate = kept | ignored | dropped
 
-// What the rules make of each of a log's steps.
-pub data Steps { names: List<Text>, fates: List<Fate> }
+// What the rules make of each of a log's steps, and the lines of the rules that apply to none.
+pub data Steps { names: List<Text>, fates: List<Fate>, unused_lines: List<Int> }
 
 pub fn apply(rules: [Rule], take names: List<Text>) -> Steps {
   var fates = List.filled(names.size, Fate.kept)
+  var is_used = List.filled(rules.size, false)
   for step, edit name in names {
-    rule = rules.first_where(rule => rule.pattern.matches(name)) else continue
-    match rule.action {
+    at = rules.find_where(rule => rule.pattern.matches(name)) else continue
+    is_used[at] = true
+    match rules[at].action {
       :rename(new_name) => name = new_name
       :ignore => fates[step] = :ignored
       :drop => fates[step] = :dropped
     }
   }
 
-  Steps { names, fates }
+  var unused_lines = List<Int>()
+  for at, rule in rules {
+    if not is_used[at] { unused_lines.push(rule.line) }
+  }
+
+  Steps { names, fates, unused_lines }
 }
 
 pub data BadRule { line: Int, problem: Problem }
