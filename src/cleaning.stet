@@ -1,8 +1,11 @@
 // Turns each id's events into the sessions that are mapped, and counts the rows that it leaves out.
 import ./rules { Fate, Rule, Steps }
-import ./sessions { Event }
+import ./sessions { Event, Time }
 
-pub data Cleaning { rules: List<Rule> = [] }
+// In seconds, or in the unit of the log's numbers.
+pub type Gap = Int where it >= 1
+
+pub data Cleaning { rules: List<Rule> = [], gap: Gap? = none }
 
 pub data LeftOut { dropped: Int = 0, ignored: Int = 0, after_goal: Int = 0 }
 
@@ -15,8 +18,28 @@ pub fn LeftOut.describe(self) -> Text? {
 // At first, `sessions` has each id's events in order of time.
 pub fn Cleaning.clean(self, edit sessions: List<List<Event>>, steps: Steps) -> LeftOut {
   dropped = drop_ids(edit sessions, steps.fates)
+  if @gap is some(gap) {
+    sessions = sessions.flat_map(events => split_at_pauses(events, gap))
+  }
+
   ignored = pass_over_ignored(edit sessions, steps.fates)
   LeftOut { dropped, ignored }
+}
+
+fn split_at_pauses(events: [Event], gap: Gap) -> List<List<Event>> {
+  var stretches = List<List<Event>>()
+  for at, event in events {
+    if at == 0 or is_long_pause(events[at - 1].time, event.time, gap) { stretches.push([]) }
+    stretches[stretches.size - 1].push(event)
+  }
+
+  stretches
+}
+
+// This subtracts the times, since adding a huge gap to one could overflow.
+fn is_long_pause(earlier: Time, later: Time, gap: Gap) -> Bool {
+  whole = later.0 - earlier.0
+  whole > gap or (whole == gap and later.1 > earlier.1)
 }
 
 fn event_count(sessions: [List<Event>]) -> Int { sessions.sum(events => events.size) }

@@ -35,6 +35,31 @@ test "rows that are left out still say which way up the log is" {
     == ["a b c"]
 }
 
+test "a pause of just the gap keeps a session going, and any more starts a new one" {
+  (first, exactly, over) = each(
+    ("0", "10", "20.000000001"),
+    ("0.9", "10.9", "21"),
+    ("1799312400123456789", "1799312400123456799", "1799312400123456810"),
+    ("1969-12-31T23:59:45.25Z", "1969-12-31T23:59:55.25Z", "1970-01-01T01:00:05.26+01:00"),
+    ("2027-12-31T23:59:55", "2028-01-01T00:00:05", "2028-01-01T00:00:16"),
+  )
+  expect cleaned("u,c,{over} u,a,{first} u,b,{exactly}", Cleaning { gap: 10 })
+    == (["a b", "c"], LeftOut {})
+}
+
+test "the largest times and gaps are compared exactly" {
+  top = Int.max_value()
+  expect cleaned("u,a,0 u,b,{top} v,a,1 v,b,{top}.9", Cleaning { gap: top }).0 == ["a b", "a b"]
+  expect cleaned("u,a,0 u,b,{top}.000000001", Cleaning { gap: top }).0 == ["a", "b"]
+  expect cleaned("u,a,0000-01-01T00:00:00Z u,b,9999-12-31T23:59:59Z", Cleaning { gap: 1 }).0
+    == ["a", "b"]
+}
+
+test "which way up the log is goes by its ids, and not by the sessions that they're split into" {
+  expect cleaned("u,c,99 u,b,1 u,a,1", Cleaning { gap: 10 }).0 == ["a b", "c"]
+  expect cleaned("u,b,2 u,c,2 u,a,1 u,d,99", Cleaning { gap: 10 }).0 == ["a b c", "d"]
+}
+
 test "the line on what's left out has all three numbers, unless they're all 0" {
   expect LeftOut {}.describe() is none
   expect LeftOut { dropped: 3000, after_goal: 1212 }.describe()

@@ -2,7 +2,7 @@
 import cli
 import io
 import system
-import ./cleaning { Cleaning }
+import ./cleaning { Cleaning, Gap }
 import ./discovery
 import ./event_log
 import ./picture
@@ -19,6 +19,7 @@ data Options {
   steps: StepCount = 40,             // show the N busiest steps, and any that connect them
   goal: Text?,                       // the step that completes a checkout
   rules: cli.File?,                  // rename, ignore or drop rows by this file's rules
+  gap: Gap?,                         // start a new session after a pause of more than N seconds
   session_column: Text = "session",  // the column that says whose event it is
   step_column: Text = "step",        // the column that says what happened
   time_column: Text = "time",        // the column that says when
@@ -77,7 +78,7 @@ fn read_rules(options: Options) -> List<Rule> {
 }
 
 fn read_log(options: Options) -> event_log.EventLog {
-  cleaning = Cleaning { rules: read_rules(options) }
+  cleaning = Cleaning { rules: read_rules(options), gap: options.gap }
   input = read_input(options.log?.path(), "the log", options)
   columns = event_log.Columns {
     session: options.session_column,

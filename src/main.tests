@@ -336,6 +336,81 @@ test "an ignored event is passed over, and a hidden step isn't" with scenarios {
   })
 }
 
+test "--gap starts a new session after a longer pause" with scenarios {
+  with_tool(() => {
+    log = """
+      session,step,time
+      a,cart,2027-01-05T09:00:00Z
+      a,pay,2027-01-05T10:30:00+01:00
+      a,cart,2027-01-05T10:00:00.001Z
+      b,cart,2027-01-05T09:00:00Z
+      b,cart,2027-01-06T09:00:00Z
+      b,pay,2027-01-06T09:00:05Z
+
+      """
+    expect run_command("--format text -d 100 --goal pay --gap 1800", input: log) == CommandResult {
+      stdout: """
+        4 sessions, 6 events, 2 reached pay (50.0%)
+        Showing 2 of 2 steps and 10 of 10 moves
+
+        Step     Sessions  Repeats  Visits  Shown  Hidden  Finished  Left
+        (start)         4        0       4      4       0         0     0
+        cart            4        0       4      4       0         0     2
+        pay             2        0       2      2       0         2     0
+
+        From     To     Count
+        (start)  cart       4
+        cart     (end)      2
+        cart     pay        2
+        pay      (end)      2
+
+        """,
+    }
+  })
+}
+
+test "a drop reaches across pauses, and an ignored event keeps a session alive" with scenarios {
+  with_tool(() => {
+    write_file("rules.txt", "rename /robots-help => help\nignore ping\ndrop /robots*\n")
+    log = """
+      session,step,time
+      bot,/robots.txt,1
+      bot,ping,2
+      bot,cart,500
+      a,cart,1
+      a,ping,9
+      a,pay,17
+      a,ping,100
+      b,/robots-help,1
+      b,cart,12
+
+      """
+    expect run_command("--format text -d 100 --rules rules.txt --gap 10", input: log)
+      == CommandResult {
+        stdout: """
+          3 sessions, 4 events
+          Showing 3 of 3 steps and 7 of 7 moves
+          Rows left out: 3 dropped, 2 ignored, 0 after the goal
+
+          Step     Sessions  Repeats  Visits  Shown  Hidden
+          (start)         3        0       3      3       0
+          cart            2        0       2      2       0
+          help            1        0       1      1       0
+          pay             1        0       1      1       0
+
+          From     To     Count
+          (start)  cart       2
+          (start)  help       1
+          cart     (end)      1
+          cart     pay        1
+          help     (end)      1
+          pay      (end)      1
+
+          """,
+      }
+  })
+}
+
 test "a rule that applies to no row gets a warning, and the map is still given" with scenarios {
   with_tool(() => {
     write_file("rules.txt", "rename basket => cart\nrename cart => (end)\nignore ping\ndrop pin*\n")
@@ -442,6 +517,10 @@ test "each kind of trouble has its exit code, and leaves the files alone" with s
     expect run_command("log.csv --out ./log.csv") == refused(2, "--out would overwrite the log")
     expect run_command("log.csv --detail 101").exit_code == 2
     expect run_command("log.csv --steps 0").exit_code == 2
+    for gap in ["0", "-1", "1.5", "30m", "9223372036854775808"] {
+      expect run_command("log.csv --gap {gap}").exit_code == 2
+    }
+
     expect run_command("log.csv --steps 9223372036854775807") == run_command("log.csv")
     expect run_command("log.csv --out nowhere/map").exit_code == 3
     expect read_file("saved") == "old" and read_file("log.csv") == small_log
