@@ -5,7 +5,7 @@ import ./sessions { Event, Time }
 // In seconds, or in the unit of the log's numbers.
 pub type Gap = Int where it >= 1
 
-pub data Cleaning { rules: List<Rule> = [], gap: Gap? = none }
+pub data Cleaning { rules: List<Rule> = [], gap: Gap? = none, stop_at: Text? = none }
 
 pub data LeftOut { dropped: Int = 0, ignored: Int = 0, after_goal: Int = 0 }
 
@@ -23,7 +23,13 @@ pub fn Cleaning.clean(self, edit sessions: List<List<Event>>, steps: Steps) -> L
   }
 
   ignored = pass_over_ignored(edit sessions, steps.fates)
-  LeftOut { dropped, ignored }
+  after_goal = if @stop_at is some(goal) {
+    stop_at_goal(edit sessions, steps.names, goal)
+  } else {
+    0
+  }
+
+  LeftOut { dropped, ignored, after_goal }
 }
 
 fn split_at_pauses(events: [Event], gap: Gap) -> List<List<Event>> {
@@ -55,5 +61,14 @@ fn pass_over_ignored(edit sessions: List<List<Event>>, fates: [Fate]) -> Int {
   before = event_count(sessions)
   for edit events in sessions { events.retain(event => fates[event.step] != :ignored) }
   sessions.retain(events => not events.is_empty())
+  before - event_count(sessions)
+}
+
+fn stop_at_goal(edit sessions: List<List<Event>>, names: [Text], goal: Str) -> Int {
+  before = event_count(sessions)
+  for edit events in sessions {
+    if events.find_where(event => names[event.step] == goal) is some(at) { events.truncate(at + 1) }
+  }
+
   before - event_count(sessions)
 }

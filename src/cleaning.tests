@@ -60,6 +60,12 @@ test "which way up the log is goes by its ids, and not by the sessions that they
   expect cleaned("u,b,2 u,c,2 u,a,1 u,d,99", Cleaning { gap: 10 }).0 == ["a b c", "d"]
 }
 
+test "an ignored row is no arrival at the goal, even if it has the goal's name" {
+  cleaning = Cleaning { ..by_rules("ignore done\nrename paid => done"), stop_at: "done" }
+  expect cleaned("u,done,1 u,a,2 u,paid,3 u,done,4 u,paid,5", cleaning)
+    == (["a done"], LeftOut { ignored: 2, after_goal: 1 })
+}
+
 test "the line on what's left out has all three numbers, unless they're all 0" {
   expect LeftOut {}.describe() is none
   expect LeftOut { dropped: 3000, after_goal: 1212 }.describe()

@@ -2,6 +2,7 @@
 import cli
 import io
 import system
+import unicode
 import ./cleaning { Cleaning, Gap }
 import ./discovery
 import ./event_log
@@ -20,10 +21,11 @@ data Options {
   goal: Text?,                       // the step that completes a checkout
   rules: cli.File?,                  // rename, ignore or drop rows by this file's rules
   gap: Gap?,                         // start a new session after a pause of more than N seconds
+  stop_at_goal: Bool,                // end each session at its first arrival at the goal
   session_column: Text = "session",  // the column that says whose event it is
   step_column: Text = "step",        // the column that says what happened
   time_column: Text = "time",        // the column that says when
-}
+} where not stop_at_goal or goal is not none, "--stop-at-goal needs --goal"
 
 type Format = svg | text
 type StepCount = Int where it >= 1
@@ -78,7 +80,13 @@ fn read_rules(options: Options) -> List<Rule> {
 }
 
 fn read_log(options: Options) -> event_log.EventLog {
-  cleaning = Cleaning { rules: read_rules(options), gap: options.gap }
+  stop_at = if options.stop_at_goal {
+    options.goal.map(name => Text(unicode.trim(name)))
+  } else {
+    none
+  }
+
+  cleaning = Cleaning { rules: read_rules(options), gap: options.gap, stop_at }
   input = read_input(options.log?.path(), "the log", options)
   columns = event_log.Columns {
     session: options.session_column,

@@ -411,6 +411,64 @@ test "a drop reaches across pauses, and an ignored event keeps a session alive" 
   })
 }
 
+test "--stop-at-goal ends each of an id's sessions at the goal" with scenarios {
+  with_tool(() => {
+    write_file("rules.txt", "rename /o/* => done\nignore ping\n")
+    log = """
+      session,step,time
+      a,cart,1
+      a,/o/1,2
+      a,ping,3
+      a,receipt,4
+      a,/o/2,5
+      a,cart,100
+      b,cart,1
+      b,/o/3,2
+      b,cart,3
+
+      """
+    command = "--format text -d 100 --goal done --rules rules.txt --gap 60 --stop-at-goal"
+    expect run_command(command, input: log) == CommandResult {
+      stdout: """
+        3 sessions, 5 events, 2 reached done (66.7%)
+        Showing 2 of 2 steps and 8 of 8 moves
+        Rows left out: 0 dropped, 1 ignored, 3 after the goal
+
+        Step     Sessions  Repeats  Visits  Shown  Hidden  Finished  Left
+        (start)         3        0       3      3       0         0     0
+        cart            3        0       3      3       0         0     1
+        done            2        0       2      2       0         2     0
+
+        From     To     Count
+        (start)  cart       3
+        cart     done       2
+        done     (end)      2
+        cart     (end)      1
+
+        """,
+    }
+  })
+}
+
+test "--stop-at-goal needs a goal that the log has, and no other option" with scenarios {
+  with_tool(() => {
+    log = log_of("a,cart,1 a,done,2 a,receipt,3")
+    command = "--format text --stop-at-goal"
+    printed = run_command("{command} --goal " + each("done", "done\u{a0}"), input: log).stdout
+    expect printed.lines()[..3] == [
+      "1 session, 2 events, 1 reached done (100.0%)",
+      "Showing 2 of 2 steps and 3 of 3 moves",
+      "Rows left out: 0 dropped, 0 ignored, 1 after the goal",
+    ]
+    expect run_command("{command} --goal paid", input: log)
+      == refused(2, `--goal: the log has no step called "paid"`)
+
+    without_goal = run_command(command, input: log)
+    expect without_goal.exit_code == 2 and without_goal.stdout == ""
+    expect without_goal.stderr.contains("--stop-at-goal needs --goal")
+  })
+}
+
 test "a rule that applies to no row gets a warning, and the map is still given" with scenarios {
   with_tool(() => {
     write_file("rules.txt", "rename basket => cart\nrename cart => (end)\nignore ping\ndrop pin*\n")
