@@ -2,6 +2,7 @@
 import server/scenarios {
   CommandResult, check_all_or_nothing, read_file, run_command, start_command, write_file,
 }
+import ./exports { Settings }
 import ./samples { Row, Rows }
 
 const small_log: Str = embed "../examples/small.csv"
@@ -646,5 +647,50 @@ test "at full detail, the printed arrows match a plain count of the rows" (drawn
     arrows =
       printed.split_text("\n\n").list()[2].lines()[1..].map(line => line.words().list().join(" "))
     expect arrows.sorted() == counts.map((move, count) => "{move} {count}").sorted()
+  })
+}
+
+test "the options give the map of a log that a script had cleaned, and count every other row" (
+  drawn: Rows,
+  settings: Settings,
+  step_count: samples.Few,
+) with scenarios {
+  rows = samples.in_some_order(drawn)
+  cleaned = settings.clean(rows)
+  command = "--format text -d 100 --steps {step_count + 1}"
+  with_tool(() => {
+    write_file("rules.txt", settings.rules_file())
+    got = run_command(command + settings.options(), input: samples.csv_of(rows))
+    expected = run_command(command + settings.goal_option(), input: cleaned.csv)
+    expect got.exit_code == expected.exit_code
+
+    line = "Rows left out: {cleaned.dropped} dropped, {cleaned.ignored} ignored, "
+      + "{cleaned.after_goal} after the goal"
+    expect got.stdout == match expected.stdout.cut_text("\n\n") {
+      (heading, some(tables)) if cleaned.events < rows.size => "{heading}\n{line}\n\n{tables}"
+      else => expected.stdout
+    }
+
+    expect got.stderr.lines().filter(message => message.contains("warning")).join("\n")
+      == settings.unused_lines(rows)
+        .map(
+          number => "checkout-paths: warning: --rules: line {number}: this rule applies to no row"
+        )
+        .join("\n")
+  })
+}
+
+test "whatever the options, an oldest-first log gives the same map upside down" (
+  rows: Rows,
+  settings: Settings,
+) with scenarios {
+  // Some id has to have two different times, though both of those rows may be left out.
+  both_times = [Row { ..rows[0], time: 0 }, Row { ..rows[0], time: 5 }]
+  oldest_first = (rows + both_times).sorted_by(row => row.time)
+  with_tool(() => {
+    write_file("rules.txt", settings.rules_file())
+    command = "--format text -d 100" + settings.options()
+    expect run_command(command, input: samples.csv_of(oldest_first.reversed()))
+      == run_command(command, input: samples.csv_of(oldest_first))
   })
 }
