@@ -27,6 +27,15 @@ expect_exit 2 "$PROGRAM" --out log.csv < log.csv
 expect_text err 'would overwrite the log'
 cmp log.csv before.csv
 
+printf 'ignore pay\n' > rules.txt
+ln -s rules.txt link
+expect_exit 2 "$PROGRAM" log.csv --rules rules.txt --out link
+expect_text err 'would overwrite the rules'
+cat rules.txt | expect_exit 2 "$PROGRAM" log.csv --rules /dev/stdin --out rules.txt
+expect_text err 'would overwrite the rules'
+expect_exit 0 "$PROGRAM" --rules rules.txt --out saved < log.csv
+expect_text saved 'Rows left out: 0 dropped, 1 ignored, 0 after the goal'
+
 printf 'b,pay,noon\n' >> log.csv
 expect_exit 1 "$PROGRAM" log.csv
 expect_text err 'line 5'
