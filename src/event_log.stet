@@ -3,9 +3,9 @@ part proofs/records
 
 import csv
 import unicode
-import ./cleaning { Cleaning, LeftOut }
-import ./rules
-import ./sessions { Event, Place, Sessions, Time, first_step }
+import ./cleaning { Cleaning, LeftOut, size_of }
+import ./rules { Steps }
+import ./sessions { Event, Place, Sessions, Time, first_step, timelines_of }
 import ./times
 import ./trails
 
@@ -20,25 +20,38 @@ pub type EventLog {
   pub readonly left_out: LeftOut,
   pub readonly unused_rule_lines: List<Int>,
   rows: ProofOnly<List<Row>>,
-  steps: ProofOnly<List<Text>>,               // As the log has them.
+  written: ProofOnly<List<Text>>,             // The steps, as the log has them.
   events: ProofOnly<Map<Text, List<Event>>>,  // By id.
+  cleaning: ProofOnly<Cleaning>,
+  steps: ProofOnly<Steps>,
 }
   // No step has two numbers.
   claim @names.size >= first_step and @names[first_step..].all_distinct(name => name)
 
-  // A session's events are all of the rows that have its id, and no others.
+  // An id's events are all of the rows that have it, and no others.
   claim every row in @rows { @events.has(row.session) }
   claim every id, events in @events {
-    events.size > 0 and are_events_of(events, rows_of(@rows, id), @steps)
+    events.size > 0 and are_events_of(events, rows_of(@rows, id), @written)
   }
 
-  // Each session has one trail, which is its own events in order of time.
-  claim @trails.size == @events.size
-  claim every at, timeline in sessions.timelines_of(@events.values()) {
-    trails.is_trail_of(@trails[at], @names, timeline, @steps)
-  }
-
+  // Each session that remains has one trail, which is its own events under their new names.
+  claim @steps.follow(@cleaning.rules, @written)
+  claim trails.are_trails_of(
+    @trails,
+    @names,
+    @cleaning.remaining(timelines_of(@events.values()), @steps),
+    @steps.names,
+  )
   claim every trail in @trails { sessions.ends_once(trail) }
+
+  // With no options, each id has one trail, which is all of its events in order of time.
+  claim if @cleaning.rules.size == 0 and @cleaning.gap is none and @cleaning.stop_at is none {
+    trails.are_trails_of(@trails, @names, timelines_of(@events.values()), @written)
+  }
+
+  // Every row is counted once: on a trail, between its start and its ending, or as left out.
+  claim @trails.sum(trail => trail.size - 2) + @left_out.total() == @rows.size
+  claim @left_out.follows_rules(timelines_of(@events.values()), @steps.fates)
 
 data Row { session: Text, step: Text, time_text: Text, time: Time }
 
@@ -99,6 +112,8 @@ pub fn parse(
       and has_their_times(result.rows)
   }
 
+  claim if succeeds { identical(result.cleaning, cleaning) }
+
   text = bytes.utf8() else fail BadLog { line: first_line_not_utf8(bytes), problem: :not_utf8 }
   parse_text(text, columns, cleaning) catch csv.ParseError(e) {
     fail BadLog { line: e.line, problem: :not_csv(e.kind) }
@@ -146,6 +161,8 @@ fn parse_text(text: Str, columns: Columns, cleaning: Cleaning) -> EventLog {
   claim if succeeds {
     result.is_read_from(records, columns) and has_their_times(result.rows)
   }
+
+  claim if succeeds { identical(result.cleaning, cleaning) }
 
   var rows = csv.reader(text, find_separator(text, columns))
   if text.is_blank() or not rows.next() { fail BadLog { line: 1, problem: :no_events } }
@@ -220,6 +237,7 @@ type Findings {
   rows: ProofOnly<List<Row>> = proof_only([]),
 }
   claim every at, number in @steps.values() { number == at }
+  claim size_of(@sessions.events.values()) == @rows.size
   claim every row in @rows { @sessions.events.has(row.session) }
   claim every id, events in @sessions.events {
     events.size > 0 and are_numbered_by(events, rows_of(@rows, id), @steps)
@@ -273,7 +291,7 @@ fn Findings.add_row(edit self, session: Str, step_name: Str, time_text: Str) {
 }
 
 fn Findings.into_log(take self, cleaning: Cleaning) -> EventLog {
-  claim result.rows == old @rows
+  claim result.rows == old @rows and identical(result.cleaning, cleaning)
 
   spec events = @sessions.events
   spec written = @steps.keys()
@@ -281,13 +299,26 @@ fn Findings.into_log(take self, cleaning: Cleaning) -> EventLog {
   var remaining = (take @sessions).into_timelines()
   left_out = cleaning.clean(edit remaining, steps)
   (names, found) = trails.of(remaining, steps.names)
+  prove if cleaning.rules.size == 0 {
+    steps.names == written and every fate in steps.fates { fate == :kept }
+  }
+
+  prove every timeline in timelines_of(events.values()) { timeline.size > 0 }
+  prove if cleaning.rules.size == 0 and cleaning.gap is none and cleaning.stop_at is none {
+    remaining == timelines_of(events.values())
+  } by {
+    cleaning.may_do_nothing(timelines_of(events.values()), steps)
+  }
+
   EventLog {
     names,
     trails: found,
     left_out,
     unused_rule_lines: steps.unused_lines,
     rows: @rows,
-    steps: proof_only(written),
+    written: proof_only(written),
     events: proof_only(events),
+    cleaning: proof_only(cleaning),
+    steps: proof_only(steps),
   }
 }

@@ -16,6 +16,9 @@ pub fn Pattern.new(text: Str) -> Pattern {
 }
 
 pub fn Pattern.matches(self, step: Str) -> Bool {
+  claim never panics
+  claim terminates
+
   last = @last else return step == @first
   after_first = step.bytes.strip_prefix(@first) else return false
   var rest = after_first.strip_suffix(last) else return false
@@ -30,10 +33,43 @@ pub type Fate = kept | ignored | dropped
 // What the rules make of each of a log's steps, and the lines of the rules that apply to none.
 pub data Steps { names: List<Text>, fates: List<Fate>, unused_lines: List<Int> }
 
+// The position of the first rule that matches. Only a proof's text can be too large to match.
+spec fn rule_for(rules: [Rule], step: Str) -> Int? {
+  rules.find_where(rule => step.size <= Size.max_items() and rule.pattern.matches(step))
+}
+
+spec fn is_outcome(name: Str, fate: Fate, rules: [Rule], step: Str) -> Bool {
+  at = rule_for(rules, step) else return name == step and fate == :kept
+  match rules[at].action {
+    :rename(new_name) => name == new_name and fate == :kept
+    :ignore => fate == :ignored
+    :drop => fate == :dropped
+  }
+}
+
+// `written` has the steps as the log has them.
+pub spec fn Steps.follow(self, rules: [Rule], written: [Text]) -> Bool {
+  @names.size == written.size
+    and @fates.size == written.size
+    and every at, step in written { is_outcome(@names[at], @fates[at], rules, step) }
+}
+
 pub fn apply(rules: [Rule], take names: List<Text>) -> Steps {
+  // Only the first rule that matches applies, and a new name isn't matched again.
+  claim result.follow(rules, old names)
+
   var fates = List.filled(names.size, Fate.kept)
   var is_used = List.filled(rules.size, false)
   for step, edit name in names {
+    invariant names.size == (old names).size and fates.size == names.size
+    invariant every later in step..names.size {
+      names[later] == (old names)[later] and fates[later] == :kept
+    }
+
+    invariant every done in 0..step {
+      is_outcome(names[done], fates[done], rules, (old names)[done])
+    }
+
     at = rules.find_where(rule => rule.pattern.matches(name)) else continue
     is_used[at] = true
     match rules[at].action {

@@ -23,6 +23,9 @@ pub fn Sessions.add(edit self, session: Str, event: Event) {
     other == session or @events.get(other) == (old @events).get(other)
   }
 
+  claim @events.values().sum(events => events.size)
+    == (old @events).values().sum(events => events.size) + 1
+
   @events.get_or_insert(session, []).push(event)
 }
 
@@ -70,6 +73,7 @@ pub spec fn timelines_of(by_id: [List<Event>]) -> [List<Event>] {
 
 pub fn Sessions.into_timelines(take self) -> List<List<Event>> {
   claim result == timelines_of((old @events).values())
+  claim result.sum(events => events.size) == (old @events).values().sum(events => events.size)
 
   is_newest_first = @is_newest_first()
   var timelines = List<List<Event>>()

@@ -2,7 +2,7 @@
 import ./sessions { Event, Place, ending, ends_once, first_step, start }
 
 // The trail goes from the start, through a place with each event's name in turn, to the ending.
-pub spec fn is_trail_of(trail: [Place], names: [Text], events: [Event], steps: [Text]) -> Bool {
+spec fn is_trail_of(trail: [Place], names: [Text], events: [Event], steps: [Text]) -> Bool {
   trail.size == events.size + 2
     and trail[0] == start
     and trail[events.size + 1] == ending
@@ -13,14 +13,23 @@ pub spec fn is_trail_of(trail: [Place], names: [Text], events: [Event], steps: [
     }
 }
 
+pub spec fn are_trails_of(
+  trails: [List<Place>],
+  names: [Text],
+  sessions: [List<Event>],
+  steps: [Text],
+) -> Bool {
+  trails.size == sessions.size
+    and every at, trail in trails { is_trail_of(trail, names, sessions[at], steps) }
+}
+
 // `steps` has a name for each of the events' step numbers. Returns the name of each place, and the
 // trails. Only the names that some event has get a place.
 pub fn of(sessions: [List<Event>], steps: [Text]) -> (List<Text>, List<List<Place>>) {
   claim result.0.size >= first_step and result.0[first_step..].all_distinct(name => name)
-  claim result.1.size == sessions.size
-  claim every at, trail in result.1 {
-    is_trail_of(trail, result.0, sessions[at], steps) and ends_once(trail)
-  }
+  claim are_trails_of(result.1, result.0, sessions, steps)
+  claim every trail in result.1 { ends_once(trail) }
+  claim result.1.sum(trail => trail.size - 2) == sessions.sum(events => events.size)
 
   var is_used = List.filled(steps.size, false)
   for events in sessions {
@@ -55,7 +64,22 @@ fn place_by_name(steps: [Text], is_used: [Bool]) -> (List<Text>, List<Place?>) {
   }
 
   used.sort_by(step => steps[step][..])
-  for step in used {
+  for done, step in used {
+    invariant names.size >= first_step and places.size == steps.size
+    invariant every j in first_step..names.size {
+      every i in first_step..j { names[i] < names[j] }
+    }
+
+    invariant if done == 0 {
+      names.size == first_step
+    } else {
+      names.size > first_step and names[names.size - 1] == steps[used[done - 1]]
+    }
+
+    invariant every other, given in places {
+      if given is some(place) { place >= first_step and names.get(place) == steps[other] }
+    }
+
     if names.size == first_step or names[names.size - 1] != steps[step] { names.push(steps[step]) }
     places[step] = names.size - 1
   }
