@@ -54,6 +54,11 @@ pub fn discover(log: EventLog, detail: Percent, step_count: Int, goal: Place? = 
     stop.visits == log.trails.sum(trail => trail.count_of(place))
   }
 
+  // Every row is counted once: among the steps' visits, or as left out.
+  claim result.left_out == log.left_out
+  claim result.map.stops[first_step..].sum(stop => stop.visits) + result.left_out.total()
+    == log.row_count()
+
   // The sessions that reach a step, which give its repeats and the goal's share, count once each.
   claim result.sessions.size == log.names.size
   claim every place, count in result.sessions {

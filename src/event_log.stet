@@ -49,8 +49,8 @@ pub type EventLog {
     trails.are_trails_of(@trails, @names, timelines_of(@events.values()), @written)
   }
 
-  // Every row is counted once: on a trail, between its start and its ending, or as left out.
-  claim @trails.sum(trail => trail.size - 2) + @left_out.total() == @rows.size
+  // Every row is counted once: on a trail, or as left out.
+  claim @trails.sum(trail => sessions.events_on(trail)) + @left_out.total() == @rows.size
   claim @left_out.follows_rules(timelines_of(@events.values()), @steps.fates)
 
 data Row { session: Text, step: Text, time_text: Text, time: Time }
@@ -63,6 +63,8 @@ spec fn are_events_of(events: [Event], rows: [Row], steps: [Text]) -> Bool {
     event.time == rows[at].time and steps.get(event.step) == rows[at].step
   }
 }
+
+pub spec fn EventLog.row_count(self) -> Int { @rows.size }
 
 pub fn EventLog.find_step(self, name: Str) -> Place? {
   first_step + try @names[first_step..].find_where(step => step == unicode.trim(name))

@@ -1,5 +1,5 @@
 // Counts the visits to each place, and which place directly follows which.
-import ./sessions { Place, ending }
+import ./sessions { Place, ending, events_on, first_step }
 
 // `next` says how many times each place came straight after this one.
 pub data Traffic { visits: Int = 0, next: Map<Place, Int> = Map() }
@@ -26,6 +26,9 @@ pub fn count(trails: [List<Place>], place_count: Size) -> List<Traffic> {
     }
   }
 
+  // The steps' visits add up to the events.
+  claim step_visits(result) == trails.sum(trail => events_on(trail))
+
   // Whoever comes to a place also leaves it.
   claim is_balanced(result)
 
@@ -36,6 +39,7 @@ pub fn count(trails: [List<Place>], place_count: Size) -> List<Traffic> {
   for done, trail in trails {
     invariant traffic.size == place_count and is_balanced(traffic)
     invariant lists_only_real_moves(traffic)
+    invariant step_visits(traffic) == trails[..done].sum(seen => events_on(seen))
     invariant every place in 0..place_count {
       traffic[place].visits == trails[..done].sum(seen => seen.count_of(place))
     }
@@ -52,6 +56,10 @@ pub fn count(trails: [List<Place>], place_count: Size) -> List<Traffic> {
   traffic
 }
 
+pub spec fn step_visits(traffic: [Traffic]) -> Int {
+  traffic[min(first_step, traffic.size)..].sum(here => here.visits)
+}
+
 pub spec fn is_balanced(traffic: [Traffic]) -> Bool {
   every place, here in traffic { place == ending or here.next.values().sum() == here.visits }
 }
@@ -64,6 +72,7 @@ pub spec fn lists_only_real_moves(traffic: [Traffic]) -> Bool {
 
 fn add_trail(edit traffic: [Traffic], trail: [Place]) {
   require trail.last() == ending
+  claim step_visits(traffic) == step_visits(old traffic) + events_on(trail)
   claim if is_balanced(old traffic) { is_balanced(traffic) }
   claim if lists_only_real_moves(old traffic) { lists_only_real_moves(traffic) }
   claim every place, here in traffic {
@@ -77,6 +86,7 @@ fn add_trail(edit traffic: [Traffic], trail: [Place]) {
   }
 
   for at in 1..trail.size {
+    invariant step_visits(traffic) == step_visits(old traffic) + events_on(trail[..at - 1])
     invariant if is_balanced(old traffic) { is_balanced(traffic) }
     invariant if lists_only_real_moves(old traffic) { lists_only_real_moves(traffic) }
     invariant every place, here in traffic {

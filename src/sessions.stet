@@ -94,6 +94,9 @@ pub spec fn ends_once(places: [Place]) -> Bool {
   places.size >= 2 and every at, place in places { (place == ending) == (at == places.size - 1) }
 }
 
+// A trail's events are its places other than the start and the ending.
+pub spec fn events_on(trail: [Place]) -> Int { trail.count(place => place >= first_step) }
+
 // Turning an oldest-first log upside down reverses each session's events, and may reorder the
 // sessions. If some session has two different times, each of them keeps its timeline.
 pub proof fn upside_down_keeps_each_timeline(

@@ -1,5 +1,5 @@
 // Gives each step a place on the map, and turns each session into the trail of its places.
-import ./sessions { Event, Place, ending, ends_once, first_step, start }
+import ./sessions { Event, Place, ending, ends_once, events_on, first_step, start }
 
 // The trail goes from the start, through a place with each event's name in turn, to the ending.
 spec fn is_trail_of(trail: [Place], names: [Text], events: [Event], steps: [Text]) -> Bool {
@@ -29,7 +29,7 @@ pub fn of(sessions: [List<Event>], steps: [Text]) -> (List<Text>, List<List<Plac
   claim result.0.size >= first_step and result.0[first_step..].all_distinct(name => name)
   claim are_trails_of(result.1, result.0, sessions, steps)
   claim every trail in result.1 { ends_once(trail) }
-  claim result.1.sum(trail => trail.size - 2) == sessions.sum(events => events.size)
+  claim result.1.sum(trail => events_on(trail)) == sessions.sum(events => events.size)
 
   var is_used = List.filled(steps.size, false)
   for events in sessions {
@@ -37,7 +37,22 @@ pub fn of(sessions: [List<Event>], steps: [Text]) -> (List<Text>, List<List<Plac
   }
 
   (names, places) = place_by_name(steps, is_used)
-  (names, sessions.map(events => trail_of(events, places)))
+  trails = sessions.map(events => trail_of(events, places))
+  prove every at, trail in trails { events_on(trail) == sessions[at].size } by {
+    has_each_event(trail, names, sessions[at], steps)
+  }
+
+  (names, trails)
+}
+
+proof fn has_each_event(trail: [Place], names: [Text], events: [Event], steps: [Text]) {
+  require is_trail_of(trail, names, events, steps)
+  claim events_on(trail) == events.size
+
+  inner = trail[1..trail.size - 1]
+  prove trail == [trail[0]] + inner + [trail[trail.size - 1]]
+  prove every at, place in inner { events[at].step >= 0 and place >= first_step }
+  prove events_on(inner) == inner.size
 }
 
 fn trail_of(events: [Event], places: [Place?]) -> List<Place> {
