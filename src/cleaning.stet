@@ -51,6 +51,7 @@ fn split_at_pauses(events: [Event], gap: Gap) -> List<List<Event>> {
 
   var stretches = List<List<Event>>()
   for at, event in events {
+    // The stretches grow just as `stretches_of` says, an event at a time.
     invariant stretches == stretches_of(events[..at], gap)
 
     if at == 0 or is_long_pause(events[at - 1].time, event.time, gap) { stretches.push([]) }

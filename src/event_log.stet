@@ -301,6 +301,8 @@ fn Findings.into_log(take self, cleaning: Cleaning) -> EventLog {
   var remaining = (take @sessions).into_timelines()
   left_out = cleaning.clean(edit remaining, steps)
   (names, found) = trails.of(remaining, steps.names)
+
+  // With no options, no step is renamed and no event is left out.
   prove if cleaning.rules.size == 0 {
     steps.names == written and every fate in steps.fates { fate == :kept }
   }

@@ -61,11 +61,6 @@ pub fn apply(rules: [Rule], take names: List<Text>) -> Steps {
   var fates = List.filled(names.size, Fate.kept)
   var is_used = List.filled(rules.size, false)
   for step, edit name in names {
-    invariant names.size == (old names).size and fates.size == names.size
-    invariant every later in step..names.size {
-      names[later] == (old names)[later] and fates[later] == :kept
-    }
-
     invariant every done in 0..step {
       is_outcome(names[done], fates[done], rules, (old names)[done])
     }

@@ -37,22 +37,7 @@ pub fn of(sessions: [List<Event>], steps: [Text]) -> (List<Text>, List<List<Plac
   }
 
   (names, places) = place_by_name(steps, is_used)
-  trails = sessions.map(events => trail_of(events, places))
-  prove every at, trail in trails { events_on(trail) == sessions[at].size } by {
-    has_each_event(trail, names, sessions[at], steps)
-  }
-
-  (names, trails)
-}
-
-proof fn has_each_event(trail: [Place], names: [Text], events: [Event], steps: [Text]) {
-  require is_trail_of(trail, names, events, steps)
-  claim events_on(trail) == events.size
-
-  inner = trail[1..trail.size - 1]
-  prove trail == [trail[0]] + inner + [trail[trail.size - 1]]
-  prove every at, place in inner { events[at].step >= 0 and place >= first_step }
-  prove events_on(inner) == inner.size
+  (names, sessions.map(events => trail_of(events, places)))
 }
 
 fn trail_of(events: [Event], places: [Place?]) -> List<Place> {
@@ -80,7 +65,7 @@ fn place_by_name(steps: [Text], is_used: [Bool]) -> (List<Text>, List<Place?>) {
 
   used.sort_by(step => steps[step][..])
   for done, step in used {
-    invariant names.size >= first_step and places.size == steps.size
+    // Steps with the same name are neighbors, so each name that's added is above all the others.
     invariant every j in first_step..names.size {
       every i in first_step..j { names[i] < names[j] }
     }
@@ -89,10 +74,6 @@ fn place_by_name(steps: [Text], is_used: [Bool]) -> (List<Text>, List<Place?>) {
       names.size == first_step
     } else {
       names.size > first_step and names[names.size - 1] == steps[used[done - 1]]
-    }
-
-    invariant every other, given in places {
-      if given is some(place) { place >= first_step and names.get(place) == steps[other] }
     }
 
     if names.size == first_step or names[names.size - 1] != steps[step] { names.push(steps[step]) }

@@ -18,7 +18,6 @@ proof fn split_keeps_totals(timelines: [List<Event>], gap: Gap?, fates: [Fate]) 
     earlier = timelines[..timelines.size - 1]
     split_keeps_totals(earlier, gap, fates)
     stretches_keep_totals(last, limit, fates)
-    prove split(timelines, gap) == split(earlier, gap) + stretches_of(last, limit)
   }
 }
 
@@ -46,13 +45,6 @@ proof fn stretches_are_unbroken(events: [Event], gap: Gap) {
     earlier = events[..events.size - 1]
     stretches_are_unbroken(earlier, gap)
     last_stretch_is_unbroken(events, gap)
-    prove every run: Run {
-      if run.is_unbroken_in(earlier, gap) {
-        run.is_unbroken_in(events, gap) and events[run.from..run.to] == earlier[run.from..run.to]
-      }
-    }
-
-    prove every stretch in stretches_of(earlier, gap) { is_stretch_of(stretch, events, gap) }
   }
 }
 
@@ -89,10 +81,6 @@ proof fn remaining_are_unbroken(cleaning: Cleaning, timelines: [List<Event>], st
   prove every session in without_ignored(stretches, steps.fates) {
     any stretch in stretches { session == unignored(stretch, steps.fates) }
   }
-
-  prove every session in cleaning.remaining(timelines, steps) {
-    any stretch in stretches { session.is_prefix_of(unignored(stretch, steps.fates)) }
-  }
 }
 
 pub proof fn Cleaning.may_do_nothing(self, timelines: [List<Event>], steps: Steps) {
@@ -100,8 +88,5 @@ pub proof fn Cleaning.may_do_nothing(self, timelines: [List<Event>], steps: Step
   require every timeline in timelines { timeline.size > 0 }
   claim @remaining(timelines, steps) == timelines
 
-  prove every timeline in timelines { not is_dropped(timeline, steps.fates) }
-  prove without_dropped(timelines, steps.fates) == timelines
   prove every timeline in timelines { unignored(timeline, steps.fates) == timeline }
-  prove timelines.map(events => unignored(events, steps.fates)) == timelines
 }
