@@ -19,7 +19,7 @@ The log is CSV with a header, and has a row for each event, in any order. Other 
     bo,cart,2027-01-05T09:00:20Z
     ann,address,2027-01-05T09:01:00Z
 
-A session's events at the same time are taken in the order of their rows, or from the bottom row up if the log is newest first. It's newest first if no session's time ever rises from one of its rows to its next, and at least one session's time falls.
+A session's events at the same time are taken in the order of their rows, or from the bottom row up if the log is newest first. It's newest first if no id's time ever rises from one of its rows to its next, and at least one id's time falls.
 
 A row with no session id is refused. That's a blank id, or `null`, `none`, `undefined`, `(not set)`, `\N` or `-`, ignoring case and the spaces around it.
 
@@ -28,13 +28,38 @@ A row with no session id is refused. That's a blank id, or `null`, `none`, `unde
 | `-d`, `--detail N` | From 0 to 100, and 90 by default. At 0 only the protected arrows are drawn. Above that, the busiest of the others are added until they carry N% of those others' moves. |
 | `--steps N` | Shows the N busiest steps, 40 by default, and any others that it takes to connect them. |
 | `--goal STEP` | Names the step that completes a checkout. It's always shown, and a session that reaches it at any point has finished. |
+| `--rules FILE` | Renames, ignores or drops rows, as below. |
+| `--gap N` | Starts a new session after a pause of more than N seconds, a whole number from 1. If the times are numbers, N is in their unit. |
+| `--stop-at-goal` | Ends each session at its first arrival at `--goal`. |
 | `--format text` | Gives the same map as tables. |
 | `-o`, `--out FILE` | Saves to a file, whole or not at all. |
 | `--session-column`, `--step-column`, `--time-column` | Give the columns' names, if yours differ. |
 
-It exits with 1 for a bad log, 2 for a bad option or a file that it can't read, and 3 if it can't write the map.
+It exits with 1 for a bad log or if no event remains, 2 for a bad option, a bad rule or a file that it can't read, and 3 if it can't write the map.
 
 The whole log is held in memory: 8.5 million events (360 MB) took 3 seconds and 1 GB. A tangled map of 1,000 steps took 17 seconds to lay out.
+
+## Cleaning a raw export
+The file for `--rules` is UTF-8, with a rule on each line. Blank lines, and lines that begin with `#`, are skipped.
+
+    rename /order/*/confirmed => confirmed
+    ignore heartbeat*
+    drop /robots.txt
+
+A pattern has to match a row's whole step, and case matters. `*` stands for any run of characters, even none, and every other character stands for itself. A rename is split at its first `=>`, and lines, patterns and names lose the spaces around them. Only the first rule that matches a row applies, and a new name isn't matched again. Steps that end up with the same name are one step, and `--goal` goes by the new names. A rule that applies to no row gets a warning on standard error.
+
+The work is done in this order:
+1. Every row is checked, and all of them decide whether the log is newest first.
+2. If a `drop` applies to a row, every row with that id is **dropped**.
+3. `--gap` splits each id's events into sessions. Events that will be ignored still keep a session alive.
+4. A row that an `ignore` applies to is **ignored**, so the events on either side of it follow each other directly. A session with no events left isn't counted.
+5. `--stop-at-goal` leaves out each session's events **after the goal**.
+
+The map and all its figures come from what remains. If any row was left out, the heading ends with a line like this:
+
+    Rows left out: 3,000 dropped, 0 ignored, 1,212 after the goal
+
+Fifty rules on three million rows, nearly all with different addresses, took 5 seconds and 800 MB.
 
 ## Reading the map
 - An arrow's number is how many times one step came straight after the other in the same session.
@@ -50,14 +75,16 @@ The whole log is held in memory: 8.5 million events (360 MB) took 3 seconds and 
 - Nothing can put right a clock change in times with no zone, or tied rows that an export has shuffled.
 - Other stand-ins for a missing id, such as `0` or `unknown`, still join shoppers into one session.
 - A pair in either order is missed if other steps come between its two.
-- `--steps` isn't a hard limit, since no step may be stranded, so a crawler can fill the map. A lower `--steps` can leave its pages out.
+- `--steps` isn't a hard limit, since no step may be stranded, so a crawler can fill the map. A `drop` rule or a lower `--steps` can leave its pages out.
 
 ## What's proved, and what's tested
-The proofs run from the log's text to the map's steps, arrows and counts. They stop before the picture and the tables are written, and they don't say that a run gives a map at all.
+The proofs run from the log's text, and the rules once they've been read, to the map's steps, arrows and counts. They stop before the picture and the tables are written, and they don't say that a run gives a map at all.
 
 Proved, for every run that gives a map:
-- No row is skipped, repeated or made up, and each is read from the columns that were named.
-- Sessions are never mixed. Each session id gives one path, which has the steps of just the rows with that id, in order of time. Ties follow the rule above, and under that rule a session keeps its path when an oldest-first log is turned upside down, if some session has two different times.
+- No row is skipped, repeated or made up, and each is read from the columns that were named. Each is counted exactly once: among the steps' visits, or as dropped, ignored or after the goal.
+- Sessions are never mixed. Each path follows one id's rows in order of time, crosses no pause that `--gap` splits, and only passes over ignored events. Ties follow the rule above, and under that rule an id's events keep their order when an oldest-first log is turned upside down, if some id has two different times.
+- The paths are exactly the sessions that steps 2 to 5 above leave, under their new names, and each row that's left out is counted for the right reason. Only the first rule that matches a step applies to it. Whether a pattern matches is only tested.
+- Without `--rules`, `--gap` and `--stop-at-goal`, each id gives one path, which has the steps of all its rows.
 - A shown arrow's count is exactly the number of times that its move appears inside those paths, and it's never 0. Both of its ends are on the map.
 - Each step's visits are the number of times that it appears in the paths, and its shown and hidden departures add up to its visits. A session counts once among those that reach a step, however often it comes back.
 - A step's finished sessions are just those that end there and had reached the goal, and the others that end there have left. For a visible step, the two add up to its arrow to the ending. Those arrows and the count of endings at hidden steps add up to all the sessions.
@@ -70,7 +97,9 @@ Checked on every run: the search for routes gives every step a way in and a way 
 
 Only tested:
 - finding the separator, what a time means, which logs are refused, and the line that a refusal names
-- passing on the options, finding the goal by its name, saving the output, and not saving it over the log
+- reading the rules, matching their patterns, the warnings about unused ones, and that a step with no remaining event isn't counted
+- passing on the options, finding the goal by its name, saving the output, and not saving it over the log or the rules
+- that the whole command, with any mix of the three cleaning options, gives the tables of a log that was cleaned beforehand. src/exports.tests is a plain model of that cleaning, and test/export.py tries three million rows.
 - that the routes are the strongest, that each step which wasn't asked for is needed, how ties are broken, and that the cutoff gives the share that `--detail` asks for
 - that the whole map is the same when a log is turned upside down, and that no other names get quotes
 - pairs in either order, and the sums and shares that are made from the proved counts: repeats, the heading's totals and the goal's share

@@ -1,4 +1,4 @@
-// Groups events into sessions, and puts each session in order of time.
+// Groups events by their session id, and puts each id's events in order of time.
 
 // The places on the map are numbered. The first two aren't in the log: every session comes from
 // `start` and goes to `ending`. The log's own steps follow them.
