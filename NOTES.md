@@ -1,14 +1,14 @@
 # Notes
 
 ## Open questions
-None.
+- Is it right that `--min N` sometimes draws an arrow below N? The ticket hides them all, but that can strand a step, which rule 3 and SPEC.md forbid. So for now such an arrow is drawn where a visible step would be stranded without it, and nowhere else. The other way to keep rule 3 is to hide the step, but the ticket leaves that to `--steps`.
 
 ## Rules that must always hold
 1. Sessions are never mixed: no arrow joins two ids, or crosses a pause that `--gap` splits.
-2. Every arrow's count is the number of times that its second step came straight after its first among the remaining events. Only an ignored event is ever passed over, never a step that `--steps` hides.
-3. Every step that I can see is on a drawn path from the start to an ending, however much is thinned.
+2. Every arrow's count is the number of times that its second step came straight after its first among the remaining events, whatever `--min` is. Only an ignored event is ever passed over, never a step that `--steps` hides.
+3. Every step that I can see is on a drawn path from the start to an ending, however much is thinned, by `--detail` or by `--min`.
 4. Each step's shown and hidden departures add up to its visits.
-5. Asking for more detail never takes anything off the map, and full detail hides no arrow between visible steps.
+5. Asking for more detail, by a higher `--detail` or a lower `--min`, never takes anything off the map, and full detail hides no arrow between visible steps. `--min 1` is full detail.
 6. A log that can't be understood is refused, with the line at fault. No row is skipped quietly.
 7. Every session's ending is counted exactly once: on a step that I can see, or in the line about hidden steps. No session that reached the goal is shown as having left.
 8. Turning an oldest-first log's rows upside down gives the same map, so long as some id has two different times.
@@ -18,7 +18,10 @@ None.
 - Without `--gap`, a session is whatever shares an id, however long it pauses. Its ending is wherever it stops, so leaving is an ending too.
 - Two steps are in either order if some sessions first reach B straight from A, and others first reach A straight from B. So `payment, declined, payment` is a retry, and not a pair. The rarer order has to be at least a tenth of the two.
 - If `address, address_ok` and `delivery, delivery_ok` are done in either order, no pair is found, and one arrow between them is drawn as going back, though nobody returned to a step.
-- Only `--steps` hides a step, and the level of detail never does.
+- Only `--steps` hides a step, and neither `--detail` nor `--min` ever does.
+- `--min N` draws every arrow between visible steps, or from the start, whose count is N or more, and every visible step's ending. It hides the other loops. It goes through the other arrows from the rarest up, and hides each one unless that would strand a step. Among equally rare ones, those on the strongest routes come last, and otherwise they go in order of their steps' names.
+- With `--min`, the picture's heading gives N if N is above 1 and anything is hidden, even if only `--steps` hid it. The tables' heading doesn't give N.
+- `--min` is refused together with `--detail`, even `--detail 90`.
 - Session ids are compared exactly. Step names, `--goal` and times lose the spaces around them, including no-break ones, and columns' names also ignore case.
 - Cells may be separated by commas, semicolons, tabs or bars, and the header decides which. The log has to be UTF-8. Empty lines are skipped, and every row has as many cells as the header. Only columns that are ignored may share a name.
 - The order of the rows only affects the output through events of one id at the same time. If no id has two different times, the log doesn't count as newest first, however it was exported.
@@ -31,9 +34,9 @@ None.
 - A rule has applied to a row even if that row is then left out, so it gets no warning. One that only matches rows which earlier rules took does get one. The warnings are also given when no event remains or the goal isn't found, since they may say why.
 - The options and the rules are checked before the log is read. If no event remains, the exit code is 1, with or without `--goal`.
 - The heading's total of steps only counts those that a remaining event has.
-- Unprotected arrows with the same count are shown or hidden together. Among equally busy steps, `--steps` takes them in order of their names.
+- With `--detail`, unprotected arrows with the same count are shown or hidden together. Among equally busy steps, `--steps` takes them in order of their names.
 - A step outside `--steps` is shown only if one that was asked for would be stranded without it. These come from the routes that have the fewest such steps, and where there's a choice, the rarest is dropped first. That needn't give the smallest possible map. The protected routes are the strongest among the visible steps.
-- An arrow is drawn as going back if it would close a circle of protected ways in and busier arrows.
+- An arrow is drawn as going back if it would close a circle of protected ways in and busier arrows. With `--min`, the ways in are the strongest along the arrows that are drawn.
 - The tables list every pair in either order whose steps are both visible. The picture lists those with an arrow on the map, and counts the rest.
 - An ending that has both finished sessions and others is drawn as two arrows, with the green one above. It's still one move, so its tooltip, like its row in the table of arrows, gives their sum.
 - Quotes inside a step's name are left as they are, so `"a"` is shown as `""a""`. Sorting uses the name without the added quotes.
