@@ -1,7 +1,7 @@
 import ./event_log
 import ./samples { Few, Rows }
 import ./sessions
-import ./shops { Journey, Journeys, Shop }
+import ./shops { Journey, Journeys, Shop, reached }
 import ./viewer { View }
 
 const small_log: Str = embed "../examples/small.csv"
@@ -110,16 +110,6 @@ test "each line leaves the box of one step, and points at the box of a step that
     expect arrow.stroke.reaches_its_head() and arrow.stroke.head_color == arrow.stroke.color
     expect arrow.is_by_its_label()
   }
-}
-
-// The names that `root` leads to.
-fn reached(root: Str, links: [(Text, Text)]) -> List<Text> {
-  var names: List<Text> = [root]
-  while links.first_where(((from, to)) => names.has(from) and not names.has(to)) is some(link) {
-    names.push(link.1)
-  }
-
-  names.sorted()
 }
 
 test "following the lines leads from the start to every box, and from every box to an ending" (

@@ -9,6 +9,9 @@ type Shoppers = Int where 1 <= it <= 12
 pub data Journey { steps: Steps, shoppers: Shoppers }
 pub type Journeys = List<Journey> where 1 <= it.size <= 8
 
+// A count for --min, in the range of these shops' arrows.
+pub type Least = Int where 1 <= it <= 30
+
 // Each session has the names of its places, from "(start)" to "(end)".
 pub data Shop { sessions: List<List<Text>> }
 
@@ -93,4 +96,21 @@ pub fn Shop.pairs(self, steps: [Text]) -> List<(Text, Text)> {
   }
 
   pairs.sorted().sorted_by(((a, b)) => -(@in_order(a, b) + @in_order(b, a)))
+}
+
+// The names that `root` leads to.
+pub fn reached(root: Str, links: [(Text, Text)]) -> List<Text> {
+  var names: List<Text> = [root]
+  while links.first_where(((from, to)) => names.has(from) and not names.has(to)) is some(link) {
+    names.push(link.1)
+  }
+
+  names.sorted()
+}
+
+// Whether these moves put each of the steps on a path from the start to an ending.
+pub fn connect(moves: [(Text, Text)], steps: [Text]) -> Bool {
+  from_start = reached("(start)", moves)
+  to_ending = reached("(end)", moves.map(((from, to)) => (copy to, copy from)))
+  steps.all(step => from_start.has(step) and to_ending.has(step))
 }
