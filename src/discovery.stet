@@ -5,7 +5,7 @@ import ./event_log { EventLog }
 import ./flows
 import ./orders { Pair }
 import ./sessions { Place, ending, first_step, start }
-import ./thinning { Percent, Stop, Thinned }
+import ./thinning { Detail, Stop, Thinned }
 
 pub data Discovery {
   names: List<Text>,  // As they're shown, with any quotes.
@@ -20,7 +20,7 @@ pub data Discovery {
 
 pub data Arrow { from: Place, to: Place, count: Int }
 
-pub fn discover(log: EventLog, detail: Percent, step_count: Int, goal: Place? = none) -> Discovery {
+pub fn discover(log: EventLog, detail: Detail, step_count: Int, goal: Place? = none) -> Discovery {
   claim result.names.size == log.names.size and result.goal == goal
   claim result.map.stops.size == log.names.size and log.names.size >= first_step
 
@@ -103,14 +103,14 @@ pub fn discover(log: EventLog, detail: Percent, step_count: Int, goal: Place? = 
     }
   }
 
-  // A visible step's loop and ending are drawn. So is any other move between visible steps at full
-  // detail, or if its count reaches the cutoff that the heading gives.
+  // A visible step's ending is drawn, and so is its loop unless a count was given. So is any other
+  // move between visible steps at full detail, or if its count reaches the heading's cutoff.
   claim every from, stop in result.map.stops {
     every to, target in result.map.stops {
       count = log.trails.sum(trail => flows.times_followed(trail, from, to))
-      is_common = detail == 100 or (result.map.cutoff is some(least) and count >= least)
+      is_common = detail.is_full() or (result.map.cutoff is some(least) and count >= least)
       if stop.is_visible and target.is_visible and count > 0 {
-        if to == from or to == ending or is_common { stop.shown.has(to) }
+        if (to == from and detail is :share(_)) or to == ending or is_common { stop.shown.has(to) }
       }
     }
   }

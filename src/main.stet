@@ -116,7 +116,7 @@ fn run(options: Options) {
     message: "--goal: {searched} no step called \"{name}\"",
   })
 
-  found = discovery.discover(log, options.detail, options.steps, goal)
+  found = discovery.discover(log, :share(options.detail), options.steps, goal)
   output = match options.format {
     :svg => picture.svg(found)
     :text => report.text(found)

@@ -46,7 +46,12 @@ pub fn svg(found: Discovery) -> Text {
 
 fn describe_cutoff(map: Thinned) -> Text {
   if map.stops.all(stop => stop.hidden == 0) { return "Nothing is hidden." }
-  kept = "each shown step's loop, ending and strongest routes"
+  kept = if map.protects_loops {
+    "each shown step's loop, ending and strongest routes"
+  } else {
+    "each shown step's ending and any arrow that's needed to connect a step"
+  }
+
   match map.cutoff {
     none => "Only {kept} are drawn."
     some(1) => "Every move between these steps is drawn."

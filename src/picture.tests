@@ -1,13 +1,13 @@
 import ./event_log
-import ./samples { Few, Rows }
+import ./samples { Few, Rows, share_or_count }
 import ./sessions
-import ./shops { Journey, Journeys, Shop, reached }
+import ./shops { Journey, Journeys, Least, Shop, reached }
 import ./viewer { View }
 
 const small_log: Str = embed "../examples/small.csv"
 const noon = "2027-01-05T12:00:00Z"
 
-fn picture_of(log: Str) -> Text { svg(discovery.discover(event_log.parse(log), 0, 40)) }
+fn picture_of(log: Str) -> Text { svg(discovery.discover(event_log.parse(log), :share(0), 40)) }
 
 // The contents of each element with this tag.
 fn contents(document: Str, tag: Str) -> List<Text> {
@@ -32,7 +32,7 @@ test "every visible step and shown arrow is drawn once, with its count" (
   detail: thinning.Percent,
   step_count: Few,
 ) {
-  found = discovery.discover(samples.log_of(rows), detail, step_count)
+  found = discovery.discover(samples.log_of(rows), share_or_count(detail), step_count)
   document = svg(found)
   var titles = List<Text>()
   for from, stop in found.map.stops {
@@ -64,8 +64,9 @@ test "the order of the sessions in the log makes no difference" (
     rows.sorted_by(row => -row.session),
     samples.right_way_up(rows).sorted_by(row => (row.time, -row.session)),
   )
-  expect svg(discovery.discover(samples.log_of(regrouped), detail, step_count))
-    == svg(discovery.discover(samples.log_of(rows), detail, step_count))
+  chosen = share_or_count(detail)
+  expect svg(discovery.discover(samples.log_of(regrouped), chosen, step_count))
+    == svg(discovery.discover(samples.log_of(rows), chosen, step_count))
 }
 
 test "pairs whose arrows are both hidden are counted, and not listed" {
@@ -79,16 +80,16 @@ test "pairs whose arrows are both hidden are counted, and not listed" {
 
 test "the heading says what's hidden" {
   log = event_log.parse(small_log)
-  expect svg(discovery.discover(log, 100, 40)).contains(">Nothing is hidden.<")
-  expect svg(discovery.discover(log, 0, 40)).contains(">Only each shown step")
+  expect svg(discovery.discover(log, :share(100), 40)).contains(">Nothing is hidden.<")
+  expect svg(discovery.discover(log, :share(0), 40)).contains(">Only each shown step")
 
   with_rare_step = event_log.parse(small_log + "di,help,{noon}\ne,cart,{noon}\n")
-  expect svg(discovery.discover(with_rare_step, 100, 4))
+  expect svg(discovery.discover(with_rare_step, :share(100), 4))
     .contains(">Every move between these steps is drawn.<")
 }
 
 // There's no goal unless the shop has a step of that name.
-fn view_of(shop: Shop, detail: thinning.Percent, step_count: Int, goal: Str = "") -> View {
+fn view_of(shop: Shop, detail: thinning.Detail, step_count: Int, goal: Str = "") -> View {
   log = event_log.parse(shop.csv())
   viewer.look_at(svg(discovery.discover(log, detail, step_count, log.find_step(goal))))
 }
@@ -100,7 +101,7 @@ test "each line leaves the box of one step, and points at the box of a step that
   goal_step: Few,
 ) {
   shop = Shop(journeys)
-  view = view_of(shop, detail, step_count, each("", "s{goal_step}"))
+  view = view_of(shop, share_or_count(detail), step_count, each("", "s{goal_step}"))
   (moves, drawn) = (shop.moves(), view.moves())
   for arrow in view.arrows {
     (from, to) = (view.source(arrow), view.target(arrow))
@@ -117,7 +118,7 @@ test "following the lines leads from the start to every box, and from every box 
   detail: thinning.Percent,
   step_count: Few,
 ) {
-  view = view_of(Shop(journeys), detail, step_count)
+  view = view_of(Shop(journeys), share_or_count(detail), step_count)
   links = view.arrows.map(arrow => (view.source(arrow), view.target(arrow)))
   var places = view.boxes.map(step => step.name())
   places.push("(end)")
@@ -130,7 +131,7 @@ test "a busier arrow is never thinner, and one that's twice as busy is thicker" 
   detail: thinning.Percent,
   goal_step: Few,
 ) {
-  arrows = view_of(Shop(journeys), detail, 40, each("", "s{goal_step}")).arrows
+  arrows = view_of(Shop(journeys), share_or_count(detail), 40, each("", "s{goal_step}")).arrows
   for arrow in arrows {
     expect arrow.stroke.thickness >= 0.5
     for other in arrows {
@@ -144,7 +145,7 @@ test "a busier arrow is never thinner, and one that's twice as busy is thicker" 
 
 test "all of the traffic, a tenth of it and a hundredth of it are told apart at a glance" {
   shop = Shop.of([(100, "cart"), (10, "help"), (1, "coupon")])
-  arrows = view_of(shop, 100, 40).arrows
+  arrows = view_of(shop, :share(100), 40).arrows
   thickness = Map.of(arrows, arrow => (arrow.count(), arrow.stroke.thickness))
   expect thickness[100] > 2.0 * thickness[10] and thickness[10] > 2.0 * thickness[1]
 }
@@ -155,7 +156,7 @@ test "the key gives each kind of arrow its meaning" {
     (3, "cart delivery address pay declined"),
   ])
   log = event_log.parse(shop.csv())
-  view = viewer.look_at(svg(discovery.discover(log, 100, 40, log.find_step("done"))))
+  view = viewer.look_at(svg(discovery.discover(log, :share(100), 40, log.find_step("done"))))
   meanings =
     Map.of(view.arrows, arrow => ("{view.source(arrow)} {view.target(arrow)}", view.meaning(arrow)))
   expect meanings[each("(start) cart", "cart delivery", "pay declined", "pay done")] == "Moved on"
@@ -173,7 +174,7 @@ test "the key is true of every arrow" (
   shop = Shop(journeys)
   log = event_log.parse(shop.csv())
   goal = log.find_step("s{goal_step}")
-  view = viewer.look_at(svg(discovery.discover(log, detail, step_count, goal)))
+  view = viewer.look_at(svg(discovery.discover(log, share_or_count(detail), step_count, goal)))
   expect view.key.size == if goal is none { 4 } else { 5 }
   for arrow in view.arrows {
     (from, to) = (view.source(arrow), view.target(arrow))
@@ -198,7 +199,7 @@ test "a step's ending has the sessions that reached the goal as finished, and th
   goal_step: Few,
 ) {
   (shop, goal) = (Shop(journeys), "s{goal_step}")
-  view = view_of(shop, detail, step_count, goal)
+  view = view_of(shop, share_or_count(detail), step_count, goal)
   for step in view.boxes {
     (finished, left) = shop.endings(step.name(), goal)
     var expected = List<Text>()
@@ -219,7 +220,7 @@ test "every session's ending is counted once, beside a box or in the heading" (
   goal_step: Few,
 ) {
   shop = Shop(journeys)
-  view = view_of(shop, detail, step_count, each("", "s{goal_step}"))
+  view = view_of(shop, share_or_count(detail), step_count, each("", "s{goal_step}"))
   drawn = view.arrows.filter(arrow => view.target(arrow) == "(end)").sum(arrow => arrow.count())
   rest = shop.sessions.size - drawn
   expect rest == shop.sessions.count(names => not view.shows(names[names.size - 2]))
@@ -233,7 +234,8 @@ test "an arrow goes back only if it would close a circle of ways in and busier a
 ) {
   // Whatever else happens, someone goes in a circle, and full detail shows it.
   shop = Shop(journeys + [Journey { steps: [0, 1, 0], shoppers: 1 }])
-  found = discovery.discover(event_log.parse(shop.csv()), each(detail, 100), 40)
+  found =
+    discovery.discover(event_log.parse(shop.csv()), each(share_or_count(detail), :share(100)), 40)
   view = viewer.look_at(svg(found))
   ways_in = List.filled_by(
     found.names.size,
@@ -249,7 +251,7 @@ test "an arrow goes back only if it would close a circle of ways in and busier a
 
 test "a session that reaches the goal several times, or goes on from it, is counted once" {
   log = event_log.parse(Shop.of([(1, "cart done done cart done cart"), (7, "cart")]).csv())
-  expect svg(discovery.discover(log, 0, 40, log.find_step("done")))
+  expect svg(discovery.discover(log, :share(0), 40, log.find_step("done")))
     .contains("8 sessions, 13 events, 1 reached done (12.5%).")
 }
 
@@ -262,7 +264,9 @@ test "the heading's totals are the shop's" (
   shop = Shop(journeys)
   log = event_log.parse(shop.csv())
   goal = "s{goal_step}"
-  view = viewer.look_at(svg(discovery.discover(log, detail, step_count, log.find_step(goal))))
+  view = viewer.look_at(
+    svg(discovery.discover(log, share_or_count(detail), step_count, log.find_step(goal)))
+  )
 
   events = shop.steps().sum(step => shop.visits(step))
   var expected = "{shop.sessions.size.with_noun("session")}, {events.with_noun("event")}"
@@ -278,20 +282,20 @@ test "the heading's totals are the shop's" (
 
 test "a large total of hidden endings has commas" {
   shop = Shop.of([(1, "cart cart")] + List.filled_by(2751, at => (1, "cart order{at}")))
-  expect view_of(shop, 0, 1).words[3] == "Sessions that end at hidden steps: 2,751"
+  expect view_of(shop, :share(0), 1).words[3] == "Sessions that end at hidden steps: 2,751"
 }
 
 test "the heading names the lowest count that's drawn without being protected" {
   shop = Shop.of([(20, "a b c"), (7, "a c"), (6, "b c"), (1, "c")])
   kept = "each shown step's loop, ending and strongest routes"
-  expect view_of(shop, 50, 40).words[2] == "Counts below 7 are hidden, apart from {kept}."
-  expect view_of(shop, 51, 40).words[2] == "Counts below 6 are hidden, apart from {kept}."
+  expect view_of(shop, :share(50), 40).words[2] == "Counts below 7 are hidden, apart from {kept}."
+  expect view_of(shop, :share(51), 40).words[2] == "Counts below 6 are hidden, apart from {kept}."
 }
 
 test "the heading doesn't say that repeats are drawn when a retry is hidden" {
   shop =
     Shop.of([(20, "cart pay done"), (9, "cart pay declined"), (1, "cart pay declined pay done")])
-  view = view_of(shop, 0, 40)
+  view = view_of(shop, :share(0), 40)
   expect not view.moves().has(("declined", "pay")) and not view.words[2].contains("repeats")
 }
 
@@ -301,8 +305,8 @@ test "what the heading says is hidden is just what's hidden" (
   step_count: Few,
 ) {
   shop = Shop(journeys)
-  view = view_of(shop, detail, step_count)
-  (drawn, protected) = (view.moves(), view_of(shop, 0, step_count).moves())
+  view = view_of(shop, :share(detail), step_count)
+  (drawn, protected) = (view.moves(), view_of(shop, :share(0), step_count).moves())
   sentence = view.words[2]
   expect (sentence == "Nothing is hidden.") == (drawn == shop.moves())
   for (from, to), count in shop.moves() {
@@ -316,6 +320,41 @@ test "what the heading says is hidden is just what's hidden" (
 
     expect drawn.has((from, to)) == (is_promised or protected.has((from, to)))
   }
+}
+
+test "the heading gives the count that was asked for, even if no arrow has it" {
+  shop = Shop.of([(20, "a b c"), (7, "a c c")])
+  kept = "each shown step's ending and any arrow that's needed to connect a step"
+  expect view_of(shop, :at_least(7), 40).words[2] == "Nothing is hidden."
+  expect view_of(shop, :at_least(8), 40).words[2] == "Counts below 8 are hidden, apart from {kept}."
+  expect view_of(shop, :at_least(1000), 40).words[2]
+    == "Counts below 1,000 are hidden, apart from {kept}."
+}
+
+test "below a count, just the endings and the needed arrows are drawn, as the heading says" (
+  journeys: Journeys,
+  least: Least,
+  step_count: Few,
+  goal_step: Few,
+) {
+  shop = Shop(journeys)
+  view = view_of(shop, :at_least(least), step_count, each("", "s{goal_step}"))
+  (drawn, steps) = (view.moves(), shop.steps().filter(step => view.shows(step)))
+  for (from, to), count in shop.moves() {
+    if not view.shows(from) or not view.shows(to) { continue }
+    others = drawn.keys().filter(move => move != (from, to))
+    is_needed = not shops.connect(others, steps)
+    expect drawn.has((from, to)) == (count >= least or to == "(end)" or is_needed)
+  }
+
+  expect view.words[2].cut(',').0
+    == if drawn == shop.moves() {
+      "Nothing is hidden."
+    } else if least == 1 {
+      "Every move between these steps is drawn."
+    } else {
+      "Counts below {least} are hidden"
+    }
 }
 
 // Whether these words of the heading tell a reader that the move into `names[at]` is drawn.
@@ -334,7 +373,7 @@ test "each kind of move that the heading says is always drawn is drawn" (
   step_count: Few,
 ) {
   shop = Shop(journeys)
-  view = view_of(shop, detail, step_count)
+  view = view_of(shop, share_or_count(detail), step_count)
   drawn = view.moves()
   for names in shop.sessions {
     for at in 1..names.size {
@@ -349,7 +388,7 @@ test "each box has its step's visits and repeats, and all that's missing from it
   step_count: Few,
 ) {
   shop = Shop(journeys)
-  view = view_of(shop, detail, step_count)
+  view = view_of(shop, share_or_count(detail), step_count)
   for step in view.boxes {
     visits = shop.visits(step.name())
     repeats = visits - shop.reaching(step.name())
@@ -371,7 +410,7 @@ test "the pairs that have an arrow are listed with their sessions, and the rest 
   step_count: Few,
 ) {
   shop = Shop(journeys)
-  view = view_of(shop, detail, step_count)
+  view = view_of(shop, share_or_count(detail), step_count)
   drawn = view.moves()
   var expected = List<Text>(), unlisted = 0
   for (a, b) in shop.pairs(shop.steps().filter(step => view.shows(step))) {
@@ -404,9 +443,11 @@ test "no box or count is off the page, or covers another" (
   detail: thinning.Percent,
   goal_step: Few,
 ) {
-  expect_all_in_sight(view_of(Shop(journeys), detail, 40, each("", "s{goal_step}")))
+  expect_all_in_sight(view_of(Shop(journeys), share_or_count(detail), 40, each("", "s{goal_step}")))
 }
 
 test "the page grows to hold a map that's wider than its heading" {
-  expect_all_in_sight(view_of(Shop.of(List.filled_by(12, at => (1, "s{at} s{at}"))), 100, 40))
+  expect_all_in_sight(
+    view_of(Shop.of(List.filled_by(12, at => (1, "s{at} s{at}"))), :share(100), 40)
+  )
 }

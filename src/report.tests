@@ -2,9 +2,9 @@ import ./cleaning { Cleaning }
 import ./event_log
 import ./picture
 import ./rules
-import ./samples { Few, Row, Rows }
+import ./samples { Few, Row, Rows, share_or_count }
 import ./shops { Journey, Journeys, Shop }
-import ./thinning { Percent }
+import ./thinning { Detail, Percent }
 import ./viewer
 
 // The rows below a table's header, with one space between their cells.
@@ -21,7 +21,7 @@ test "the tables have the picture's steps and arrows, with the shop's numbers" (
 ) {
   (shop, goal) = (Shop(journeys), each("", "s{goal_step}"))
   log = event_log.parse(shop.csv())
-  found = discovery.discover(log, detail, step_count, log.find_step(goal))
+  found = discovery.discover(log, share_or_count(detail), step_count, log.find_step(goal))
   (report, view) = (text(found), viewer.look_at(picture.svg(found)))
   expect "{report.lines()[0]}. {report.lines()[1]}." == view.words[1]
   expect report.cut_text("\n\n").0.lines()[2..].join("\n") == view.words[3..].join("\n")
@@ -55,9 +55,10 @@ test "turning an oldest-first log upside down changes neither the tables nor the
   is_by_session = each(false, true)
   oldest_first =
     (rows + both_times).sorted_by(row => (if is_by_session { row.session } else { 0 }, row.time))
+  chosen = share_or_count(detail)
   maps = [oldest_first, oldest_first.reversed()].map(written => {
     log = samples.log_of(written)
-    found = discovery.discover(log, detail, step_count, log.find_step("s{goal_step}"))
+    found = discovery.discover(log, chosen, step_count, log.find_step("s{goal_step}"))
     text(found) + picture.svg(found)
   })
 
@@ -67,7 +68,7 @@ test "turning an oldest-first log upside down changes neither the tables nor the
 test "both headings end with the rows that were left out" {
   shop = Shop.of([(9, "cart ping"), (1, "cart help"), (1000, "robots cart")])
   cleaning = Cleaning { rules: rules.parse("ignore ping\ndrop robots") }
-  found = discovery.discover(event_log.parse(shop.csv(), cleaning: cleaning), 100, 1)
+  found = discovery.discover(event_log.parse(shop.csv(), cleaning: cleaning), :share(100), 1)
   last_lines = "Sessions that end at hidden steps: 1\n"
     + "Rows left out: 2,000 dropped, 9 ignored, 0 after the goal"
   expect text(found).cut_text("\n\n").0.lines()[2..].join("\n") == last_lines
@@ -76,7 +77,7 @@ test "both headings end with the rows that were left out" {
 
 test "a step's name can't add a line or a terminal's command" {
   log = event_log.parse("session,step,time\na,\"x\n\u{1b}[2J\",1\n")
-  report = text(discovery.discover(log, 100, 40, log.find_step("x\n\u{1b}[2J")))
+  report = text(discovery.discover(log, :share(100), 40, log.find_step("x\n\u{1b}[2J")))
   expect report.lines().size == 10 and not report.contains("\u{1b}")
 }
 
@@ -91,7 +92,7 @@ const awkward_names: [(Str, Str); 6] = [
 ]
 
 // All the words of the tables, and of the picture's texts and titles.
-fn wording(csv: Str, detail: Percent, step_count: Int, goal: Str) -> Text {
+fn wording(csv: Str, detail: Detail, step_count: Int, goal: Str) -> Text {
   log = event_log.parse(csv)
   found = discovery.discover(log, detail, step_count, log.find_step(goal))
   drawn = picture.svg(found).split('<').map(piece => Text(piece.cut('>').1 else "")).join(" ")
@@ -107,11 +108,11 @@ test "an awkward name changes nothing but how its step is written, wherever that
   // These make a pair in either order likely.
   swapped = [Journey { steps: [2, 3], shoppers: 9 }, Journey { steps: [3, 2], shoppers: 9 }]
   var csv = Shop(journeys + swapped).csv()
-  var expected = wording(csv, detail, step_count, "s{goal_step}")
+  var expected = wording(csv, :share(detail), step_count, "s{goal_step}")
   for step, (name, written) in awkward_names {
     csv = csv.replace("s{step}", "\"{name.replace("\"", "\"\"")}\"")
     expected = expected.replace("s{step}", written)
   }
 
-  expect wording(csv, detail, step_count, awkward_names[goal_step].0) == expected
+  expect wording(csv, :share(detail), step_count, awkward_names[goal_step].0) == expected
 }

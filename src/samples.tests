@@ -1,5 +1,6 @@
 // Logs for generated tests. They use only a few steps and sessions, so that these often meet.
 import ./event_log { EventLog }
+import ./thinning { Detail, Percent }
 
 pub type Few = Int where 0 <= it <= 5
 pub data Row { session: Few, step: Few, time: Few }
@@ -15,6 +16,11 @@ pub fn log_of(rows: [Row]) -> EventLog { event_log.parse(csv_of(rows)) }
 pub fn in_some_order(rows: [Row]) -> List<Row> {
   direction = each(0, 1, -1)
   rows.sorted_by(row => direction * row.time)
+}
+
+// Tries this share, and then a count in the range of the generated logs' arrows.
+pub fn share_or_count(percent: Percent) -> Detail {
+  each(Detail.share(percent), Detail.at_least(1 + percent / 4))
 }
 
 // Compares every two rows of a session.

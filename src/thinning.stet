@@ -3,20 +3,27 @@ part proofs/cutoffs, proofs/paths, proofs/rivals
 
 import ./connectors
 import ./flows { Traffic, is_balanced, lists_only_real_moves }
+import ./rare_moves
 import ./routes { Routes }
 import ./sessions { Place, ending, first_step, start }
 
 pub type Percent = Int where 0 <= it <= 100
+pub type Count = Int where it >= 1
+
+// Which arrows to draw: the busiest, up to a share of the moves, or all that reach a count.
+pub type Detail = share(Percent) | at_least(Count)
+
+pub spec fn Detail.is_full(self) -> Bool { self is :share(100) | :at_least(1) }
 
 // A place on the map. `shown` has the count of each arrow that's drawn from it, and `hidden` is the
 // total of its other departures.
 pub data Stop { is_visible: Bool, visits: Int, shown: Map<Place, Int>, hidden: Int }
 
 // `cutoff` is the lowest count at which an arrow is shown without being protected, if there is one.
-pub data Thinned { stops: List<Stop>, routes: Routes, cutoff: Int? }
+pub data Thinned { stops: List<Stop>, routes: Routes, cutoff: Int?, protects_loops: Bool }
 
 // Shows the `step_count` busiest steps, the goal, and any others that it takes to connect them.
-pub fn thin(traffic: [Traffic], detail: Percent, step_count: Int, goal: Place? = none) -> Thinned {
+pub fn thin(traffic: [Traffic], detail: Detail, step_count: Int, goal: Place? = none) -> Thinned {
   claim result.stops.size == traffic.size and traffic.size >= first_step
 
   // No step is stranded.
@@ -43,17 +50,22 @@ pub fn thin(traffic: [Traffic], detail: Percent, step_count: Int, goal: Place? =
   // Visits and arrows are the log's own.
   claim every place, stop in result.stops { is_copied_from(stop, traffic[place]) }
 
+  // A count that's given is the cutoff, and loops go by it too.
+  claim result.protects_loops == (detail is :share(_))
+  claim if detail is :at_least(least) { result.cutoff == least }
+
   // Between visible steps, a move is drawn just if it's protected or reaches the cutoff.
   claim every from, stop in result.stops {
     every to, count in traffic[from].next {
       if stop.is_visible and result.stops.get(to)?.is_visible == true {
-        stop.shown.has(to) == deserves_an_arrow(from, to, count, result.routes, result.cutoff)
+        stop.shown.has(to)
+          == deserves_an_arrow(from, to, count, result.routes, result.cutoff, result.protects_loops)
       }
     }
   }
 
   // At full detail, all of those are drawn.
-  claim if detail == 100 and lists_only_real_moves(traffic) {
+  claim if detail.is_full() and lists_only_real_moves(traffic) {
     every from, stop in result.stops {
       every to, _ in traffic[from].next {
         if stop.is_visible and result.stops.get(to)?.is_visible == true { stop.shown.has(to) }
@@ -68,22 +80,32 @@ pub fn thin(traffic: [Traffic], detail: Percent, step_count: Int, goal: Place? =
     }
   }
 
-  // The level of detail only sets the cutoff.
+  // The level of detail never changes the steps, and a share only sets the cutoff.
   claim outline(traffic, step_count, goal) returns _
   claim if outline(traffic, step_count, goal) returns chosen {
-    identical(result.routes, chosen.routes)
-      and (every place, stop in result.stops { chosen.is_visible.get(place) == stop.is_visible })
-      and if lists_only_real_moves(traffic) { is_cutoff(result.cutoff, chosen.optional, detail) }
+    (every place, stop in result.stops { chosen.is_visible.get(place) == stop.is_visible })
+      and if detail is :share(percent) {
+        identical(result.routes, chosen.routes)
+          and if lists_only_real_moves(traffic) {
+            is_cutoff(result.cutoff, chosen.optional, percent)
+          }
+      }
   }
 
-  Outline { routes: found, is_visible, optional } = outline(traffic, step_count, goal)
-  cutoff = find_cutoff(optional, detail)
+  Outline { routes: strongest, is_visible, optional } = outline(traffic, step_count, goal)
+  protects_loops = detail is :share(_)
+  (found, cutoff) = match detail {
+    :share(percent) => (strongest, find_cutoff(optional, percent))
+    :at_least(least) => (needed_routes(traffic, is_visible, strongest, least), some(Int(least)))
+  }
 
   var stops = List<Stop>()
-  for from, here in traffic { stops.push(thin_stop(from, here, is_visible, found, cutoff)) }
+  for from, here in traffic {
+    stops.push(thin_stop(from, here, is_visible, found, cutoff, protects_loops))
+  }
 
   // Every visible place keeps both of its routes, and joining those gives a whole path.
-  proof routes_are_kept(stops, traffic, is_visible, found, cutoff)
+  proof routes_are_kept(stops, traffic, is_visible, found, cutoff, protects_loops)
   prove every place, stop in stops {
     if stop.is_visible {
       any walk: Walk { walk.goes_through(stops, place) }
@@ -102,11 +124,11 @@ pub fn thin(traffic: [Traffic], detail: Percent, step_count: Int, goal: Place? =
     are_rivals(busiest, stops, place)
   }
 
-  Thinned { stops, routes: found, cutoff }
+  Thinned { stops, routes: found, cutoff, protects_loops }
 }
 
-// What's the same at every level of detail. `optional` has the counts of the arrows that it decides
-// on.
+// What's the same at every level of detail. `optional` has the counts of the arrows that a share
+// decides on.
 data Outline { routes: Routes, is_visible: List<Bool>, optional: List<Int> }
 
 fn outline(traffic: [Traffic], step_count: Int, goal: Place?) -> Outline {
@@ -124,6 +146,21 @@ fn outline(traffic: [Traffic], step_count: Int, goal: Place?) -> Outline {
   Outline { routes: found, is_visible, optional }
 }
 
+// Returns routes that only use a move below `least` where a visible step would be stranded without
+// it. The strongest ones may use more, such as a way out of a step that has an ending of its own.
+fn needed_routes(traffic: [Traffic], is_visible: [Bool], strongest: Routes, least: Int) -> Routes {
+  spares = rare_moves.spares(traffic, is_visible, strongest, least)
+  found = routes.find(traffic, is_visible, without: spares)
+  for place in 0..traffic.size {
+    (before, after) = (found.way_in[place].via, found.way_out[place].via)
+    if is_visible[place] and not (is_visible[before] and is_visible[after]) {
+      panic("the moves that remain connect the visible steps")
+    }
+  }
+
+  found
+}
+
 // Asking for more detail never takes anything off the map.
 pub proof fn more_detail_takes_nothing_away(
   traffic: [Traffic],
@@ -133,13 +170,15 @@ pub proof fn more_detail_takes_nothing_away(
   goal: Place?,
 ) {
   require less <= more, lists_only_real_moves(traffic)
-  claim if thin(traffic, less, step_count, goal) returns coarse {
-    if thin(traffic, more, step_count, goal) returns fine { is_part_of(coarse.stops, fine.stops) }
+  claim if thin(traffic, :share(less), step_count, goal) returns coarse {
+    if thin(traffic, :share(more), step_count, goal) returns fine {
+      is_part_of(coarse.stops, fine.stops)
+    }
   }
 
   if outline(traffic, step_count, goal) returns chosen {
-    if thin(traffic, less, step_count, goal) returns coarse {
-      if thin(traffic, more, step_count, goal) returns fine {
+    if thin(traffic, :share(less), step_count, goal) returns coarse {
+      if thin(traffic, :share(more), step_count, goal) returns fine {
         cutoff_never_rises(chosen.optional, less, more, coarse.cutoff, fine.cutoff)
         prove every place in 0..traffic.size {
           coarse.stops[place].is_visible == fine.stops[place].is_visible
@@ -164,13 +203,22 @@ pub spec fn is_part_of(coarse: [Stop], fine: [Stop]) -> Bool {
   }
 }
 
-// Loops, endings and routes are drawn however rare they are, and other moves from the cutoff up.
-pub spec fn deserves_an_arrow(from: Int, to: Int, count: Int, found: Routes, cutoff: Int?) -> Bool {
-  from == to
-    or to == ending
+// Endings, routes and any protected loops are drawn however rare they are, and other moves from the
+// cutoff up.
+pub spec fn deserves_an_arrow(
+  from: Int,
+  to: Int,
+  count: Int,
+  found: Routes,
+  cutoff: Int?,
+  protects_loops: Bool,
+) -> Bool {
+  is_common = cutoff is some(least) and count >= least
+  if from == to { return protects_loops or is_common }
+  to == ending
     or (found.way_in.get(to) is some(hop) and hop.via == from)
     or (found.way_out.get(from) is some(hop) and hop.via == to)
-    or (cutoff is some(least) and count >= least)
+    or is_common
 }
 
 // The number of visible steps that are at least as busy as this one.
@@ -258,11 +306,11 @@ fn with_their_routes(steps: [Place], found: Routes) -> List<Bool> {
 
 // Routes hold the map together. Loops and endings are what a reader looks for, and they're drawn
 // beside their step, where they cross nothing.
-fn is_protected(from: Place, to: Place, found: Routes) -> Bool {
-  from == to or to == ending or found.use_move(from, to)
+fn is_protected(from: Place, to: Place, found: Routes, protects_loops: Bool) -> Bool {
+  if from == to { protects_loops } else { to == ending or found.use_move(from, to) }
 }
 
-// Returns the counts of the arrows that the level of detail decides on.
+// Returns the counts of the arrows that a share decides on.
 fn optional_counts(traffic: [Traffic], is_visible: [Bool], found: Routes) -> List<Int> {
   claim if lists_only_real_moves(traffic) {
     every count in result { count > 0 }
@@ -271,7 +319,7 @@ fn optional_counts(traffic: [Traffic], is_visible: [Bool], found: Routes) -> Lis
   claim every from, here in traffic {
     every to, count in here.next {
       if is_visible.get(from) == true and is_visible.get(to) == true {
-        deserves_an_arrow(from, to, count, found, none) or result.has(count)
+        deserves_an_arrow(from, to, count, found, none, protects_loops: true) or result.has(count)
       }
     }
   }
@@ -279,7 +327,9 @@ fn optional_counts(traffic: [Traffic], is_visible: [Bool], found: Routes) -> Lis
   var counts = List<Int>()
   for from, here in traffic {
     for to, count in here.next {
-      if is_visible[from] and is_visible[to] and not is_protected(from, to, found) {
+      if is_visible[from]
+          and is_visible[to]
+          and not is_protected(from, to, found, protects_loops: true) {
         counts.push(count)
       }
     }
@@ -337,13 +387,20 @@ fn find_cutoff(counts: [Int], detail: Percent) -> Int? {
   cutoff
 }
 
-fn thin_stop(from: Place, here: Traffic, is_visible: [Bool], found: Routes, cutoff: Int?) -> Stop {
+fn thin_stop(
+  from: Place,
+  here: Traffic,
+  is_visible: [Bool],
+  found: Routes,
+  cutoff: Int?,
+  protects_loops: Bool,
+) -> Stop {
   claim result.is_visible == is_visible[from] and is_copied_from(result, here)
   claim result.shown.values().sum() + result.hidden == here.next.values().sum()
   claim every to, _ in result.shown { is_visible[from] and is_visible.get(to) == true }
   claim every to, count in here.next {
     if is_visible[from] and is_visible.get(to) == true {
-      result.shown.has(to) == deserves_an_arrow(from, to, count, found, cutoff)
+      result.shown.has(to) == deserves_an_arrow(from, to, count, found, cutoff, protects_loops)
     }
   }
 
@@ -354,7 +411,9 @@ fn thin_stop(from: Place, here: Traffic, is_visible: [Bool], found: Routes, cuto
 
     (to, count) = (move.key, move.value)
     is_common = cutoff is some(least) and count >= least
-    if is_visible[from] and is_visible[to] and (is_common or is_protected(from, to, found)) {
+    if is_visible[from]
+        and is_visible[to]
+        and (is_common or is_protected(from, to, found, protects_loops)) {
       shown[to] = count
     } else {
       hidden += count

@@ -1,6 +1,6 @@
 import ./event_log
 import ./samples { Few, Rows }
-import ./shops { Journeys, Shop }
+import ./shops { Journeys, Least, Shop }
 
 fn traffic_of(rows: Rows) -> List<Traffic> {
   log = samples.log_of(rows)
@@ -25,10 +25,10 @@ fn with_shortcuts() -> List<Traffic> {
 
 test "detail adds the busiest arrows first, until they carry that share of the optional moves" {
   traffic = with_shortcuts()
-  expect shown_arrows(thin(traffic, 0, 9)) == [(0, 2), (2, 3), (3, 4), (4, 1)]
-  expect thin(traffic, 0, 9).stops.map(stop => stop.hidden) == [1, 0, 3, 0, 0]
-  expect thin(traffic, each(1, 75), 9).stops.map(stop => stop.hidden) == [1, 0, 0, 0, 0]
-  expect thin(traffic, each(76, 100), 9).stops.all(stop => stop.hidden == 0)
+  expect shown_arrows(thin(traffic, :share(0), 9)) == [(0, 2), (2, 3), (3, 4), (4, 1)]
+  expect thin(traffic, :share(0), 9).stops.map(stop => stop.hidden) == [1, 0, 3, 0, 0]
+  expect thin(traffic, :share(each(1, 75)), 9).stops.map(stop => stop.hidden) == [1, 0, 0, 0, 0]
+  expect thin(traffic, :share(each(76, 100)), 9).stops.all(stop => stop.hidden == 0)
 }
 
 expect find_cutoff([5, 5, 1, 1], 1) == 5
@@ -37,23 +37,23 @@ expect find_cutoff([], 100) is none
 test "a rare step keeps its way in and its way out" {
   usual: List<Place> = [0, 2, 3, 1]
   traffic = flows.count(List.filled(1000, usual) + [[0, 2, 4, 3, 1]], 5)
-  expect shown_arrows(thin(traffic, 0, 9)) == [(0, 2), (2, 3), (2, 4), (3, 1), (4, 3)]
+  expect shown_arrows(thin(traffic, :share(0), 9)) == [(0, 2), (2, 3), (2, 4), (3, 1), (4, 3)]
 }
 
 test "a hidden step's arrows become hidden departures, and no arrow bridges the gap" {
-  map = thin(flows.count([[0, 2, 3, 1], [0, 2, 3, 1], [0, 2, 4, 3, 1]], 5), 100, 2)
+  map = thin(flows.count([[0, 2, 3, 1], [0, 2, 3, 1], [0, 2, 4, 3, 1]], 5), :share(100), 2)
   expect map.stops.map(stop => stop.is_visible) == [true, true, true, true, false]
   expect map.stops[2].shown == Map.of_pairs([(3, 2)]) and map.stops[2].hidden == 1
 }
 
 test "rare steps are shown if a busy one can't be reached or left without them" {
-  map = thin(flows.count([[0, 2, 3, 3, 3, 4, 1]], 5), 0, 1)
+  map = thin(flows.count([[0, 2, 3, 3, 3, 4, 1]], 5), :share(0), 1)
   expect shown_arrows(map) == [(0, 2), (2, 3), (3, 3), (3, 4), (4, 1)]
 }
 
 test "a rare step isn't shown just because it's a short way from the start to the ending" {
   log = event_log.parse(Shop.of([(9, "home cart pay pay"), (1, "help")]).csv())
-  map = thin(flows.count(log.trails, log.names.size), 100, 1)
+  map = thin(flows.count(log.trails, log.names.size), :share(100), 1)
   expect log.names[first_step..] == ["cart", "help", "home", "pay"]
   expect map.stops[first_step..].map(stop => stop.is_visible) == [true, false, true, true]
 }
@@ -62,7 +62,7 @@ test "where either of two steps would connect the others, the busier one is show
   // The way in to x is through a, and the way out of y is through b, but each serves for both.
   shop = Shop.of([(1, "a x x x x"), (2, "y y y y b"), (1, "y b x"), (1, "y a")])
   log = event_log.parse(shop.csv())
-  map = thin(flows.count(log.trails, log.names.size), 100, 2)
+  map = thin(flows.count(log.trails, log.names.size), :share(100), 2)
   expect map.stops[first_step..].map(stop => stop.is_visible) == [false, true, true, true]
 }
 
@@ -72,7 +72,7 @@ test "the busiest steps, their repeats and their endings are always shown" (
   step_count: Few,
 ) {
   traffic = traffic_of(rows)
-  map = thin(traffic, detail, step_count)
+  map = thin(traffic, :share(detail), step_count)
   for step in first_step..traffic.size {
     stop = map.stops[step]
     at_least_as_busy = traffic[first_step..].count(other => other.visits >= stop.visits)
@@ -86,15 +86,15 @@ test "the busiest steps, their repeats and their endings are always shown" (
 
 test "more detail takes nothing off the map" (rows: Rows, a: Percent, b: Percent, step_count: Few) {
   traffic = traffic_of(rows)
-  less = thin(traffic, min(a, b), step_count)
-  more = thin(traffic, max(a, b), step_count)
+  less = thin(traffic, :share(min(a, b)), step_count)
+  more = thin(traffic, :share(max(a, b)), step_count)
   expect less.stops.map(stop => stop.is_visible) == more.stops.map(stop => stop.is_visible)
   expect shown_arrows(less).all(arrow => shown_arrows(more).has(arrow))
 }
 
 test "full detail hides no arrow between visible steps" (rows: Rows, step_count: Few) {
   traffic = traffic_of(rows)
-  map = thin(traffic, 100, step_count)
+  map = thin(traffic, :share(100), step_count)
   for from, stop in map.stops {
     for to, _ in traffic[from].next {
       expect stop.shown.has(to) == (stop.is_visible and map.stops[to].is_visible)
@@ -104,7 +104,7 @@ test "full detail hides no arrow between visible steps" (rows: Rows, step_count:
 
 test "among equally busy steps, those whose names come first are shown" {
   log = event_log.parse(Shop.of([(2, "d"), (2, "b"), (3, "e"), (2, "c"), (1, "a")]).csv())
-  map = thin(flows.count(log.trails, log.names.size), 100, 3)
+  map = thin(flows.count(log.trails, log.names.size), :share(100), 3)
   expect map.stops[first_step..].map(stop => stop.is_visible) == [false, true, true, false, true]
 }
 
@@ -133,7 +133,7 @@ test "a step that wasn't asked for is shown only if one that was would be strand
   log = event_log.parse(Shop(journeys).csv())
   traffic = flows.count(log.trails, log.names.size)
   goal = each(none, log.find_step("s{goal_step}"))
-  map = thin(traffic, 100, step_count, goal)
+  map = thin(traffic, :share(100), step_count, goal)
   var asked: List<Int> = [start, ending], visible: List<Int> = [start, ending]
   for step in first_step..traffic.size {
     rank = traffic[first_step..step].count(other => other.visits >= traffic[step].visits)
@@ -155,7 +155,7 @@ test "at no detail, only loops, endings and routes are shown" (
   journeys: Journeys,
   step_count: Few,
 ) {
-  map = thin(traffic_in(Shop(journeys)), 0, step_count)
+  map = thin(traffic_in(Shop(journeys)), :share(0), step_count)
   for (from, to) in shown_arrows(map) {
     expect to == from
       or to == ending
@@ -176,9 +176,36 @@ test "the added arrows carry the share that was asked for, and the rarest of the
   step_count: Few,
 ) {
   traffic = traffic_in(Shop(journeys))
-  protected = thin(traffic, 0, step_count)
-  added = shown_counts(thin(traffic, detail, step_count), apart_from: protected)
-  total = shown_counts(thin(traffic, 100, step_count), apart_from: protected).sum()
+  protected = thin(traffic, :share(0), step_count)
+  added = shown_counts(thin(traffic, :share(detail), step_count), apart_from: protected)
+  total = shown_counts(thin(traffic, :share(100), step_count), apart_from: protected).sum()
   expect 100 * added.sum() >= detail * total
   expect added.all(rarest => 100 * added.filter(count => count > rarest).sum() < detail * total)
+}
+
+test "a count hides the arrows and loops below it, and no ending" {
+  traffic = traffic_in(Shop.of([(5, "a b b c"), (2, "a a c"), (1, "a b")]))
+  expect shown_arrows(thin(traffic, :at_least(2), 9)).has(each((2, 2), (2, 4)))
+  map = thin(traffic, :at_least(each(3, 5)), 9)
+  expect shown_arrows(map) == [(0, 2), (2, 3), (3, 1), (3, 3), (3, 4), (4, 1)]
+  expect map.stops.map(stop => stop.hidden) == [0, 0, 4, 0, 0]
+}
+
+test "a count that no arrow reaches strands no step" {
+  traffic = traffic_in(Shop.of([(5, "a b b c"), (2, "a a c")]))
+  expect shown_arrows(thin(traffic, :at_least(Int.max_value()), 9))
+    == [(0, 2), (2, 3), (3, 4), (4, 1)]
+}
+
+test "a lower count takes nothing off the map, and no count changes the steps" (
+  journeys: Journeys,
+  least: Least,
+  step_count: Few,
+) {
+  traffic = traffic_in(Shop(journeys))
+  more = thin(traffic, :at_least(least), step_count)
+  less = thin(traffic, :at_least(each(least + 1, 2 * least, 1000)), step_count)
+  expect shown_arrows(less).all(arrow => shown_arrows(more).has(arrow))
+  expect less.stops.map(stop => stop.is_visible)
+    == thin(traffic, :share(0), step_count).stops.map(stop => stop.is_visible)
 }
