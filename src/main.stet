@@ -9,14 +9,17 @@ import ./event_log
 import ./picture
 import ./report
 import ./rules { Rule }
-import ./thinning { Percent }
+import ./thinning { Count, Detail, Percent }
+
+const default_detail = 90
 
 // Discovers the real steps of a checkout from a CSV log of session events, and maps them.
 data Options {
   log: cli.FileOrDash?,              // the log, or else standard input
   out: cli.File?,                    // save to this file, and print nothing
   format: Format = :svg,             // a picture, or the same map as tables
-  detail: Percent = 90,              // from 0, for only the protected arrows, to 100, for all
+  detail: Percent?,                  // 0 for only the protected arrows, 100 for all, 90 by default
+  min: Count?,                       // hide the arrows below this count, in place of --detail
   steps: StepCount = 40,             // show the N busiest steps, and any that connect them
   goal: Text?,                       // the step that completes a checkout
   rules: cli.File?,                  // rename, ignore or drop rows by this file's rules
@@ -25,7 +28,9 @@ data Options {
   session_column: Text = "session",  // the column that says whose event it is
   step_column: Text = "step",        // the column that says what happened
   time_column: Text = "time",        // the column that says when
-} where not stop_at_goal or goal is not none, "--stop-at-goal needs --goal"
+}
+  where not stop_at_goal or goal is not none, "--stop-at-goal needs --goal",
+    min is none or detail is none, "--min can't be used with --detail"
 
 type Format = svg | text
 type StepCount = Int where it >= 1
@@ -39,6 +44,14 @@ Options is cli.Cli {
   session_column as "--session-column NAME"
   step_column as "--step-column NAME"
   time_column as "--time-column NAME"
+}
+
+fn Options.chosen_detail(self) -> Detail {
+  match @min {
+    none => :share(@detail else default_detail)
+    some(1) => :share(100)  // The arrows would be the same anyway, but the heading's words may not.
+    some(least) => :at_least(least)
+  }
 }
 
 table Trouble | exit_code: u8 {
@@ -116,7 +129,7 @@ fn run(options: Options) {
     message: "--goal: {searched} no step called \"{name}\"",
   })
 
-  found = discovery.discover(log, :share(options.detail), options.steps, goal)
+  found = discovery.discover(log, options.chosen_detail(), options.steps, goal)
   output = match options.format {
     :svg => picture.svg(found)
     :text => report.text(found)

@@ -4,6 +4,7 @@ import server/scenarios {
 }
 import ./exports { Settings }
 import ./samples { Row, Rows }
+import ./shops { Journeys, Shop }
 
 const small_log: Str = embed "../examples/small.csv"
 
@@ -557,6 +558,257 @@ test "there's no map if no event remains, or none that remains is the goal" with
   })
 }
 
+test "--min hides the arrows and loops below a count, and no ending" with scenarios {
+  with_tool(() => {
+    shop = Shop.of([
+      (3, "cart address payment done"),
+      (2, "cart payment done"),
+      (1, "cart cart address"),
+      (1, "address payment payment payment payment done"),
+    ])
+    expect run_command("--min 3 --format text", input: shop.csv()) == CommandResult {
+      stdout: """
+        7 sessions, 27 events
+        Showing 4 of 4 steps and 30 of 34 moves
+
+        Step     Sessions  Repeats  Visits  Shown  Hidden
+        (start)         7        0       7      6       1
+        payment         6        3       9      9       0
+        cart            6        1       7      4       3
+        done            6        0       6      6       0
+        address         5        0       5      5       0
+
+        From     To       Count
+        (start)  cart         6
+        done     (end)        6
+        payment  done         6
+        address  payment      4
+        cart     address      4
+        payment  payment      3
+        address  (end)        1
+
+        """,
+    }
+
+    expect run_command("--min 2 --format text", input: shop.csv()) == CommandResult {
+      stdout: """
+        7 sessions, 27 events
+        Showing 4 of 4 steps and 32 of 34 moves
+
+        Step     Sessions  Repeats  Visits  Shown  Hidden
+        (start)         7        0       7      6       1
+        payment         6        3       9      9       0
+        cart            6        1       7      6       1
+        done            6        0       6      6       0
+        address         5        0       5      5       0
+
+        From     To       Count
+        (start)  cart         6
+        done     (end)        6
+        payment  done         6
+        address  payment      4
+        cart     address      4
+        payment  payment      3
+        cart     payment      2
+        address  (end)        1
+
+        """,
+    }
+  })
+}
+
+test "--min 1 hides nothing" with scenarios {
+  with_tool(() => {
+    shop = Shop.of([(10, "cart address payment"), (9, "cart payment"), (1, "address payment")])
+    expect run_command("--min 1 --format text", input: shop.csv()) == CommandResult {
+      stdout: """
+        20 sessions, 50 events
+        Showing 3 of 3 steps and 70 of 70 moves
+
+        Step     Sessions  Repeats  Visits  Shown  Hidden
+        (start)        20        0      20     20       0
+        payment        20        0      20     20       0
+        cart           19        0      19     19       0
+        address        11        0      11     11       0
+
+        From     To       Count
+        payment  (end)       20
+        (start)  cart        19
+        address  payment     11
+        cart     address     10
+        cart     payment      9
+        (start)  address      1
+
+        """,
+    }
+  })
+}
+
+test "--min leaves the goal's columns and the pairs as they are" with scenarios {
+  with_tool(() => {
+    shop = Shop.of([
+      (4, "cart address delivery paid"),
+      (2, "cart delivery address paid"),
+      (1, "cart address"),
+      (1, "cart address delivery paid cart"),
+    ])
+    expect run_command("--min 3 --format text --goal paid", input: shop.csv()) == CommandResult {
+      stdout: """
+        8 sessions, 31 events, 7 reached paid (87.5%)
+        Showing 4 of 4 steps and 32 of 39 moves
+
+        Step      Sessions  Repeats  Visits  Shown  Hidden  Finished  Left
+        (start)          8        0       8      8       0         0     0
+        cart             8        1       9      7       2         1     0
+        address          8        0       8      6       2         0     1
+        delivery         7        0       7      5       2         0     0
+        paid             7        0       7      6       1         6     0
+
+        From      To        Count
+        (start)   cart          8
+        cart      address       6
+        paid      (end)         6
+        address   delivery      5
+        delivery  paid          5
+        address   (end)         1
+        cart      (end)         1
+
+        Either order  And       This way  Swapped
+        address       delivery         5        2
+
+        """,
+    }
+  })
+}
+
+test "--min goes by the counts that the rules leave" with scenarios {
+  with_tool(() => {
+    write_file("rules.txt", "rename /p/* => product\nignore ping\n")
+    shop = Shop.of([
+      (1, "/p/1 /p/2 cart pay"),
+      (1, "/p/3 ping /p/3 cart cart pay"),
+      (1, "/p/1 cart pay"),
+      (1, "/p/2 pay"),
+      (1, "/p/4 ping pay"),
+    ])
+    expect run_command("--min 2 --format text --rules rules.txt", input: shop.csv())
+      == CommandResult {
+        stdout: """
+          5 sessions, 16 events
+          Showing 3 of 3 steps and 20 of 21 moves
+          Rows left out: 0 dropped, 2 ignored, 0 after the goal
+
+          Step     Sessions  Repeats  Visits  Shown  Hidden
+          (start)         5        0       5      5       0
+          product         5        2       7      7       0
+          pay             5        0       5      5       0
+          cart            3        1       4      3       1
+
+          From     To       Count
+          (start)  product      5
+          pay      (end)        5
+          cart     pay          3
+          product  cart         3
+          product  pay          2
+          product  product      2
+
+          """,
+      }
+  })
+}
+
+test "--min doesn't draw an arrow to a hidden step" with scenarios {
+  with_tool(() => {
+    shop = Shop.of([
+      (4, "cart address payment"),
+      (2, "cart help address payment"),
+      (1, "cart address help"),
+      (1, "cart payment payment"),
+    ])
+    expect run_command("--min 2 --format text --steps 3", input: shop.csv()) == CommandResult {
+      stdout: """
+        8 sessions, 26 events
+        Showing 3 of 4 steps and 26 of 34 moves
+        Sessions that end at hidden steps: 1
+
+        Step     Sessions  Repeats  Visits  Shown  Hidden
+        (start)         8        0       8      8       0
+        cart            8        0       8      5       3
+        payment         7        1       8      7       1
+        address         7        0       7      6       1
+
+        From     To       Count
+        (start)  cart         8
+        payment  (end)        7
+        address  payment      6
+        cart     address      5
+
+        """,
+    }
+  })
+}
+
+test "--min draws an arrow below its count where a step would be stranded without it"
+    with scenarios {
+  with_tool(() => {
+    shop = Shop.of([(5, "cart pay"), (2, "cart help pay"), (1, "cart help"), (1, "pay")])
+    expect run_command("--min 5 --format text", input: shop.csv()) == CommandResult {
+      stdout: """
+        9 sessions, 19 events
+        Showing 3 of 3 steps and 25 of 28 moves
+
+        Step     Sessions  Repeats  Visits  Shown  Hidden
+        (start)         9        0       9      8       1
+        cart            8        0       8      8       0
+        pay             8        0       8      8       0
+        help            3        0       3      1       2
+
+        From     To     Count
+        (start)  cart       8
+        pay      (end)      8
+        cart     pay        5
+        cart     help       3
+        help     (end)      1
+
+        """,
+    }
+  })
+}
+
+test "--min 1 gives the same picture and tables as --detail 100" (
+  journeys: Journeys,
+  step_count: samples.Few,
+) with scenarios {
+  log = Shop(journeys).csv()
+  command = "--steps {step_count + 1} --format {each("svg", "text")}"
+  with_tool(() => {
+    expect run_command("{command} --min 1", input: log)
+      == run_command("{command} --detail 100", input: log)
+  })
+}
+
+test "--min 1 has the heading of --detail 100 when every arrow is protected" with scenarios {
+  with_tool(() => {
+    log = log_of("a,cart,1 b,help,1")
+    expect run_command("--steps 1 --min 1", input: log)
+      == run_command("--steps 1 -d 100", input: log)
+  })
+}
+
+test "a bad --min is refused, and so is --min with any --detail" with scenarios {
+  with_tool(() => {
+    for least in ["0", "-1", "1.5", "many", "9223372036854775808"] {
+      refusal = run_command("log.csv --min {least} --format text")
+      expect refusal.exit_code == 2 and refusal.stdout == "" and refusal.stderr.contains("--min")
+    }
+
+    for both in ["--min 1 --detail 90", "--min 1 --detail 100", "-d 0 --min 5"] {
+      expect run_command("log.csv {both} --format text")
+        == refused(2, "--min can't be used with --detail (see --help)")
+    }
+  })
+}
+
 test "--out saves what would be printed" with scenarios {
   with_tool(() => {
     expect run_command("log.csv --out saved") == CommandResult {}
@@ -657,7 +909,7 @@ test "the options give the map of a log that a script had cleaned, and count eve
 ) with scenarios {
   rows = samples.in_some_order(drawn)
   cleaned = settings.clean(rows)
-  command = "--format text -d 100 --steps {step_count + 1}"
+  command = "--format text {each("-d 100", "--min 2")} --steps {step_count + 1}"
   with_tool(() => {
     write_file("rules.txt", settings.rules_file())
     got = run_command(command + settings.options(), input: samples.csv_of(rows))
