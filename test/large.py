@@ -97,6 +97,16 @@ def check_endings(svg, sessions, boxes, goal):
     assert lines == ([f"Sessions that end at hidden steps: {hidden:,}"] if hidden else [])
 
 
+def check_min(arrows, boxes, moves, least):
+    """Endings and counts from `least` up are drawn, and another arrow only if a step needs it."""
+    everything = set(boxes) | {"(end)"}
+    due = {move for move, count in moves.items() if set(move) <= everything and (count >= least or move[1] == "(end)")}
+    assert due <= set(arrows), least
+    for rare in sorted(set(arrows) - due)[:100]:  # Each takes a search of the whole map.
+        others = [move for move in arrows if move != rare]
+        assert reached("(start)", others) & reached("(end)", [(b, a) for a, b in others]) != everything, rare
+
+
 def check(sessions, runs):
     """Each run has its options, and the fewest and most steps that it may show."""
     rows = [f"{n},{step},{time}\n" for n, steps in enumerate(sessions) for time, step in enumerate(steps)]
@@ -113,6 +123,8 @@ def check(sessions, runs):
         assert fewest <= len(boxes) - 1 <= most, (options, len(boxes))
         check_lines(svg)
         check_endings(svg, sessions, boxes, goal=args[-1] if "--goal" in args else None)
+        if "--min" in args:
+            check_min(arrows, boxes, moves, least=int(args[args.index("--min") + 1]))
 
         shown = Counter()
         for move, count in arrows.items():
@@ -134,6 +146,8 @@ check(
         ("--detail 0", 40, 40),
         ("", 40, 40),
         ("--detail 100", 40, 40),
+        ("--min 100", 40, 40),
+        ("--min 1000000", 40, 40),
         ("--steps 5", 5, 5),
         ("--steps 20 --goal 'page 3'", 20, 20),
     ],
@@ -149,15 +163,19 @@ upright, upside_down = (
 assert upright == upside_down
 
 # Far more steps than a map can show. Few need to be added to connect the busiest.
-check([list(wandering(20_000)) for _ in range(50_000)], [("", 40, 50), ("--steps 200", 200, 250)])
+check(
+    [list(wandering(20_000)) for _ in range(50_000)],
+    [("", 40, 50), ("--steps 200", 200, 250), ("--steps 200 --min 100", 200, 250)],
+)
 
 # One long session, in which every step is needed.
-check([[f"page {n}" for n in range(5_000)]], [("--steps 1", 5_000, 5_000)])
+check([[f"page {n}" for n in range(5_000)]], [("--steps 1", 5_000, 5_000), ("--steps 1 --min 2", 5_000, 5_000)])
 
 # A crawler, which visits each page once, and one of 40 indexes after every tenth page. Hundreds of
 # pages are added to connect the indexes, and the map comes apart without any one of them.
 crawl = [step for n in range(20_000) for step in [f"page {n}"] + [f"index {rng.randrange(40)}"] * (n % 10 == 9)]
-check([crawl], [("", 40, 40 + 40 * 2 * 10)])  # Each index needs at most ten pages in, and ten out.
+most = 40 + 40 * 2 * 10  # Each index needs at most ten pages in, and ten out.
+check([crawl], [("", 40, most), ("--min 2", 40, most)])
 arrows, boxes = read_picture(subprocess.check_output([os.environ["PROGRAM"], "log.csv", "--detail", "100"]))
 indexes = {f"index {n}" for n in range(40)}
 for page in set(boxes) - indexes - {"(start)"}:
