@@ -115,6 +115,17 @@ pub fn discover(log: EventLog, detail: Detail, step_count: Int, goal: Place? = n
     }
   }
 
+  // A count that's given is the heading's cutoff. All that's drawn below it is endings and each
+  // step's one way in and one way out, and never a loop.
+  claim if detail is :at_least(least) { result.map.cutoff == least }
+  claim if detail is :at_least(least) {
+    every from, stop in result.map.stops {
+      every to, count in stop.shown {
+        count >= least or to == ending or (to != from and result.map.routes.has_move(from, to))
+      }
+    }
+  }
+
   traffic = flows.count(log.trails, log.names.size)
   map = thinning.thin(traffic, detail, step_count, goal)
   arrivals = orders.first_arrivals(log.trails, log.names.size)

@@ -23,6 +23,11 @@ pub spec fn is_tree(hops: [Hop], root: Place, size: Int) -> Bool {
   }
 }
 
+pub spec fn Routes.has_move(self, from: Int, to: Int) -> Bool {
+  (@way_in.get(to) is some(hop) and hop.via == from)
+    or (@way_out.get(from) is some(hop) and hop.via == to)
+}
+
 pub fn Routes.use_move(self, from: Place, to: Place) -> Bool {
   @way_in[to].via == from or @way_out[from].via == to
 }

@@ -149,6 +149,14 @@ fn outline(traffic: [Traffic], step_count: Int, goal: Place?) -> Outline {
 // Returns routes that only use a move below `least` where a visible step would be stranded without
 // it. The strongest ones may use more, such as a way out of a step that has an ending of its own.
 fn needed_routes(traffic: [Traffic], is_visible: [Bool], strongest: Routes, least: Int) -> Routes {
+  claim result.connect(traffic)
+  claim every place in 0..traffic.size {
+    if is_visible.get(place) == true {
+      is_visible.get(result.way_in[place].via) == true
+        and is_visible.get(result.way_out[place].via) == true
+    }
+  }
+
   spares = rare_moves.spares(traffic, is_visible, strongest, least)
   found = routes.find(traffic, is_visible, without: spares)
   for place in 0..traffic.size {
@@ -195,6 +203,39 @@ pub proof fn more_detail_takes_nothing_away(
   }
 }
 
+// No level of detail changes a step or an arrow's count. Either kind of full detail has all that
+// any map has, so the two give the same map.
+pub proof fn full_detail_has_everything(
+  traffic: [Traffic],
+  detail: Detail,
+  full: Detail,
+  step_count: Int,
+  goal: Place?,
+) {
+  require full.is_full(), lists_only_real_moves(traffic)
+  claim if thin(traffic, detail, step_count, goal) returns coarse {
+    if thin(traffic, full, step_count, goal) returns fine { is_part_of(coarse.stops, fine.stops) }
+  }
+
+  if outline(traffic, step_count, goal) returns chosen {
+    if thin(traffic, detail, step_count, goal) returns coarse {
+      if thin(traffic, full, step_count, goal) returns fine {
+        prove every place in 0..traffic.size {
+          coarse.stops[place].is_visible == chosen.is_visible.get(place)
+            and fine.stops[place].is_visible == chosen.is_visible.get(place)
+        }
+
+        prove every from, stop in coarse.stops {
+          every to, count in stop.shown { fine.stops[from].shown.get(to) == count }
+        } by {
+          prove traffic[from].next.get(to) == count
+          prove fine.stops[from].shown.has(to)
+        }
+      }
+    }
+  }
+}
+
 // Both maps have the same steps, and every arrow of `coarse` is in `fine`, with the same count.
 pub spec fn is_part_of(coarse: [Stop], fine: [Stop]) -> Bool {
   coarse.size == fine.size and every place, stop in coarse {
@@ -213,12 +254,10 @@ pub spec fn deserves_an_arrow(
   cutoff: Int?,
   protects_loops: Bool,
 ) -> Bool {
-  is_common = cutoff is some(least) and count >= least
-  if from == to { return protects_loops or is_common }
   to == ending
-    or (found.way_in.get(to) is some(hop) and hop.via == from)
-    or (found.way_out.get(from) is some(hop) and hop.via == to)
-    or is_common
+    or (from == to and protects_loops)
+    or (from != to and found.has_move(from, to))
+    or (cutoff is some(least) and count >= least)
 }
 
 // The number of visible steps that are at least as busy as this one.
@@ -307,7 +346,7 @@ fn with_their_routes(steps: [Place], found: Routes) -> List<Bool> {
 // Routes hold the map together. Loops and endings are what a reader looks for, and they're drawn
 // beside their step, where they cross nothing.
 fn is_protected(from: Place, to: Place, found: Routes, protects_loops: Bool) -> Bool {
-  if from == to { protects_loops } else { to == ending or found.use_move(from, to) }
+  to == ending or if from == to { protects_loops } else { found.use_move(from, to) }
 }
 
 // Returns the counts of the arrows that a share decides on.
