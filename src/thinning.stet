@@ -114,8 +114,9 @@ pub fn thin(traffic: [Traffic], detail: Detail, step_count: Int, goal: Place? = 
     is_on_a_whole_path(stops, found, place)
   }
 
-  // The busiest steps are all visible, and they're the rivals of any step that isn't.
   spec busiest = busiest_steps(traffic, step_count)
+
+  // The busiest steps are all visible, and they're the rivals of any step that isn't.
   prove every step in busiest { stops[step].is_visible }
   prove every place, stop in stops {
     if not stop.is_visible { visible_rivals(stops, place) >= step_count }
