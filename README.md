@@ -82,34 +82,42 @@ Fifty rules on three million rows, nearly all with different addresses, took 5 s
 - `--min` isn't a hard limit either. And if the arrows that a rare step needs also connect a busy one, the busy one's usual arrow is hidden like any other below N, while those rarer ones are drawn.
 
 ## What's proved, and what's tested
-The proofs run from the log's text, and the rules once they've been read, to the map's steps, arrows and counts. They stop before the picture and the tables are written, and they don't say that a run gives a map at all.
+The proofs run from the log's text, and the rules once they've been read, to the map's steps, arrows and counts. They stop before the picture and the tables are written, and they don't say that a run gives a map at all, or how long it takes.
 
-Proved, for every run that gives a map:
-- No row is skipped, repeated or made up, and each is read from the columns that were named. Each is counted exactly once: among the steps' visits, or as dropped, ignored or after the goal.
-- Sessions are never mixed. Each path follows one id's rows in order of time, crosses no pause that `--gap` splits, and only passes over ignored events. Ties follow the rule above, and under that rule an id's events keep their order when an oldest-first log is turned upside down, if some id has two different times.
-- The paths are exactly the sessions that steps 2 to 5 above leave, under their new names, and each row that's left out is counted for the right reason. Only the first rule that matches a step applies to it. Whether a pattern matches is only tested.
-- Without `--rules`, `--gap` and `--stop-at-goal`, each id gives one path, which has the steps of all its rows.
-- A shown arrow's count is exactly the number of times that its move appears inside those paths, and it's never 0. Both of its ends are on the map.
-- Each step's visits are the number of times that it appears in the paths, and its shown and hidden departures add up to its visits. A session counts once among those that reach a step, however often it comes back.
-- A step's finished sessions are just those that end there and had reached the goal, and the others that end there have left. For a visible step, the two add up to its arrow to the ending. Those arrows and the count of endings at hidden steps add up to all the sessions.
-- No two steps are given the same name, and none is given `Start`, `(start)` or `(end)`.
-- The start and the goal are on the map. A step is only hidden if `--steps` others that are at least as busy are shown.
-- With `--detail`, a move between visible steps is drawn just if it's protected or its count reaches the cutoff. Full detail draws them all.
+Proved of the log, for every run that gives a map:
+- No row is skipped, repeated or made up, and each is read from the columns that were named. A row is a CSV record, so lines inside a quoted cell aren't rows, even if the quotes were strays.
+- Each row is counted exactly once, and for the right reason: as a visit, or as dropped, ignored or after the goal.
+- Sessions are never mixed. Each follows one id's rows in order of time, crosses no pause that `--gap` splits, and only passes over ignored events.
+- Events at the same time are ordered as "Running it" says. So turning an oldest-first log upside down keeps each id's events in the same order, if some id has two different times.
+- The sessions are exactly those that the work in "Cleaning a raw export" leaves, with their steps' new names. Only the first rule that matches a step applies to it.
+- Without `--rules`, `--gap` and `--stop-at-goal`, each id is one session, with all of its rows.
+
+Proved of the counts:
+- An arrow's count is exactly the number of times that its move was made inside those sessions, and it's never 0. Both of its ends are on the map.
+- A step's visits are its events in those sessions, and its shown and hidden departures add up to its visits. A session counts once among those that reach a step, however often it comes back.
+- Of the sessions that end at a step, those that had reached the goal are counted as finished, and the others as having left. For a visible step, the two add up to its ending. The endings on the map and those at hidden steps add up to all the sessions.
+
+Proved of what's shown:
+- No two steps are given the same name, and none is given `Start`, `(start)` or `(end)`. Two names can still look alike when they're printed.
+- The start, the goal and every visible step's ending are on the map. A step is only hidden if `--steps` others that are at least as busy are shown.
+- With `--detail`, a move between visible steps is drawn just if it's protected or its count reaches the cutoff, which is one count for the whole map. `--detail 100` draws them all.
 - A higher `--detail` keeps the same steps, and takes no arrow away.
-- With `--min N`, every move between visible steps, or from the start, is drawn if its count is N or more, and so is every visible step's ending. No loop below N is drawn, and no other arrow below N but a step's one chosen way in or way out. That those are really needed is only tested.
+- With `--min N`, every move between visible steps, or from the start, is drawn if its count is N or more. Below N, no loop is drawn, and nothing else but endings and the one way in and one way out that are chosen for each step.
 - `--min` gives the same steps as `--detail 100`, and each of its arrows has the same count there.
+- Every visible step is on a path of shown arrows from the start to an ending, however much is thinned. This rests on a check on every run, that the search for routes gave each step a way in and a way out. If that check failed, there would be no map.
 
-Checked on every run: the search for routes gives every step a way in and a way out, along moves that happened, and with `--min`, a visible step's ways only go through visible steps. Given those checks, it's proved that every visible step is on a path of shown arrows from the start to an ending, however much is thinned.
+Nothing is proved about which routes are chosen. With `--min`, they can be far rarer than a step's usual ones (see "Limits").
 
 Only tested:
 - finding the separator, what a time means, which logs are refused, and the line that a refusal names
 - reading the rules, matching their patterns, the warnings about unused ones, and that a step with no remaining event isn't counted
 - passing on the options, finding the goal by its name, saving the output, and not saving it over the log or the rules
 - that the whole command, with any mix of the three cleaning options, gives the tables of a log that was cleaned beforehand. src/exports.tests is a plain model of that cleaning, and test/export.py tries three million rows.
-- that the routes are the strongest, that each step which wasn't asked for is needed, how ties are broken, and that the cutoff gives the share that `--detail` asks for
+- that `--detail` protects the strongest routes, and that its cutoff gives the share that was asked for
+- that each step beyond `--steps` is needed, and how ties between steps or routes are broken
 - that `--min` draws an arrow below N only where a step would be stranded without it, that the rarest are hidden first, that a lower `--min` takes no arrow away, and that the picture's heading is true of the map
 - that the whole map is the same when a log is turned upside down, and that no other names get quotes
 - pairs in either order, and the sums and shares that are made from the proved counts: repeats, the heading's totals and the goal's share
 - the layout, the picture and the tables. The tests read the finished SVG as a viewer would (src/viewer.tests), and compare it with a plain count of made-up shops (src/shops.tests). They check which boxes each line joins, its thickness, its color against the key, the numbers in its words, and that no box or count is clipped or covered by another. test/large.py checks counts, sums, endings, paths and lines for logs of up to a million events.
 
-Nothing checks that text fits its box in a real font, since the viewer chooses the font.
+An arrow between two steps is colored as going back because it points up the page, which doesn't always mean that anyone went back. Nothing checks that text fits its box in a real font, since the viewer chooses the font.
