@@ -451,3 +451,27 @@ test "the page grows to hold a map that's wider than its heading" {
     view_of(Shop.of(List.filled_by(12, at => (1, "s{at} s{at}"))), :share(100), 40)
   )
 }
+
+// What the key says of the arrow between two steps, and whether it points down the page.
+fn course_of(view: View, from: Str, to: Str) -> (Text, Bool) {
+  arrow = view.arrows.first_where(arrow => view.source(arrow) == from and view.target(arrow) == to)
+    else panic("{from} → {to} isn't drawn")
+  (view.meaning(arrow), arrow.stroke.points_down())
+}
+
+test "two sessions that pay first don't turn around a thousand that come from their own pages" {
+  shop = Shop.of(List.filled_by(1000, at => (1, "/p/{at} cart payment")) + [(2, "payment cart")])
+  view = view_of(shop, :share(90), each(40, 2))
+  expect course_of(view, "cart", "payment") == ("Moved on", true)
+}
+
+test "one odd session doesn't turn the main way around when rare arrows are hidden" {
+  shop = Shop.of([
+    (60, "home cart payment"),
+    (60, "search cart payment"),
+    (1, "home"),
+    (1, "search"),
+    (1, "email payment help cart"),
+  ])
+  expect course_of(view_of(shop, :at_least(100), 40), "cart", "payment") == ("Moved on", true)
+}
