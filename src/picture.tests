@@ -475,3 +475,21 @@ test "one odd session doesn't turn the main way around when rare arrows are hidd
   ])
   expect course_of(view_of(shop, :at_least(100), 40), "cart", "payment") == ("Moved on", true)
 }
+
+test "an arrow in the usual order goes back only if it's the rarest on a circle of such arrows" (
+  journeys: Journeys,
+  detail: thinning.Percent,
+  step_count: Few,
+  entrance: Few,
+) {
+  shop = Shop(journeys).with_landing_pages(each("", "s{entrance}"))
+  view = view_of(shop, share_or_count(detail), each(step_count, 8))
+  usual = view.arrows.filter(arrow => shop.is_usual_order(view.source(arrow), view.target(arrow)))
+  for arrow in usual.filter(arrow => arrow.stroke.points_up()) {
+    // The rest of the circle points down, so no more of it is turned around than has to be.
+    no_rarer = usual
+      .filter(other => other.stroke.points_down() and other.count() >= arrow.count())
+      .map(other => (view.source(other), view.target(other)))
+    expect reached(view.target(arrow), no_rarer).has(view.source(arrow))
+  }
+}

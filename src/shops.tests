@@ -31,6 +31,16 @@ pub fn Shop.of(ways: [(Int, Text)]) -> Shop {
   Shop { sessions }
 }
 
+// The shoppers who begin at this step each come from a page of their own, so no busy route leads in.
+pub fn Shop.with_landing_pages(self, step: Str) -> Shop {
+  var sessions = copy @sessions
+  for id in 0..sessions.size {
+    if sessions[id][1] == step { sessions[id].insert(1, "page{id}") }
+  }
+
+  Shop { sessions }
+}
+
 // The sessions are interleaved, with the latest events first.
 pub fn Shop.csv(self) -> Text {
   var rows = List<(Int, Text)>()
@@ -76,6 +86,15 @@ pub fn Shop.in_order(self, first: Str, second: Str) -> Int {
       and at > 0
       and names[at - 1] == first
   )
+}
+
+// Whether more than half of the sessions that reach both steps first reach them in this order.
+pub fn Shop.is_usual_order(self, first: Str, second: Str) -> Bool {
+  orders = @sessions.filter_map(names => {
+    (try names.find_where(name => name == first)) < (try names.find_where(name => name == second))
+  })
+
+  2 * orders.count(is_in_order => is_in_order) > orders.size
 }
 
 pub fn Shop.has_either_order(self, a: Str, b: Str) -> Bool {
