@@ -13,6 +13,7 @@
 7. Every session's ending is counted exactly once: on a step that I can see, or in the line about hidden steps. No session that reached the goal is shown as having left.
 8. Turning an oldest-first log's rows upside down gives the same map, so long as some id has two different times.
 9. Every row is counted exactly once: among the heading's events, or as dropped, ignored or after the goal.
+10. A rare path never turns a busier arrow in the usual order into going back.
 
 ## Other rules
 - Without `--gap`, a session is whatever shares an id, however long it pauses. Its ending is wherever it stops, so leaving is an ending too.
@@ -36,7 +37,7 @@
 - The heading's total of steps only counts those that a remaining event has.
 - With `--detail`, unprotected arrows with the same count are shown or hidden together. Among equally busy steps, `--steps` takes them in order of their names.
 - A step outside `--steps` is shown only if one that was asked for would be stranded without it. These come from the routes that have the fewest such steps, and where there's a choice, the rarest is dropped first. That needn't give the smallest possible map. The protected routes are the strongest among the visible steps.
-- An arrow is drawn as going back if it would close a circle of protected ways in and busier arrows. With `--min`, the ways in are the strongest along the arrows that are drawn.
+- The start is above every step. Then each arrow points down unless that would close a circle, in this order: those in the usual order from the busiest down, the other protected ways in, and the rest from the busiest down. Among equally busy arrows in the usual order, the ways in come first.
 - The tables list every pair in either order whose steps are both visible. The picture lists those with an arrow on the map, and counts the rest.
 - An ending that has both finished sessions and others is drawn as two arrows, with the green one above. It's still one move, so its tooltip, like its row in the table of arrows, gives their sum.
 - Quotes inside a step's name are left as they are, so `"a"` is shown as `""a""`. Sorting uses the name without the added quotes.

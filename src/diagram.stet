@@ -1,7 +1,9 @@
 // Draws the map itself: a box for each visible step, and each shown arrow with its count.
 import markup
+import ./directions
 import ./discovery { Arrow, Discovery, counted }
 import ./layout/layout { Block, Frame, Link, Point }
+import ./layout/levels
 import ./sessions { Place, ending, start }
 import ./shapes { Font, Ink }
 
@@ -21,8 +23,13 @@ pub fn draw(found: Discovery) -> Drawing {
   scale = Scale { busiest: all_arrows[0].count }
   arrows = all_arrows.filter(arrow => arrow.to != arrow.from and arrow.to != ending)
   cards = places.map(place => card_for(found, place))
+  level_of = levels.assign(
+    places.size,
+    directions.wishes(found, arrows).map(((upper, lower)) => (block_of[upper], block_of[lower])),
+  )
+
   placed = layout.arrange(
-    cards.map(card => card.block(parent: block_of[found.map.routes.way_in[card.place].via])),
+    cards.map(card => card.block(level: level_of[block_of[card.place]])),
     arrows.map(arrow => Link {
       from: block_of[arrow.from],
       to: block_of[arrow.to],
@@ -93,11 +100,11 @@ fn card_for(found: Discovery, place: Place) -> Card {
   }
 }
 
-fn Card.block(self, parent: Size) -> Block {
+fn Card.block(self, level: Size) -> Block {
   var width = Font.name.width(@name)
   for note in @notes { width = max(width, Font.note.width(note)) }
   Block {
-    parent,
+    level,
     width: max(width + 24.0, 110.0),
     height: 18.0 + line_height * F64(1 + @notes.size),
     left: @again.map(side => shapes.loop_width + shapes.tag_width(side.label)) else 0.0,

@@ -16,6 +16,7 @@ pub data Discovery {
   pairs: List<Pair>,       // The pairs of visible steps that happen in either order.
   goal: Place?,            // The step that completes a checkout.
   left_out: LeftOut,       // The rows that aren't in any session.
+  trails: [List<Place>],
 }
 
 pub data Arrow { from: Place, to: Place, count: Int }
@@ -163,6 +164,7 @@ pub fn discover(log: EventLog, detail: Detail, step_count: Int, goal: Place? = n
     pairs,
     goal,
     left_out: log.left_out,
+    trails: log.trails,
   }
 }
 

@@ -1,9 +1,12 @@
 // Looks at the move by which each session first reaches each step. That tells two steps that are
-// done in either order from a detour such as payment, declined, payment.
+// done in either order from a detour such as payment, declined, payment. It also finds
+// the order in which two steps are usually first reached.
 import ./sessions { Place }
 
 // The rarer order has to be at least one in this many, so that a stray session makes no pair.
 const rarest_order = 10
+
+const unreached = -1  // This is before any position on a trail.
 
 pub data FirstArrivals {
   sessions: List<Int>,  // For each place, the sessions that reach it.
@@ -62,4 +65,36 @@ pub fn FirstArrivals.pairs(self) -> List<Pair> {
   }
 
   pairs.sorted_by(pair => (-(pair.usual + pair.swapped), pair.first, pair.second))
+}
+
+// Returns those of `moves` for which more than half of the sessions that reach both places first
+// reach them in that order. `sessions` has the number of sessions that reach each place.
+pub fn in_usual_order(
+  moves: [(Place, Place)],
+  trails: [List<Place>],
+  sessions: [Int],
+) -> Set<(Place, Place)> {
+  // For two places, how many more sessions reach the rarer one first than reach it second. It's
+  // kept with the rarer one, so that a busy step's sessions don't each go through all its moves.
+  var leads = List.filled(sessions.size, Map<Place, Int>())
+  for (from, to) in moves {
+    if sessions[from] < sessions[to] { leads[from][to] = 0 } else { leads[to][from] = 0 }
+  }
+
+  var first_at = List.filled(sessions.size, unreached)
+  for trail in trails {
+    for at, place in reverse trail { first_at[place] = at }
+    for at, place in trail {
+      if first_at[place] != at { continue }
+      for other, edit lead in leads[place] {
+        lead += Int(at < first_at[other]) - Int(unreached < first_at[other] < at)
+      }
+    }
+
+    for place in trail { first_at[place] = unreached }
+  }
+
+  Set.of(moves.filter(((from, to)) => {
+    if sessions[from] < sessions[to] { leads[from][to] > 0 } else { leads[to][from] < 0 }
+  }))
 }

@@ -37,3 +37,18 @@ test "the busiest pair comes first" {
   ]
   expect pairs_in(trails).map(pair => (pair.first, pair.second)) == [(3, 4), (2, 3)]
 }
+
+fn usual_in(trails: [List<Place>]) -> List<(Place, Place)> {
+  in_usual_order([(2, 3), (3, 2)], trails, first_arrivals(trails, 5).sessions).keys()
+}
+
+test "the usual order needs more than half of the sessions that reach both steps" {
+  expect usual_in([two_then_three, three_then_two]).is_empty()
+  expect usual_in([two_then_three, three_then_two, [0, 3, 4, 2, 1]]) == [(3, 2)]
+  expect usual_in([two_then_three, [0, 3, 1], [0, 3, 1], [0, 2, 1]]) == [(2, 3)]
+}
+
+test "only a session's first visits count toward the usual order, and only once" {
+  expect usual_in([[0, 3, 2, 3, 2, 3, 2, 3, 1]]) == [(3, 2)]
+  expect usual_in([[0, 3, 2, 3, 2, 3, 2, 1], two_then_three, two_then_three]) == [(2, 3)]
+}

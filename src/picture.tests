@@ -228,7 +228,7 @@ test "every session's ending is counted once, beside a box or in the heading" (
     == if rest == 0 { "" } else { "Sessions that end at hidden steps: {rest}" }
 }
 
-test "an arrow goes back only if it would close a circle of ways in and busier arrows" (
+test "an arrow goes back only if it would close a circle of usual arrows, ways in and busier ones" (
   journeys: Journeys,
   detail: thinning.Percent,
 ) {
@@ -242,10 +242,14 @@ test "an arrow goes back only if it would close a circle of ways in and busier a
     place => (copy found.names[found.map.routes.way_in[place].via], copy found.names[place]),
   )
   for arrow in view.arrows.filter(arrow => arrow.stroke.points_up()) {
-    busier = view.arrows
-      .filter(other => other.stroke.points_down() and other.count() >= arrow.count())
-      .map(other => (view.source(other), view.target(other)))
-    expect reached(view.target(arrow), ways_in + busier).has(view.source(arrow))
+    stronger = view.arrows.filter(other => other.stroke.points_down()).filter_map(other => {
+      move = (view.source(other), view.target(other))
+      is_stronger =
+        shop.is_usual_order(move.0, move.1) or ways_in.has(move) or other.count() >= arrow.count()
+      if is_stronger { move } else { none }
+    })
+
+    expect reached(view.target(arrow), stronger).has(view.source(arrow))
   }
 }
 
@@ -481,8 +485,12 @@ test "an arrow in the usual order goes back only if it's the rarest on a circle 
   detail: thinning.Percent,
   step_count: Few,
   entrance: Few,
+  shoppers: [Few; 3],
 ) {
-  shop = Shop(journeys).with_landing_pages(each("", "s{entrance}"))
+  // Few shops have such a circle by chance.
+  circle =
+    List.filled_by(3, at => Journey { steps: [at, (at + 1) % 3], shoppers: 2 * shoppers[at] + 1 })
+  shop = Shop(journeys + circle[..each(0, 3)]).with_landing_pages(each("", "s{entrance}"))
   view = view_of(shop, share_or_count(detail), each(step_count, 8))
   usual = view.arrows.filter(arrow => shop.is_usual_order(view.source(arrow), view.target(arrow)))
   for arrow in usual.filter(arrow => arrow.stroke.points_up()) {
@@ -492,4 +500,18 @@ test "an arrow in the usual order goes back only if it's the rarest on a circle 
       .map(other => (view.source(other), view.target(other)))
     expect reached(view.target(arrow), no_rarer).has(view.source(arrow))
   }
+}
+
+test "the start is above every step, even one whose only way in goes back" {
+  shop = Shop.of(List.filled_by(9, at => (1, "/p/{at} cart payment")) + [(2, "payment cart")])
+  view = view_of(shop, :share(90), 2)
+  expect view.boxes.min_by(step => step.area.low.y)?.name() == "(start)"
+  expect view.boxes.count(step => step.area.low.y < view.boxes[0].area.high.y) == 1
+}
+
+test "of a circle in the usual order, only the rarest arrow goes back" {
+  view = view_of(Shop.of([(3, "a b"), (2, "b c"), (4, "c a")]), :share(100), 40)
+  expect course_of(view, "b", "c") == ("Went back or tried again", false)
+  expect course_of(view, "c", "a") == ("Moved on", true)
+  expect course_of(view, "a", "b") == ("Moved on", true)
 }

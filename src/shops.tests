@@ -31,7 +31,8 @@ pub fn Shop.of(ways: [(Int, Text)]) -> Shop {
   Shop { sessions }
 }
 
-// The shoppers who begin at this step each come from a page of their own, so no busy route leads in.
+// The shoppers who begin at this step each come from a page of their own, so no busy route leads
+// in.
 pub fn Shop.with_landing_pages(self, step: Str) -> Shop {
   var sessions = copy @sessions
   for id in 0..sessions.size {

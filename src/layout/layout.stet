@@ -3,7 +3,6 @@
 // The grid's even rows hold the blocks. A link gets a cell of its own in each row that it crosses,
 // so it runs through nothing, and its label goes in one of the odd rows.
 import ./grid { Grid }
-import ./levels
 import ./spacing
 
 pub const label_height = 18.0
@@ -13,9 +12,9 @@ const port_gap = 16.0  // This leaves room for arrowheads.
 const row_gap = 16.0
 const stub = 14.0  // A link runs straight for this far beside a block, to bend clear of any head.
 
-// A block goes below its `parent`, and the top one is its own. `left` and `right` are the room to
-// keep free beside it. It's made wider if its links need that.
-pub data Block { parent: Size, width: F64, height: F64, left: F64 = 0.0, right: F64 = 0.0 }
+// The top `level` is 0. `left` and `right` are the room to keep free beside a block. It's made
+// wider if its links need that.
+pub data Block { level: Size, width: F64, height: F64, left: F64 = 0.0, right: F64 = 0.0 }
 pub data Link { from: Size, to: Size, thickness: F64, label_width: F64 }
 
 pub data Point { x: F64, y: F64 }
@@ -29,10 +28,10 @@ pub data Layout { width: F64, height: F64, frames: List<Frame>, courses: List<Co
 // A link's cells from top to bottom, including those of its blocks. Block n has cell n.
 data Strand { cells: List<Size>, top_row: Size, label_at: Size }
 
-// The links come most important first.
 pub fn arrange(blocks: [Block], links: [Link]) -> Layout {
-  rows = levels.assign(blocks.map(block => block.parent), links.map(link => (link.from, link.to)))
-    .map(level => Size(2 * level))
+  require links.all(link => blocks[link.from].level != blocks[link.to].level)
+
+  rows = blocks.map(block => Size(2 * block.level))
   widths = block_widths(blocks, links, rows)
   row_count = (rows.max() else 0) + 1
 

@@ -1,11 +1,14 @@
+import ./levels
+
 type Node = Int where 0 <= it <= 6
 
 const slack = 0.001
-const parents: List<Size> = [0, 0, 0, 1, 1, 2, 5]
+const tree: List<(Size, Size)> = [(0, 1), (0, 2), (1, 3), (1, 4), (2, 5), (5, 6)]
 
-fn blocks_of(sizes: [u8; 7]) -> List<Block> {
+fn blocks_of(sizes: [u8; 7], links: [Link]) -> List<Block> {
+  level_of = levels.assign(7, tree + links.map(link => (link.from, link.to)))
   List.filled_by(7, at => Block {
-    parent: parents[at],
+    level: level_of[at],
     width: 40.0 + F64(sizes[at]),
     height: 20.0 + F64(sizes[at] % 50),
     left: F64(sizes[at] % 3) * 30.0,
@@ -39,7 +42,7 @@ fn is_on_edge(point: Point, frame: Frame) -> Bool {
 }
 
 test "a chain is laid out straight down" {
-  blocks = List.filled_by(3, at => Block { parent: max(at - 1, 0), width: 80.0, height: 40.0 })
+  blocks = List.filled_by(3, at => Block { level: at, width: 80.0, height: 40.0 })
   placed = arrange(blocks, links_of([(0, 1, 5), (1, 2, 5)]))
   expect placed.frames.map(frame => frame.center.y) == [34.0, 152.0, 270.0]
   for course in placed.courses {
@@ -51,7 +54,8 @@ test "blocks and labels are inside the picture, and never overlap" (
   sizes: [u8; 7],
   drawn: List<(Node, Node, u8)>,
 ) {
-  (blocks, links) = (blocks_of(sizes), links_of(drawn))
+  links = links_of(drawn)
+  blocks = blocks_of(sizes, links)
   placed = arrange(blocks, links)
   var frames = List.filled_by(7, at => footprint(placed.frames[at], blocks[at]))
   for at, course in placed.courses {
@@ -71,7 +75,8 @@ test "a link joins its own blocks, and runs through none" (
   sizes: [u8; 7],
   drawn: List<(Node, Node, u8)>,
 ) {
-  (blocks, links) = (blocks_of(sizes), links_of(drawn))
+  links = links_of(drawn)
+  blocks = blocks_of(sizes, links)
   placed = arrange(blocks, links)
   for number, course in placed.courses {
     points = course.points
@@ -93,11 +98,7 @@ test "a link joins its own blocks, and runs through none" (
 }
 
 test "a link that passes several blocks runs straight" {
-  blocks = List.filled_by(4, at => Block {
-    parent: max(at - 1, 0),
-    width: 80.0 * F64(at + 1),
-    height: 40.0,
-  })
+  blocks = List.filled_by(4, at => Block { level: at, width: 80.0 * F64(at + 1), height: 40.0 })
 
   points = arrange(blocks, links_of([(0, 1, 9), (1, 2, 9), (2, 3, 9), (0, 3, 0)])).courses[3].points
   expect points[2..points.size - 2].all(point => point.x == points[2].x)

@@ -1,19 +1,13 @@
 // Puts the nodes of a graph on levels, so that its important links point down.
 import graph
 
-// Returns a level for each node. Each node is below its parent, apart from the root, which is its
-// own. The links come most important first, and one points up only if it would close a circle.
-// The two ends of a link are never on the same level.
-pub fn assign(parents: [Size], links: [(Size, Size)]) -> List<Size> {
+// Returns a level for each node. The links come most important first, and one points up only if it
+// would close a circle. The two ends of a link are never on the same level.
+pub fn assign(node_count: Size, links: [(Size, Size)]) -> List<Size> {
   require links.all(((from, to)) => from != to)
 
-  var below = List.filled(parents.size, List<Int>())
-  for node, parent in parents {
-    if parent != node { below[parent].push(node) }
-  }
-
+  var below = List.filled(node_count, List<Int>())
   for (from, to) in links {
-    if parents[to] == from { continue }
     if graph.reachable([Int(to)], node => below[node]).has(from) {
       below[to].push(from)
     } else {
@@ -25,7 +19,7 @@ pub fn assign(parents: [Size], links: [(Size, Size)]) -> List<Size> {
     panic("a link that would close a circle was turned around")
   }
 
-  var levels = List<Size>.filled(parents.size, 0)
+  var levels = List<Size>.filled(node_count, 0)
   for node in reverse bottom_up {
     for lower in below[node] { levels[lower] = max(levels[lower], levels[node] + 1) }
   }
@@ -34,15 +28,15 @@ pub fn assign(parents: [Size], links: [(Size, Size)]) -> List<Size> {
 }
 
 test "a shortcut doesn't lift a node, and a way back doesn't sink one" {
-  expect assign([0, 0, 1, 2], [(0, 1), (1, 2), (2, 3), (0, 3), (3, 1)]) == [0, 1, 2, 3]
+  expect assign(4, [(0, 1), (1, 2), (2, 3), (0, 3), (3, 1)]) == [0, 1, 2, 3]
 }
 
 test "between siblings, the more important link points down" {
-  expect assign([0, 0, 0], [(2, 1), (1, 2)]) == [0, 2, 1]
+  expect assign(3, [(0, 1), (0, 2), (2, 1), (1, 2)]) == [0, 2, 1]
 }
 
 test "linked nodes never share a level" (pairs: List<(u8, u8)>) {
   links = pairs.map(((a, b)) => (Size(a % 7), Size(b % 7))).filter(((a, b)) => a != b)
-  levels = assign([0, 0, 0, 1, 1, 2, 5], links)
+  levels = assign(7, links)
   expect links.all(((from, to)) => levels[from] != levels[to])
 }
