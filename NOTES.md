@@ -37,7 +37,8 @@
 - The heading's total of steps only counts those that a remaining event has.
 - With `--detail`, unprotected arrows with the same count are shown or hidden together. Among equally busy steps, `--steps` takes them in order of their names.
 - A step outside `--steps` is shown only if one that was asked for would be stranded without it. These come from the routes that have the fewest such steps, and where there's a choice, the rarest is dropped first. That needn't give the smallest possible map. The protected routes are the strongest among the visible steps.
-- The start is above every step. Then each arrow points down unless that would close a circle, in this order: those in the usual order from the busiest down, the other protected ways in, and the rest from the busiest down. Among equally busy arrows in the usual order, the ways in come first.
+- The start is above every step. Then each arrow gets its direction, unless those before it rule that out. First the arrows in the usual order point down, then the retries point up, then the other protected ways in point down, and then the rest. Busier arrows come first, and among equally busy ones, the ways in.
+- A retry is an arrow that's on a circle of drawn arrows, isn't in the usual order, and more than half of whose moves return to a step that their session had reached before.
 - The tables list every pair in either order whose steps are both visible. The picture lists those with an arrow on the map, and counts the rest.
 - An ending that has both finished sessions and others is drawn as two arrows, with the green one above. It's still one move, so its tooltip, like its row in the table of arrows, gives their sum.
 - Quotes inside a step's name are left as they are, so `"a"` is shown as `""a""`. Sorting uses the name without the added quotes.

@@ -69,7 +69,7 @@ Fifty rules on three million rows, nearly all with different addresses, took 5 s
 - A step's ending counts the sessions that ended there. With `--goal`, those that had reached the goal are **finished**, in green, and only the others have **left**, in red. The table of steps then has a column for each.
 - If any **sessions end at hidden steps**, the heading says how many. With the endings on the map, they add up to all the sessions.
 - **Hidden departures** were thinned away. With the arrows that leave the step, they add up to its visits.
-- An arrow between two steps is in the **usual order** if more than half of the sessions that reach both first reach them in that order. Such an arrow **goes back**, up the page and in orange, only if it's on a circle of drawn arrows in the usual order, and none of them is rarer. Any other arrow goes back only if it's on a circle of drawn arrows. Loops are always orange, and pairs purple.
+- An arrow between two steps is in the **usual order** if more than half of the sessions that reach both first reach them in that order. Such an arrow **goes back**, up the page and in orange, only if it's on a circle of drawn arrows in the usual order, and none of them is rarer. Any other arrow goes back only if it's on a circle of drawn arrows, and there a retry such as `declined → payment` is the first to do so. Loops are always orange, and pairs purple.
 - Purple arrows join two steps that are done in **either order**. The list below the map counts the sessions that first reached one straight from the other, so going back and forth doesn't count.
 - A step's name is put in **double quotes** if it's `Start`, `(start)` or `(end)`, or begins with a double quote, so that it can't pass for the start or the ending. Leave those quotes out of `--goal`.
 - With `--detail`, the **protected** arrows are a visible step's loop, its ending, and its strongest routes through visible steps, from the start and to an ending. A route is as strong as its rarest arrow.

@@ -16,7 +16,10 @@ pub data Discovery {
   pairs: List<Pair>,       // The pairs of visible steps that happen in either order.
   goal: Place?,            // The step that completes a checkout.
   left_out: LeftOut,       // The rows that aren't in any session.
+  // What the picture needs to tell moving on from going back. `first_moves` has the sessions that
+  // first reach one place straight from another.
   trails: [List<Place>],
+  first_moves: Map<(Place, Place), Int>,
 }
 
 pub data Arrow { from: Place, to: Place, count: Int }
@@ -165,6 +168,7 @@ pub fn discover(log: EventLog, detail: Detail, step_count: Int, goal: Place? = n
     goal,
     left_out: log.left_out,
     trails: log.trails,
+    first_moves: arrivals.moves,
   }
 }
 

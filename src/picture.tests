@@ -228,7 +228,7 @@ test "every session's ending is counted once, beside a box or in the heading" (
     == if rest == 0 { "" } else { "Sessions that end at hidden steps: {rest}" }
 }
 
-test "an arrow goes back only if it would close a circle of usual arrows, ways in and busier ones" (
+test "an arrow goes back only if it's on a circle, and is a retry or gives way to stronger arrows" (
   journeys: Journeys,
   detail: thinning.Percent,
 ) {
@@ -242,12 +242,18 @@ test "an arrow goes back only if it would close a circle of usual arrows, ways i
     place => (copy found.names[found.map.routes.way_in[place].via], copy found.names[place]),
   )
   for arrow in view.arrows.filter(arrow => arrow.stroke.points_up()) {
-    stronger = view.arrows.filter(other => other.stroke.points_down()).filter_map(other => {
-      move = (view.source(other), view.target(other))
-      is_stronger =
-        shop.is_usual_order(move.0, move.1) or ways_in.has(move) or other.count() >= arrow.count()
-      if is_stronger { move } else { none }
-    })
+    expect reached(view.target(arrow), view.moves().keys()).has(view.source(arrow))
+    if shop.is_retry(view.source(arrow), view.target(arrow)) { continue }
+
+    // Each link leads from an upper step to a lower one.
+    var stronger = List<(Text, Text)>()
+    for other in view.arrows {
+      (from, to) = (view.source(other), view.target(other))
+      comes_first =
+        shop.is_usual_order(from, to) or ways_in.has((from, to)) or other.count() >= arrow.count()
+      if other.stroke.points_down() and comes_first { stronger.push((from, to)) }
+      if other.stroke.points_up() and shop.is_retry(from, to) { stronger.push((to, from)) }
+    }
 
     expect reached(view.target(arrow), stronger).has(view.source(arrow))
   }
@@ -514,4 +520,42 @@ test "of a circle in the usual order, only the rarest arrow goes back" {
   expect course_of(view, "b", "c") == ("Went back or tried again", false)
   expect course_of(view, "c", "a") == ("Moved on", true)
   expect course_of(view, "a", "b") == ("Moved on", true)
+}
+
+test "a retry goes back even if an earlier arrow of its circle does too" {
+  shop = Shop.of([(30, "cart payment"), (2, "payment cart declined payment")])
+  view = view_of(shop.with_landing_pages("cart"), :share(100), 40)
+  expect course_of(view, "cart", "payment") == ("Moved on", true)
+  expect course_of(view, "declined", "payment") == ("Went back or tried again", false)
+}
+
+test "a retry on a circle goes back, unless the usual order or a busier retry is in its way" (
+  journeys: Journeys,
+  detail: thinning.Percent,
+  step_count: Few,
+  entrance: Few,
+) {
+  // Few shoppers retry by chance, so each is declined at the end and goes back to an earlier step.
+  retrying = Shop.of(journeys.map(journey => {
+    steps = journey.steps.map(step => "s{step}")
+    (Int(journey.shoppers), "{steps.join(" ")} declined{steps.size} {steps[steps.size / 3]}")
+  }))
+
+  shop = each(Shop(journeys), retrying).with_landing_pages(each("", "s{entrance}"))
+  view = view_of(shop, each(share_or_count(detail), :share(100)), each(step_count, 8))
+  drawn = view.moves()
+  for (from, to), count in drawn {
+    if not shop.is_retry(from, to) or not reached(to, drawn.keys()).has(from) { continue }
+    in_its_way = drawn.filter_map(((a, b), other_count) => {
+      if shop.is_usual_order(a, b) and course_of(view, a, b).1 {
+        (copy a, copy b)
+      } else if shop.is_retry(a, b) and other_count >= count and not course_of(view, a, b).1 {
+        (copy b, copy a)
+      } else {
+        none
+      }
+    })
+
+    expect not course_of(view, from, to).1 or reached(from, in_its_way).has(to)
+  }
 }

@@ -98,6 +98,19 @@ pub fn Shop.is_usual_order(self, first: Str, second: Str) -> Bool {
   2 * orders.count(is_in_order => is_in_order) > orders.size
 }
 
+// Whether the move isn't in the usual order, and mostly returns to a step that was reached before.
+pub fn Shop.is_retry(self, from: Str, to: Str) -> Bool {
+  var returns = 0, others = 0
+  for names in @sessions {
+    for at in 1..names.size {
+      if names[at - 1] != from or names[at] != to { continue }
+      if names[..at].has(names[at]) { returns += 1 } else { others += 1 }
+    }
+  }
+
+  returns > others and not @is_usual_order(from, to)
+}
+
 pub fn Shop.has_either_order(self, a: Str, b: Str) -> Bool {
   (one_way, other_way) = (@in_order(a, b), @in_order(b, a))
   one_way > 0 and other_way > 0 and 10 * min(one_way, other_way) >= one_way + other_way
