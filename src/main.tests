@@ -775,6 +775,120 @@ test "--min draws an arrow below its count where a step would be stranded withou
   })
 }
 
+test "--min keeps a step's usual way in, though a rarer way connects it" with scenarios {
+  with_tool(() => {
+    shop = Shop.of([
+      (5, "cart payment confirmed"),
+      (3, "cart wallet confirmed"),
+      (1, "cart help wallet confirmed"),
+      (1, "cart cart confirmed"),
+    ])
+    expect run_command("--min 5 --format text", input: shop.csv()) == CommandResult {
+      stdout: """
+        10 sessions, 31 events
+        Showing 5 of 5 steps and 39 of 41 moves
+
+        Step       Sessions  Repeats  Visits  Shown  Hidden
+        (start)          10        0      10     10       0
+        cart             10        1      11      9       2
+        confirmed        10        0      10     10       0
+        payment           5        0       5      5       0
+        wallet            4        0       4      4       0
+        help              1        0       1      1       0
+
+        From       To         Count
+        (start)    cart          10
+        confirmed  (end)         10
+        cart       payment        5
+        payment    confirmed      5
+        wallet     confirmed      4
+        cart       wallet         3
+        cart       help           1
+        help       wallet         1
+
+        """,
+    }
+  })
+}
+
+test "--min keeps a step's usual way out, though someone left there" with scenarios {
+  with_tool(() => {
+    shop = Shop.of([
+      (5, "cart payment confirmed"),
+      (4, "cart wallet confirmed"),
+      (1, "cart wallet"),
+      (1, "cart wallet payment confirmed"),
+    ])
+    expect run_command("--min 5 --format text --goal confirmed", input: shop.csv())
+      == CommandResult {
+        stdout: """
+          11 sessions, 33 events, 10 reached confirmed (90.9%)
+          Showing 4 of 4 steps and 43 of 44 moves
+
+          Step       Sessions  Repeats  Visits  Shown  Hidden  Finished  Left
+          (start)          11        0      11     11       0         0     0
+          cart             11        0      11     11       0         0     0
+          confirmed        10        0      10     10       0        10     0
+          payment           6        0       6      6       0         0     0
+          wallet            6        0       6      5       1         0     1
+
+          From       To         Count
+          (start)    cart          11
+          confirmed  (end)         10
+          cart       wallet         6
+          payment    confirmed      6
+          cart       payment        5
+          wallet     confirmed      4
+          wallet     (end)          1
+
+          """,
+      }
+  })
+}
+
+test "--min keeps the usual ways in when one odd session connects the same steps" with scenarios {
+  with_tool(() => {
+    shop = Shop.of([
+      (4, "home cart payment"),
+      (3, "search cart payment"),
+      (1, "home"),
+      (1, "search"),
+      (1, "email payment help cart"),
+    ])
+    expect run_command("--min 6 --format text", input: shop.csv()) == CommandResult {
+      stdout: """
+        10 sessions, 27 events
+        Showing 6 of 6 steps and 37 of 37 moves
+
+        Step     Sessions  Repeats  Visits  Shown  Hidden
+        (start)        10        0      10     10       0
+        cart            8        0       8      8       0
+        payment         8        0       8      8       0
+        home            5        0       5      5       0
+        search          4        0       4      4       0
+        email           1        0       1      1       0
+        help            1        0       1      1       0
+
+        From     To       Count
+        cart     payment      7
+        payment  (end)        7
+        (start)  home         5
+        (start)  search       4
+        home     cart         4
+        search   cart         3
+        (start)  email        1
+        cart     (end)        1
+        email    payment      1
+        help     cart         1
+        home     (end)        1
+        payment  help         1
+        search   (end)        1
+
+        """,
+    }
+  })
+}
+
 test "--min 1 gives the same picture and tables as --detail 100" (
   journeys: Journeys,
   step_count: samples.Few,
