@@ -559,3 +559,29 @@ test "a retry on a circle goes back, unless the usual order or a busier retry is
     expect not course_of(view, from, to).1 or reached(from, in_its_way).has(to)
   }
 }
+
+// Whether moves that were each made at least this often lead from one place to another.
+fn is_joined(from: Str, to: Str, moves: Map<(Text, Text), Int>, strength: Int) -> Bool {
+  reached(from, moves.keys().filter(move => moves[move] >= strength)).any(name => name == to)
+}
+
+test "however the map is thinned, no step loses its strongest route in or out" (
+  journeys: Journeys,
+  detail: thinning.Percent,
+  step_count: Few,
+  goal_step: Few,
+) {
+  shop = Shop(journeys)
+  chosen = each(share_or_count(detail), :at_least(1000))
+  view = view_of(shop, chosen, step_count + 1, each("", "s{goal_step}"))
+  drawn = view.moves()
+  var made = shop.moves()
+  made.retain(((from, to), _) => view.shows(from) and view.shows(to))
+  for step in shop.steps().filter(step => view.shows(step)) {
+    for _, strength in made {
+      for (from, to) in [("(start)", step[..]), (step[..], "(end)")] {
+        expect is_joined(from, to, drawn, strength) == is_joined(from, to, made, strength)
+      }
+    }
+  }
+}

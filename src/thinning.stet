@@ -237,6 +237,32 @@ pub proof fn full_detail_has_everything(
   }
 }
 
+// Every map has the steps and arrows of the one with no detail, apart from loops below a count. A
+// count adds the moves between visible steps that reach it, and nothing else.
+pub proof fn no_detail_is_the_least(
+  traffic: [Traffic],
+  detail: Detail,
+  step_count: Int,
+  goal: Place?,
+) {
+  require lists_only_real_moves(traffic)
+  claim if thin(traffic, :share(0), step_count, goal) returns bare {
+    if thin(traffic, detail, step_count, goal) returns map {
+      every from, stop in map.stops {
+        stop.is_visible == bare.stops[from].is_visible and every to, count in traffic[from].next {
+          is_bare = bare.stops[from].shown.has(to)
+          if stop.is_visible and map.stops.get(to)?.is_visible == true {
+            match detail {
+              :share(_) => stop.shown.has(to) or not is_bare
+              :at_least(least) => stop.shown.has(to) == (count >= least or to == ending or (is_bare and to != from))
+            }
+          }
+        }
+      }
+    }
+  }
+}
+
 // Both maps have the same steps, and every arrow of `coarse` is in `fine`, with the same count.
 pub spec fn is_part_of(coarse: [Stop], fine: [Stop]) -> Bool {
   coarse.size == fine.size and every place, stop in coarse {
