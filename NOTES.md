@@ -1,7 +1,7 @@
 # Notes
 
 ## Open questions
-- Is it right that `--min N` sometimes draws an arrow below N? The ticket hides them all, but that can strand a step, which rule 3 and SPEC.md forbid. So for now such an arrow is drawn where a visible step would be stranded without it, and nowhere else. The other way to keep rule 3 is to hide the step, but the ticket leaves that to `--steps`.
+None.
 
 ## Rules that must always hold
 1. Sessions are never mixed: no arrow joins two ids, or crosses a pause that `--gap` splits.
@@ -14,13 +14,13 @@
 8. Turning an oldest-first log's rows upside down gives the same map, so long as some id has two different times.
 9. Every row is counted exactly once: among the heading's events, or as dropped, ignored or after the goal.
 10. A rare path never turns a busier arrow in the usual order into going back.
+11. However a map is thinned, each visible step keeps its strongest routes from the start and to an ending, among those that go through visible steps.
 
 ## Other rules
 - Without `--gap`, a session is whatever shares an id, however long it pauses. Its ending is wherever it stops, so leaving is an ending too.
 - Two steps are in either order if some sessions first reach B straight from A, and others first reach A straight from B. So `payment, declined, payment` is a retry, and not a pair. The rarer order has to be at least a tenth of the two.
 - If `address, address_ok` and `delivery, delivery_ok` are done in either order, no pair is found, and one arrow between them is drawn as going back, though nobody returned to a step.
 - Only `--steps` hides a step, and neither `--detail` nor `--min` ever does.
-- `--min N` draws every arrow between visible steps, or from the start, whose count is N or more, and every visible step's ending. It hides the other loops. It goes through the other arrows from the rarest up, and hides each one unless that would strand a step. Among equally rare ones, those on the strongest routes come last, and otherwise they go in order of their steps' names.
 - With `--min`, the picture's heading gives N if N is above 1 and anything is hidden, even if only `--steps` hid it. The tables' heading doesn't give N.
 - `--min` is refused together with `--detail`, even `--detail 90`.
 - Session ids are compared exactly. Step names, `--goal` and times lose the spaces around them, including no-break ones, and columns' names also ignore case.
@@ -36,7 +36,7 @@
 - The options and the rules are checked before the log is read. If no event remains, the exit code is 1, with or without `--goal`.
 - The heading's total of steps only counts those that a remaining event has.
 - With `--detail`, unprotected arrows with the same count are shown or hidden together. Among equally busy steps, `--steps` takes them in order of their names.
-- A step outside `--steps` is shown only if one that was asked for would be stranded without it. These come from the routes that have the fewest such steps, and where there's a choice, the rarest is dropped first. That needn't give the smallest possible map. The protected routes are the strongest among the visible steps.
+- A step outside `--steps` is shown only if one that was asked for would be stranded without it. These come from the routes that have the fewest such steps, and where there's a choice, the rarest is dropped first. That needn't give the smallest possible map.
 - The start is above every step. Then each arrow gets its direction, unless those before it rule that out. First the arrows in the usual order point down, then the retries point up, then the other protected ways in point down, and then the rest. Busier arrows come first, and among equally busy ones, the ways in.
 - A retry is an arrow that's on a circle of drawn arrows, isn't in the usual order, and more than half of whose moves return to a step that their session had reached before.
 - The tables list every pair in either order whose steps are both visible. The picture lists those with an arrow on the map, and counts the rest.

@@ -27,7 +27,7 @@ A row with no session id is refused. That's a blank id, or `null`, `none`, `unde
 | Option | What it does |
 |-|-|
 | `-d`, `--detail N` | From 0 to 100, and 90 by default. At 0 only the protected arrows are drawn. Above that, the busiest of the others are added until they carry N% of those others' moves. |
-| `--min N` | In place of `--detail`, draws the arrows and loops whose counts are N or more, a whole number from 1. Below N it draws only endings, and any arrow that a step would be stranded without. `--min 1` is the same as `--detail 100`. |
+| `--min N` | In place of `--detail`, draws the arrows and loops whose counts are N or more, a whole number from 1. Below N it draws only each visible step's ending and strongest routes, as `--detail 0` does. `--min 1` is the same as `--detail 100`. |
 | `--steps N` | Shows the N busiest steps, 40 by default, and any others that it takes to connect them. |
 | `--goal STEP` | Names the step that completes a checkout. It's always shown, and a session that reaches it at any point has finished. |
 | `--rules FILE` | Renames, ignores or drops rows, as below. |
@@ -39,7 +39,7 @@ A row with no session id is refused. That's a blank id, or `null`, `none`, `unde
 
 It exits with 1 for a bad log or if no event remains, 2 for a bad option, a bad rule or a file that it can't read, and 3 if it can't write the map.
 
-The whole log is held in memory: 8.5 million events (360 MB) took 3 seconds and 1 GB. A tangled map of 1,000 steps took 17 seconds to lay out. `--min` adds little time, unless thousands of visible steps lie along one path with many ways around them: 20,000 of those took 14 seconds.
+The whole log is held in memory: 8.5 million events (360 MB) took 3 seconds and 1 GB. A tangled map of 1,000 steps took 17 seconds to lay out.
 
 ## Cleaning a raw export
 The file for `--rules` is UTF-8, with a rule on each line. Blank lines, and lines that begin with `#`, are skipped.
@@ -73,14 +73,14 @@ Fifty rules on three million rows, nearly all with different addresses, took 5 s
 - Purple arrows join two steps that are done in **either order**. The list below the map counts the sessions that first reached one straight from the other, so going back and forth doesn't count.
 - A step's name is put in **double quotes** if it's `Start`, `(start)` or `(end)`, or begins with a double quote, so that it can't pass for the start or the ending. Leave those quotes out of `--goal`.
 - With `--detail`, the **protected** arrows are a visible step's loop, its ending, and its strongest routes through visible steps, from the start and to an ending. A route is as strong as its rarest arrow.
-- With `--min`, an arrow below N is either an ending or **needed to connect a step**: without it, some step would have no path from the start, or none to an ending. The rarest arrows are hidden first. The counts are those that remain after cleaning, and a step's repeats are given in full even if its loop is hidden.
+- With `--min`, an arrow below N is one of those endings or routes, and never a loop. The counts are those that remain after cleaning, and a step's repeats are given in full even if its loop is hidden.
 
 ## Limits
 - Nothing can put right a clock change in times with no zone, or tied rows that an export has shuffled.
 - Other stand-ins for a missing id, such as `0` or `unknown`, still join shoppers into one session.
 - A pair in either order is missed if other steps come between its two.
 - `--steps` isn't a hard limit, since no step may be stranded, so a crawler can fill the map. A `drop` rule or a lower `--steps` can leave its pages out.
-- `--min` isn't a hard limit either. And if the arrows that a rare step needs also connect a busy one, the busy one's usual arrow is hidden like any other below N, while those rarer ones are drawn.
+- `--min` isn't a hard limit either, since it hides no step, and each step keeps its strongest routes.
 
 ## What's proved, and what's tested
 The proofs run from the log's text, and the rules once they've been read, to the map's steps, arrows and counts. They stop before the picture and the tables are written, and they don't say that a run gives a map at all, or how long it takes.
@@ -103,20 +103,18 @@ Proved of what's shown:
 - The start, the goal and every visible step's ending are on the map. A step is only hidden if `--steps` others that are at least as busy are shown.
 - With `--detail`, a move between visible steps is drawn just if it's protected or its count reaches the cutoff, which is one count for the whole map. `--detail 100` draws them all.
 - A higher `--detail` keeps the same steps, and takes no arrow away.
-- With `--min N`, every move between visible steps, or from the start, is drawn if its count is N or more. Below N, no loop is drawn, and nothing else but endings and the one way in and one way out that are chosen for each step.
+- Every map has the steps and arrows of `--detail 0`, apart from loops below `--min`. `--min N` adds every other move between visible steps, or from the start, whose count is N or more, and nothing else.
 - `--min` gives the same steps as `--detail 100`, and each of its arrows has the same count there.
 - Every visible step is on a path of shown arrows from the start to an ending, however much is thinned. This rests on a check on every run, that the search for routes gave each step a way in and a way out. If that check failed, there would be no map.
-
-Nothing is proved about which routes are chosen. With `--min`, they can be far rarer than a step's usual ones (see "Limits").
 
 Only tested:
 - finding the separator, what a time means, which logs are refused, and the line that a refusal names
 - reading the rules, matching their patterns, the warnings about unused ones, and that a step with no remaining event isn't counted
 - passing on the options, finding the goal by its name, saving the output, and not saving it over the log or the rules
 - that the whole command, with any mix of the three cleaning options, gives the tables of a log that was cleaned beforehand. src/exports.tests is a plain model of that cleaning, and test/export.py tries three million rows.
-- that `--detail` protects the strongest routes, and that its cutoff gives the share that was asked for
+- that the protected routes are the strongest, and that the cutoff of `--detail` gives the share that was asked for
 - that each step beyond `--steps` is needed, and how ties between steps or routes are broken
-- that `--min` draws an arrow below N only where a step would be stranded without it, that the rarest are hidden first, that a lower `--min` takes no arrow away, and that the picture's heading is true of the map
+- that a lower `--min` takes no arrow away, and that the picture's heading is true of the map
 - that the whole map is the same when a log is turned upside down, and that no other names get quotes
 - the usual order, and which arrows go back
 - pairs in either order, and the sums and shares that are made from the proved counts: repeats, the heading's totals and the goal's share

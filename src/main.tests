@@ -748,26 +748,26 @@ test "--min doesn't draw an arrow to a hidden step" with scenarios {
   })
 }
 
-test "--min draws an arrow below its count where a step would be stranded without it"
-    with scenarios {
+test "--min draws a rare step's strongest routes, though they're below its count" with scenarios {
   with_tool(() => {
     shop = Shop.of([(5, "cart pay"), (2, "cart help pay"), (1, "cart help"), (1, "pay")])
     expect run_command("--min 5 --format text", input: shop.csv()) == CommandResult {
       stdout: """
         9 sessions, 19 events
-        Showing 3 of 3 steps and 25 of 28 moves
+        Showing 3 of 3 steps and 27 of 28 moves
 
         Step     Sessions  Repeats  Visits  Shown  Hidden
         (start)         9        0       9      8       1
         cart            8        0       8      8       0
         pay             8        0       8      8       0
-        help            3        0       3      1       2
+        help            3        0       3      3       0
 
         From     To     Count
         (start)  cart       8
         pay      (end)      8
         cart     pay        5
         cart     help       3
+        help     pay        2
         help     (end)      1
 
         """,

@@ -49,7 +49,7 @@ fn describe_cutoff(map: Thinned) -> Text {
   kept = if map.protects_loops {
     "each shown step's loop, ending and strongest routes"
   } else {
-    "each shown step's ending and any arrow that's needed to connect a step"
+    "each shown step's ending and strongest routes"
   }
 
   match map.cutoff {

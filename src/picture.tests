@@ -334,27 +334,27 @@ test "what the heading says is hidden is just what's hidden" (
 
 test "the heading gives the count that was asked for, even if no arrow has it" {
   shop = Shop.of([(20, "a b c"), (7, "a c c")])
-  kept = "each shown step's ending and any arrow that's needed to connect a step"
+  kept = "each shown step's ending and strongest routes"
   expect view_of(shop, :at_least(7), 40).words[2] == "Nothing is hidden."
   expect view_of(shop, :at_least(8), 40).words[2] == "Counts below 8 are hidden, apart from {kept}."
   expect view_of(shop, :at_least(1000), 40).words[2]
     == "Counts below 1,000 are hidden, apart from {kept}."
 }
 
-test "below a count, just the endings and the needed arrows are drawn, as the heading says" (
+test "below a count, just the endings and the strongest routes are drawn, as the heading says" (
   journeys: Journeys,
   least: Least,
   step_count: Few,
   goal_step: Few,
 ) {
   shop = Shop(journeys)
-  view = view_of(shop, :at_least(least), step_count, each("", "s{goal_step}"))
-  (drawn, steps) = (view.moves(), shop.steps().filter(step => view.shows(step)))
+  goal = each("", "s{goal_step}")
+  view = view_of(shop, :at_least(least), step_count, goal)
+  (drawn, protected) = (view.moves(), view_of(shop, :share(0), step_count, goal).moves())
   for (from, to), count in shop.moves() {
     if not view.shows(from) or not view.shows(to) { continue }
-    others = drawn.keys().filter(move => move != (from, to))
-    is_needed = not shops.connect(others, steps)
-    expect drawn.has((from, to)) == (count >= least or to == "(end)" or is_needed)
+    is_on_a_route = protected.has((from, to)) and from != to
+    expect drawn.has((from, to)) == (count >= least or to == "(end)" or is_on_a_route)
   }
 
   expect view.words[2].cut(',').0

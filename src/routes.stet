@@ -33,15 +33,14 @@ pub fn Routes.use_move(self, from: Place, to: Place) -> Bool {
 }
 
 // A route goes through as few unwanted steps as it can, even if that makes it weaker, since each of
-// them has to be put on the map. No route uses a move in `without`.
-pub fn find(traffic: [Traffic], is_wanted: [Bool], without: Set<(Place, Place)> = Set()) -> Routes {
+// them has to be put on the map.
+pub fn find(traffic: [Traffic], is_wanted: [Bool]) -> Routes {
   claim result.connect(traffic)
 
   var onward = List.filled(traffic.size, List<Link>())
   var backward = List.filled(traffic.size, List<Link>())
   for from, here in traffic {
     for to, count in here.next {
-      if without.has((from, to)) { continue }
       onward[from].push(Link { place: to, count })
       backward[to].push(Link { place: from, count })
     }

@@ -140,10 +140,3 @@ pub fn reached(root: Str, links: [(Text, Text)]) -> List<Text> {
 
   names.sorted()
 }
-
-// Whether these moves put each of the steps on a path from the start to an ending.
-pub fn connect(moves: [(Text, Text)], steps: [Text]) -> Bool {
-  from_start = reached("(start)", moves)
-  to_ending = reached("(end)", moves.map(((from, to)) => (copy to, copy from)))
-  steps.all(step => from_start.has(step) and to_ending.has(step))
-}

@@ -3,7 +3,6 @@ part proofs/cutoffs, proofs/paths, proofs/rivals
 
 import ./connectors
 import ./flows { Traffic, is_balanced, lists_only_real_moves }
-import ./rare_moves
 import ./routes { Routes }
 import ./sessions { Place, ending, first_step, start }
 
@@ -80,23 +79,21 @@ pub fn thin(traffic: [Traffic], detail: Detail, step_count: Int, goal: Place? = 
     }
   }
 
-  // The level of detail never changes the steps, and a share only sets the cutoff.
+  // The level of detail never changes the steps or their routes, and a share only sets the cutoff.
   claim outline(traffic, step_count, goal) returns _
   claim if outline(traffic, step_count, goal) returns chosen {
     (every place, stop in result.stops { chosen.is_visible.get(place) == stop.is_visible })
-      and if detail is :share(percent) {
-        identical(result.routes, chosen.routes)
-          and if lists_only_real_moves(traffic) {
-            is_cutoff(result.cutoff, chosen.optional, percent)
-          }
+      and identical(result.routes, chosen.routes)
+      and if detail is :share(percent) and lists_only_real_moves(traffic) {
+        is_cutoff(result.cutoff, chosen.optional, percent)
       }
   }
 
-  Outline { routes: strongest, is_visible, optional } = outline(traffic, step_count, goal)
+  Outline { routes: found, is_visible, optional } = outline(traffic, step_count, goal)
   protects_loops = detail is :share(_)
-  (found, cutoff) = match detail {
-    :share(percent) => (strongest, find_cutoff(optional, percent))
-    :at_least(least) => (needed_routes(traffic, is_visible, strongest, least), some(Int(least)))
+  cutoff = match detail {
+    :share(percent) => find_cutoff(optional, percent)
+    :at_least(least) => some(Int(least))
   }
 
   var stops = List<Stop>()
@@ -145,29 +142,6 @@ fn outline(traffic: [Traffic], step_count: Int, goal: Place?) -> Outline {
   is_visible = with_their_routes(wanted, found)
   optional = optional_counts(traffic, is_visible, found)
   Outline { routes: found, is_visible, optional }
-}
-
-// Returns routes that only use a move below `least` where a visible step would be stranded without
-// it. The strongest ones may use more, such as a way out of a step that has an ending of its own.
-fn needed_routes(traffic: [Traffic], is_visible: [Bool], strongest: Routes, least: Int) -> Routes {
-  claim result.connect(traffic)
-  claim every place in 0..traffic.size {
-    if is_visible.get(place) == true {
-      is_visible.get(result.way_in[place].via) == true
-        and is_visible.get(result.way_out[place].via) == true
-    }
-  }
-
-  spares = rare_moves.spares(traffic, is_visible, strongest, least)
-  found = routes.find(traffic, is_visible, without: spares)
-  for place in 0..traffic.size {
-    (before, after) = (found.way_in[place].via, found.way_out[place].via)
-    if is_visible[place] and not (is_visible[before] and is_visible[after]) {
-      panic("the moves that remain connect the visible steps")
-    }
-  }
-
-  found
 }
 
 // Asking for more detail never takes anything off the map.
@@ -254,7 +228,8 @@ pub proof fn no_detail_is_the_least(
           if stop.is_visible and map.stops.get(to)?.is_visible == true {
             match detail {
               :share(_) => stop.shown.has(to) or not is_bare
-              :at_least(least) => stop.shown.has(to) == (count >= least or to == ending or (is_bare and to != from))
+              :at_least(least) =>
+                stop.shown.has(to) == (count >= least or to == ending or (is_bare and to != from))
             }
           }
         }

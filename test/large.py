@@ -97,14 +97,11 @@ def check_endings(svg, sessions, boxes, goal):
     assert lines == ([f"Sessions that end at hidden steps: {hidden:,}"] if hidden else [])
 
 
-def check_min(arrows, boxes, moves, least):
-    """Endings and counts from `least` up are drawn, and another arrow only if a step needs it."""
+def check_min(arrows, bare, boxes, moves, least):
+    """Counts from `least` up are drawn, and below it just what --detail 0 draws, apart from loops."""
     everything = set(boxes) | {"(end)"}
-    due = {move for move, count in moves.items() if set(move) <= everything and (count >= least or move[1] == "(end)")}
-    assert due <= set(arrows), least
-    for rare in sorted(set(arrows) - due)[:100]:  # Each takes a search of the whole map.
-        others = [move for move in arrows if move != rare]
-        assert reached("(start)", others) & reached("(end)", [(b, a) for a, b in others]) != everything, rare
+    common = {move for move, count in moves.items() if set(move) <= everything and count >= least}
+    assert set(arrows) == common | {(a, b) for a, b in bare if a != b}, least
 
 
 def check(sessions, runs):
@@ -124,7 +121,10 @@ def check(sessions, runs):
         check_lines(svg)
         check_endings(svg, sessions, boxes, goal=args[-1] if "--goal" in args else None)
         if "--min" in args:
-            check_min(arrows, boxes, moves, least=int(args[args.index("--min") + 1]))
+            at = args.index("--min")
+            no_detail = [*args[:at], "--detail", "0", *args[at + 2 :]]
+            bare, _ = read_picture(subprocess.check_output([os.environ["PROGRAM"], "log.csv", *no_detail]))
+            check_min(arrows, bare, boxes, moves, least=int(args[at + 1]))
 
         shown = Counter()
         for move, count in arrows.items():
