@@ -967,6 +967,27 @@ test "a file that the events came from is never replaced, however they arrive" (
   })
 }
 
+test "a log isn't replaced by the map of some of its rows" with scenarios {
+  with_tool(() => {
+    log = log_of("s1,cart,1 s1,help,2 s1,payment,3 s2,cart,1 s2,payment,2")
+    write_file("log.csv", log)
+    expect run_command("--out log.csv", input: log.replace("s1,help,2\n", ""))
+      == refused(2, "--out would overwrite a log")
+    expect read_file("log.csv") == log
+  })
+}
+
+test "another day's log isn't replaced, though its header is written differently" with scenarios {
+  with_tool(() => {
+    monday = "Time;Visit;Step;device\r\n1;a;cart;phone\r\n"
+    write_file("mon.csv", monday)
+    write_file("tue.csv", "visit,step,time\nb,cart,1\nb,payment,2\n")
+    expect run_command("tue.csv --out mon.csv --session-column visit")
+      == refused(2, "--out would overwrite a log")
+    expect read_file("mon.csv") == monday
+  })
+}
+
 test "an earlier map is replaced, however the events arrive" (rows: Rows) with scenarios {
   with_tool(() => {
     log = samples.csv_of(rows)
