@@ -1,6 +1,7 @@
 // These tests run the real main on a simulated machine.
 import server/scenarios {
-  CommandResult, check_all_or_nothing, read_file, run_command, start_command, write_file,
+  CommandResult, check_all_or_nothing, read_file, read_file_bytes, run_command, start_command,
+  write_file,
 }
 import ./exports { Settings }
 import ./samples { Row, Rows }
@@ -985,6 +986,68 @@ test "another day's log isn't replaced, though its header is written differently
     expect run_command("tue.csv --out mon.csv --session-column visit")
       == refused(2, "--out would overwrite a log")
     expect read_file("mon.csv") == monday
+  })
+}
+
+// A way to write a header, which may or may not have the columns that a run asks for.
+data Header {
+  cells: [samples.Few; 3],
+  separator: samples.Few,
+  start: samples.Few,
+  extra: samples.Few,
+}
+
+fn Header.line(self, session_column: Str) -> Text {
+  separator = [",", ";", "\t", "|", ",", " "][@separator]
+  var cells: List<Text> = [session_column, "step", "time"]
+  for at, style in @cells {
+    name = copy cells[at]
+    cells[at] = match style {
+      0..=1 => name
+      2 => name.upper_ascii()
+      3 => "\"{name}\""
+      4 => "\u{a0}{name} "
+      else => "{name}s"
+    }
+  }
+
+  // Two of these are longer than a file's first block, and one of those has line breaks in it.
+  extra: List<Text> = [
+    "",
+    "device",
+    "step",
+    "\"a \"\"b\"\"\n\"",
+    "é".repeat(5000),
+    "\"{"a\n".repeat(5000)}\"",
+  ]
+  cells.insert(@start % 4, extra[@extra])
+  cells.swap(0, @separator % 4)
+  ["", "\u{feff}", "\n", "\u{feff}\r\n\r\n", "\n".repeat(9000), "#\n"][@start]
+    + cells.join(separator)
+}
+
+test "--out is refused just if it begins with a header that this run would accept" (
+  header: Header,
+  rows: Rows,
+) with scenarios {
+  column = each("session", "visit")
+  line = header.line(column)
+  below = each(concat([""]), concat(["\n1,2,3,4\n"]), concat(["\r\n\"", [u8(0xff)]]))
+  asked = each("session", "visit")
+  command = "--session-column {asked}"
+  input = samples.csv_of(rows).replace("session", asked)
+  with_tool(() => {
+    // By itself, a header that's accepted gets as far as this refusal.
+    is_accepted = run_command(command, input: line) == refused(1, "line 1: the log has no events")
+    write_file("saved", concat([line, below]))
+    outcome = run_command("{command} --out saved", input: input)
+    if is_accepted {
+      expect outcome == refused(2, "--out would overwrite a log")
+      expect read_file_bytes("saved") == concat([line, below])
+    } else {
+      expect outcome == CommandResult {}
+        and read_file("saved") == run_command(command, input: input).stdout
+    }
   })
 }
 
