@@ -15,6 +15,7 @@ None.
 9. Every row is counted exactly once: among the heading's events, or as dropped, ignored or after the goal.
 10. A rare path never turns a busier arrow in the usual order into going back.
 11. However a map is thinned, each visible step keeps its strongest routes from the start and to an ending, among those that go through visible steps.
+12. `--out` never replaces a log that this run could have read.
 
 ## Other rules
 - Without `--gap`, a session is whatever shares an id, however long it pauses. Its ending is wherever it stops, so leaving is an ending too.
@@ -29,7 +30,8 @@ None.
 - Times are compared to nine decimal places, so those that differ only after that are the same time.
 - Two identical rows are two visits.
 - All of a log's times have to be in one style: numbers, times with a zone, or times with none. Times with no zone are compared as written, so a clock change can put them out of order.
-- A log with no events is refused, and so is a `--goal` that no remaining event has, or an `--out` that is the log or the rules. Any file that begins with all that was read from one of those counts as it, even a copy. One that's changed on its way through a pipe isn't recognized.
+- A log with no events is refused, and so is a `--goal` that no remaining event has, or an `--out` that is the log or the rules. Any file that begins with all that was read from one of those counts as it, even a copy.
+- A file counts as a log for `--out` by its header alone, even if it has no rows, has bad ones, or has bytes that aren't UTF-8. An `--out` that isn't empty and can't be read is refused too, since it may be a log.
 - A rule's first word is in lower case, and any kind of space may follow it. A `#` only begins a comment at the start of a line, and a `*` in a new name is just a character. A file with no rules is allowed.
 - Rules go by the step as the log has it. So `ignore ping` doesn't touch a row that another rule renames to `ping`, and an ignored row is never an arrival at the goal.
 - A rule has applied to a row even if that row is then left out, so it gets no warning. One that only matches rows which earlier rules took does get one. The warnings are also given when no event remains or the goal isn't found, since they may say why.

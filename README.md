@@ -34,7 +34,7 @@ A row with no session id is refused. That's a blank id, or `null`, `none`, `unde
 | `--gap N` | Starts a new session after a pause of more than N seconds, a whole number from 1. If the times are numbers, N is in their unit. |
 | `--stop-at-goal` | Ends each session at its first arrival at `--goal`. |
 | `--format text` | Gives the same map as tables. |
-| `-o`, `--out FILE` | Saves to a file, whole or not at all. |
+| `-o`, `--out FILE` | Saves to a file, whole or not at all. It refuses to replace the log, the rules, or any ordinary file that begins with a header which this run would accept for a log. |
 | `--session-column`, `--step-column`, `--time-column` | Give the columns' names, if yours differ. |
 
 It exits with 1 for a bad log or if no event remains, 2 for a bad option, a bad rule or a file that it can't read, and 3 if it can't write the map.
@@ -78,6 +78,7 @@ Fifty rules on three million rows, nearly all with different addresses, took 5 s
 ## Limits
 - Nothing can put right a clock change in times with no zone, or tied rows that an export has shuffled.
 - Other stand-ins for a missing id, such as `0` or `unknown`, still join shoppers into one session.
+- Nothing can tell where piped rows came from, so `--out` goes by the file's header. It does replace a file that this run couldn't read as it is, such as a log with no header, with other names for its columns, or that's compressed or in UTF-16. It also replaces rules that were changed on their way through a pipe.
 - A pair in either order is missed if other steps come between its two.
 - `--steps` isn't a hard limit, since no step may be stranded, so a crawler can fill the map. A `drop` rule or a lower `--steps` can leave its pages out.
 - `--min` isn't a hard limit either, since it hides no step, and each step keeps its strongest routes.
@@ -110,7 +111,7 @@ Proved of what's shown:
 Only tested:
 - finding the separator, what a time means, which logs are refused, and the line that a refusal names
 - reading the rules, matching their patterns, the warnings about unused ones, and that a step with no remaining event isn't counted
-- passing on the options, finding the goal by its name, saving the output, and not saving it over the log or the rules
+- passing on the options, finding the goal by its name, saving the output, and not saving it over a log or the rules
 - that the whole command, with any mix of the three cleaning options, gives the tables of a log that was cleaned beforehand. src/exports.tests is a plain model of that cleaning, and test/export.py tries three million rows.
 - that the protected routes are the strongest, and that the cutoff of `--detail` gives the share that was asked for
 - that each step beyond `--steps` is needed, and how ties between steps or routes are broken

@@ -158,6 +158,18 @@ fn first_row(text: Str, separator: csv.Separator) -> List<Text> {
 
 fn is_called(header: Str, name: Str) -> Bool { unicode.name_key(header) == unicode.name_key(name) }
 
+// Whether `parse` would accept the first row of this text as a log's header.
+pub fn has_header(text: Str, columns: Columns) -> Bool {
+  var rows = csv.reader(text, find_separator(text, columns))
+  {
+    if not rows.next() { return false }
+    for name in [columns.session, columns.step, columns.time] { _ = find_column(rows, name) }
+    true
+  } catch _ {
+    false
+  }
+}
+
 fn parse_text(text: Str, columns: Columns, cleaning: Cleaning) -> EventLog {
   spec records = records_in(text, find_separator(text, columns))
   claim if succeeds {

@@ -5,7 +5,7 @@ import system
 import unicode
 import ./cleaning { Cleaning, Gap }
 import ./discovery
-import ./event_log
+import ./event_log { Columns }
 import ./picture
 import ./report
 import ./rules { Rule }
@@ -71,6 +71,33 @@ fn is_the_input(out: Path, source: Path?, input: [u8]) -> Bool {
   io.open(out).read_exact(0, input.size) == input
 }
 
+// Nothing can tell where piped rows came from, so any file that begins as a log does counts as one.
+fn is_a_log(out: Path, columns: Columns) -> Bool {
+  stat = io.stat(out) else return false
+  if stat.kind != :file or stat.size == 0 { return false }
+
+  // The header can follow empty lines, and have line breaks inside its quotes.
+  var file = io.reader(out), head = "", quotes = 0
+  while file.read_until('\n') is some(bytes) {
+    line = bytes.utf8_lossy()
+    head.add("{line}\n")
+    quotes += line.count("\"")
+    if quotes % 2 == 0 and not line.trim_prefix("\u{feff}").is_blank() { break }
+  }
+
+  event_log.has_header(head, columns)
+}
+
+fn refuse_to_replace_a_log(out: Path, columns: Columns) {
+  is_log = is_a_log(out, columns) catch e {
+    fail Failure { trouble: :bad_command, message: "--out: {e}" }
+  }
+
+  if is_log {
+    fail Failure { trouble: :bad_command, message: "--out would overwrite a log" }
+  }
+}
+
 // Reads standard input if there's no path.
 fn read_input(path: Path?, description: Str, options: Options) -> List<u8> {
   {
@@ -101,12 +128,13 @@ fn read_log(options: Options) -> event_log.EventLog {
 
   cleaning = Cleaning { rules: read_rules(options), gap: options.gap, stop_at }
   input = read_input(options.log?.path(), "the log", options)
-  columns = event_log.Columns {
+  columns = Columns {
     session: options.session_column,
     step: options.step_column,
     time: options.time_column,
   }
 
+  if options.out is some(out) { refuse_to_replace_a_log(out.path(), columns) }
   event_log.parse(input, columns, cleaning) catch e {
     fail Failure { trouble: :bad_log, message: e.message() }
   }

@@ -27,6 +27,21 @@ expect_exit 2 "$PROGRAM" --out log.csv < log.csv
 expect_text err 'would overwrite the log'
 cmp log.csv before.csv
 
+ln -s log.csv latest
+grep -v '^b,' log.csv | expect_exit 2 "$PROGRAM" --out latest
+expect_text err '--out would overwrite a log'
+cmp log.csv before.csv
+
+# A pipe or a device is written to, and never read.
+mkfifo pipe
+timeout 60 cat pipe > piped &
+expect_exit 0 timeout 60 "$PROGRAM" log.csv --out pipe
+wait
+cmp piped saved
+expect_exit 0 "$PROGRAM" log.csv --out /dev/null
+expect_exit 0 "$PROGRAM" log.csv --out /dev/stdout
+cmp out saved
+
 printf 'ignore pay\n' > rules.txt
 ln -s rules.txt link
 expect_exit 2 "$PROGRAM" log.csv --rules rules.txt --out link
