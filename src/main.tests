@@ -924,6 +924,40 @@ test "a bad --min is refused, and so is --min with any --detail" with scenarios 
   })
 }
 
+test "a second --rules is refused, and doesn't take the place of the first" with scenarios {
+  with_tool(() => {
+    write_file("bots.rules", "drop /robots.txt\n")
+    write_file("names.rules", "rename /p/* => product\n")
+    log = log_of("s1,/p/1,1 s1,cart,2 s2,/robots.txt,1 s2,/p/2,2")
+    expect run_command("--rules bots.rules --rules names.rules --format text", input: log)
+      == refused(2, "--rules was given twice (see --help)")
+  })
+}
+
+test "any option that's given twice is refused by name, however it's written" with scenarios {
+  with_tool(() => {
+    for (twice, name) in [
+      ("--out saved --out other", "--out"),
+      ("-o saved --out=saved", "--out"),
+      ("--out saved -o other", "--out"),
+      ("--format svg --format svg", "--format"),
+      ("-d 0 --detail 100", "--detail"),
+      ("--min 2 --min 3", "--min"),
+      ("--steps 40 --steps 2", "--steps"),
+      ("--goal done --goal cart", "--goal"),
+      ("--gap 1 --gap 60", "--gap"),
+      ("--stop-at-goal --goal done --stop-at-goal", "--stop-at-goal"),
+      ("--session-column id --session-column session", "--session-column"),
+      ("--step-column page --step-column step", "--step-column"),
+      ("--time-column when --time-column time", "--time-column"),
+    ] {
+      expect run_command("log.csv {twice}") == refused(2, "{name} was given twice (see --help)")
+    }
+
+    expect read_file("saved") == "old" and read_file("other") is none
+  })
+}
+
 test "--out saves what would be printed" with scenarios {
   with_tool(() => {
     expect run_command("log.csv --out saved") == CommandResult {}
