@@ -37,6 +37,8 @@ A row with no session id is refused. That's a blank id, or `null`, `none`, `unde
 | `-o`, `--out FILE` | Saves to a file, whole or not at all. It refuses to replace the log, the rules, or any ordinary file that begins with a header which this run would accept for a log. |
 | `--session-column`, `--step-column`, `--time-column` | Give the columns' names, if yours differ. |
 
+An option that's given twice is refused, so put all your rules in one file.
+
 It exits with 1 for a bad log or if no event remains, 2 for a bad option, a bad rule or a file that it can't read, and 3 if it can't write the map.
 
 The whole log is held in memory: 8.5 million events (360 MB) took 3 seconds and 1 GB. A tangled map of 1,000 steps took 17 seconds to lay out.

@@ -168,8 +168,21 @@ fn run(options: Options) {
   }
 }
 
+fn read_options() -> Options {
+  options = cli.read<Options>("checkout-paths", reject_repeats: true)
+
+  // That only covers the options that take a value. What follows `--` isn't an option.
+  args = Env.args()
+  before_operands = args[..args.find_where(arg => arg == "--") else args.size]
+  if before_operands.count(arg => arg == "--stop-at-goal") > 1 {
+    fail cli.invalid("checkout-paths", "--stop-at-goal was given twice")
+  }
+
+  options
+}
+
 fn main() -> u8 {
-  options = cli.read<Options>("checkout-paths") catch e { return cli.report(e) }
+  options = read_options() catch e { return cli.report(e) }
   run(options) catch e {
     return io.report(e.trouble.exit_code, "checkout-paths: {system.unquoted_line(e.message)}")
   }
