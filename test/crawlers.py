@@ -59,3 +59,31 @@ def check(sessions, steps=40, samples=3):
 
 # Three passes over 200,000 pages, each of which misses a different tenth of them.
 check(shoppers + [[f"/p/{page}" for page in range(200_000) if rng.random() < 0.9] for _ in range(3)])
+
+
+def crawlers(size):
+    """Yields passes over a site that leave many ways around its pages, in regular and random patterns."""
+    pages = [f"/p/{page:06}" for page in range(size)]
+
+    def missing(share):
+        return [page for page in pages if rng.random() >= share]
+
+    yield [missing(0.5) for _ in range(6)]
+    yield [missing(0.1)[::way] for way in (1, -1, 1)]
+    yield [pages, pages[::2], pages[1::2]]
+    yield [pages[::-1], pages[::-2], pages[::-3]]
+    yield [[page for at, page in enumerate(pages) if at % 3 != skipped] for skipped in range(3)]
+    yield [[page for at in range(0, size, 20) for page in rng.sample(pages[at : at + 20], 18)] for _ in range(3)]
+    yield [[page for at, page in enumerate(pages) if at // 50 % 3 != skipped] for skipped in range(2)]
+
+
+def reloading(names):
+    """Every thousandth page is loaded twice, so that the busiest steps are all through the site."""
+    return [step for name in names for step in [name] * (2 if name.endswith("077") else 1)]
+
+
+# In the small site, every added step is tried.
+for size, samples in ((600, 600), (100_000, 2)):
+    for passes in crawlers(size):
+        check(shoppers + passes, samples=samples)
+        check(shoppers + [reloading(names) for names in passes], steps=3 + size // 500, samples=samples)
