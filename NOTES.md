@@ -38,7 +38,7 @@ None.
 - The options and the rules are checked before the log is read. If no event remains, the exit code is 1, with or without `--goal`.
 - The heading's total of steps only counts those that a remaining event has.
 - With `--detail`, unprotected arrows with the same count are shown or hidden together. Among equally busy steps, `--steps` takes them in order of their names.
-- A step outside `--steps` is shown only if one that was asked for would be stranded without it. These come from the routes that have the fewest such steps, and where there's a choice, the rarest is dropped first. That needn't give the smallest possible map.
+- A step outside `--steps` is shown only if one that was asked for would be stranded without it. These come from the routes that have the fewest such steps, and where there's a choice, busier ones are favored. The choice among equally busy ones is arbitrary, but the same on every run. That needn't give the smallest possible map.
 - The start is above every step. Then each arrow gets its direction, unless those before it rule that out. First the arrows in the usual order point down, then the retries point up, then the other protected ways in point down, and then the rest. Busier arrows come first, and among equally busy ones, the ways in.
 - A retry is an arrow that's on a circle of drawn arrows, isn't in the usual order, and more than half of whose moves return to a step that their session had reached before.
 - The tables list every pair in either order whose steps are both visible. The picture lists those with an arrow on the map, and counts the rest.

@@ -41,7 +41,7 @@ An option that's given twice is refused, so put all your rules in one file.
 
 It exits with 1 for a bad log or if no event remains, 2 for a bad option, a bad rule or a file that it can't read, and 3 if it can't write the map.
 
-The whole log is held in memory: 8.5 million events (360 MB) took 3 seconds and 1 GB. A tangled map of 1,000 steps took 17 seconds to lay out.
+The whole log is held in memory: 8.5 million events (360 MB) took 3 seconds and 1 GB. A tangled map of 1,000 steps took 17 seconds to lay out. Three passes by a crawler over 200,000 pages put 153,000 steps on the map, which took a second as tables, and 7 seconds as a picture.
 
 ## Cleaning a raw export
 The file for `--rules` is UTF-8, with a rule on each line. Blank lines, and lines that begin with `#`, are skipped.
@@ -71,7 +71,7 @@ Fifty rules on three million rows, nearly all with different addresses, took 5 s
 - A step's ending counts the sessions that ended there. With `--goal`, those that had reached the goal are **finished**, in green, and only the others have **left**, in red. The table of steps then has a column for each.
 - If any **sessions end at hidden steps**, the heading says how many. With the endings on the map, they add up to all the sessions.
 - **Hidden departures** were thinned away. With the arrows that leave the step, they add up to its visits.
-- An arrow between two steps is in the **usual order** if more than half of the sessions that reach both first reach them in that order. Such an arrow **goes back**, up the page and in orange, only if it's on a circle of drawn arrows in the usual order, and none of them is rarer. Any other arrow goes back only if it's on a circle of drawn arrows, and there a retry such as `declined → payment` is the first to do so. Loops are always orange, and pairs purple.
+- An arrow between two steps is in the **usual order** if more than half of the sessions that reach both first reach them in that order. Such an arrow **goes back**, up the page and in orange, only if it's on a circle of drawn arrows in the usual order, and none of them is rarer. Any other arrow goes back only if it's on a circle of drawn arrows. A retry such as `declined → payment` then does, unless the usual order or another retry has already put its steps the other way around. Loops are always orange, and pairs purple.
 - Purple arrows join two steps that are done in **either order**. The list below the map counts the sessions that first reached one straight from the other, so going back and forth doesn't count.
 - A step's name is put in **double quotes** if it's `Start`, `(start)` or `(end)`, or begins with a double quote, so that it can't pass for the start or the ending. Leave those quotes out of `--goal`.
 - With `--detail`, the **protected** arrows are a visible step's loop, its ending, and its strongest routes through visible steps, from the start and to an ending. A route is as strong as its rarest arrow.
@@ -116,7 +116,7 @@ Only tested:
 - passing on the options, finding the goal by its name, saving the output, and not saving it over a log or the rules
 - that the whole command, with any mix of the three cleaning options, gives the tables of a log that was cleaned beforehand. src/exports.tests is a plain model of that cleaning, and test/export.py tries three million rows.
 - that the protected routes are the strongest, and that the cutoff of `--detail` gives the share that was asked for
-- that each step beyond `--steps` is needed, and how ties between steps or routes are broken
+- that each step beyond `--steps` is needed, and how ties between steps or routes are broken. test/crawlers.py checks that choosing those steps takes seconds on large sites.
 - that a lower `--min` takes no arrow away, and that the picture's heading is true of the map
 - that the whole map is the same when a log is turned upside down, and that no other names get quotes
 - the usual order, and which arrows go back

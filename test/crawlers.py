@@ -87,3 +87,9 @@ for size, samples in ((600, 600), (100_000, 2)):
     for passes in crawlers(size):
         check(shoppers + passes, samples=samples)
         check(shoppers + [reloading(names) for names in passes], steps=3 + size // 500, samples=samples)
+
+# Each busy page is reached from either of two lists, so dropping one list decides about the next.
+check(
+    [[f"/list/{page + next:06}"] + [f"/p/{page}"] * 2 for page in range(50_000) for next in (0, 1)],
+    steps=50_000,
+)
