@@ -236,6 +236,13 @@ pub proof fn no_detail_is_the_least(
       }
     }
   }
+
+  if outline(traffic, step_count, goal) returns chosen {
+    if thin(traffic, :share(0), step_count, goal) returns bare {
+      // At no detail there's no cutoff, so just the protected arrows are drawn.
+      prove identical(bare.routes, chosen.routes) and bare.cutoff is none
+    }
+  }
 }
 
 // Both maps have the same steps, and every arrow of `coarse` is in `fine`, with the same count.
