@@ -1089,7 +1089,7 @@ test "an earlier map is replaced, however the events arrive" (rows: Rows) with s
   with_tool(() => {
     log = samples.csv_of(rows)
     write_file("events.csv", log)
-    write_file("saved", each("", run_command("log.csv").stdout))
+    write_file("saved", each("", run_command("log.csv --format " + each("svg", "text")).stdout))
     expect run_command(each("", "events.csv ") + "--out saved", input: log) == CommandResult {}
     expect read_file("saved") == run_command("events.csv").stdout
   })
