@@ -311,6 +311,14 @@ test "there's no map if no event remains, or none that remains is the goal" with
   })
 }
 
+test "there's no map if every row is ignored" with scenarios {
+  with_tool(() => {
+    write_file("rules.txt", "ignore ping\n")
+    expect run_command("--rules rules.txt --format text", input: log_of("a,ping,1 b,ping,2"))
+      == refused(1, "no event remains. Rows left out: 0 dropped, 2 ignored, 0 after the goal")
+  })
+}
+
 test "the options give the map of a log that a script had cleaned, and count every other row" (
   drawn: Rows,
   settings: Settings,

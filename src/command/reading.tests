@@ -1,5 +1,5 @@
 // How the command reads a log: its columns, its ids and the order of its rows.
-import server/scenarios { CommandResult, run_command }
+import server/scenarios { CommandResult, run_command, write_file }
 import /src/main { log_of, refused, small_log, with_tool }
 import /src/samples { Row, Rows }
 
@@ -8,6 +8,43 @@ test "a log can come from standard input, with other names for its columns" with
     renamed = small_log.replace("session,step,time", "who,what,when")
     command = "--session-column who --step-column what --time-column when" + each("", " -")
     expect run_command(command, input: renamed) == run_command("log.csv")
+  })
+}
+
+test "a spreadsheet's export is read by its columns' names" with scenarios {
+  with_tool(() => {
+    lines = [
+      "\u{feff}When;Device; Visit ;Page",
+      `2027-01-07T09:00:00Z;phone;7;"pay; now"`,
+      "",
+      "2027-01-07T10:30:00+02:00;phone;7; cart ",
+      "2027-01-07T09:05:00Z;;07;cart",
+      "2027-01-07T09:05:00Z;;07;cart",
+      "2027-01-07T09:06:00Z;;07;help",
+    ]
+    write_file("export.csv", lines.join("\r\n") + "\r\n")
+    columns = "--session-column visit --step-column page --time-column when"
+    expect run_command("export.csv --format text {columns}") == CommandResult {
+      stdout: """
+        2 sessions, 5 events
+        Showing 3 of 3 steps and 7 of 7 moves
+
+        Step      Sessions  Repeats  Visits  Shown  Hidden
+        (start)          2        0       2      2       0
+        cart             2        1       3      3       0
+        help             1        0       1      1       0
+        pay; now         1        0       1      1       0
+
+        From      To        Count
+        (start)   cart          2
+        cart      cart          1
+        cart      help          1
+        cart      pay; now      1
+        help      (end)         1
+        pay; now  (end)         1
+
+        """,
+    }
   })
 }
 

@@ -36,6 +36,14 @@ test "the rules are never overwritten, even if there are none" with scenarios {
   })
 }
 
+test "the rules aren't overwritten when the log comes from standard input" with scenarios {
+  with_tool(() => {
+    write_file("rules.txt", "ignore ping\n")
+    expect run_command("--rules rules.txt --out rules.txt", input: log_of("a,cart,1 a,ping,2"))
+      == refused(2, "--out would overwrite the rules")
+  })
+}
+
 test "a file that the events came from is never replaced, however they arrive" (
   rows: Rows,
   later: List<Row>,

@@ -1,6 +1,7 @@
-// What the command prints of the goal, the endings and the steps' names.
+// What the command prints of the goal, the endings, the steps' names and the pairs.
 import server/scenarios { CommandResult, run_command }
 import /src/main { log_of, refused, with_tool }
+import /src/shops { Shop }
 
 test "the report for a small log" with scenarios {
   with_tool(() => {
@@ -149,6 +150,55 @@ test "a step with the name of the start or the ending is put in quotes" with sce
         "(start)"  "(end)"        1
         "Start"    "(start)"      1
         start      (end)          1
+
+        """,
+    }
+  })
+}
+
+test "a pair is listed if a tenth swap it, and a retry isn't one" with scenarios {
+  with_tool(() => {
+    shop = Shop.of([
+      (9, "address delivery"),
+      (1, "delivery address"),
+      (10, "gift note"),
+      (1, "note gift"),
+      (2, "pay declined pay"),
+    ])
+    expect run_command("--format text -d 100", input: shop.csv()) == CommandResult {
+      stdout: """
+        23 sessions, 48 events
+        Showing 6 of 6 steps and 71 of 71 moves
+
+        Step      Sessions  Repeats  Visits  Shown  Hidden
+        (start)         23        0      23     23       0
+        gift            11        0      11     11       0
+        note            11        0      11     11       0
+        address         10        0      10     10       0
+        delivery        10        0      10     10       0
+        pay              2        2       4      4       0
+        declined         2        0       2      2       0
+
+        From      To        Count
+        (start)   gift         10
+        gift      note         10
+        note      (end)        10
+        (start)   address       9
+        address   delivery      9
+        delivery  (end)         9
+        (start)   pay           2
+        declined  pay           2
+        pay       (end)         2
+        pay       declined      2
+        (start)   delivery      1
+        (start)   note          1
+        address   (end)         1
+        delivery  address       1
+        gift      (end)         1
+        note      gift          1
+
+        Either order  And       This way  Swapped
+        address       delivery         9        1
 
         """,
     }

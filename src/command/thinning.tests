@@ -4,6 +4,98 @@ import /src/main { log_of, with_tool }
 import /src/samples { Rows }
 import /src/shops { Journeys, Shop }
 
+const retry_picture: Str = embed "retry.svg"
+
+test "--detail adds the busiest arrows until they carry its share, and keeps a rare loop"
+    with scenarios {
+  with_tool(() => {
+    shop = Shop.of([
+      (9, "cart address payment"),
+      (1, "cart address address payment"),
+      (3, "cart payment"),
+      (1, "address payment"),
+    ])
+    expect run_command("--format text --detail 75", input: shop.csv()) == CommandResult {
+      stdout: """
+        14 sessions, 39 events
+        Showing 3 of 3 steps and 52 of 53 moves
+
+        Step     Sessions  Repeats  Visits  Shown  Hidden
+        (start)        14        0      14     13       1
+        payment        14        0      14     14       0
+        cart           13        0      13     13       0
+        address        11        1      12     12       0
+
+        From     To       Count
+        payment  (end)       14
+        (start)  cart        13
+        address  payment     11
+        cart     address     10
+        cart     payment      3
+        address  address      1
+
+        """,
+    }
+  })
+}
+
+test "the default detail shows equally busy arrows together" with scenarios {
+  with_tool(() => {
+    shop = Shop.of([
+      (10, "cart address payment"),
+      (8, "cart payment"),
+      (1, "address payment"),
+      (1, "payment"),
+    ])
+    expect run_command("--format text", input: shop.csv()) == CommandResult {
+      stdout: """
+        20 sessions, 49 events
+        Showing 3 of 3 steps and 69 of 69 moves
+
+        Step     Sessions  Repeats  Visits  Shown  Hidden
+        (start)        20        0      20     20       0
+        payment        20        0      20     20       0
+        cart           18        0      18     18       0
+        address        11        0      11     11       0
+
+        From     To       Count
+        payment  (end)       20
+        (start)  cart        18
+        address  payment     11
+        cart     address     10
+        cart     payment      8
+        (start)  address      1
+        (start)  payment      1
+
+        """,
+    }
+  })
+}
+
+test "--steps adds the busier of two steps that would connect the others" with scenarios {
+  with_tool(() => {
+    shop = Shop.of([(2, "home cart cart cart"), (1, "email cart cart cart")])
+    expect run_command("--format text --steps 1", input: shop.csv()) == CommandResult {
+      stdout: """
+        3 sessions, 12 events
+        Showing 2 of 3 steps and 13 of 15 moves
+
+        Step     Sessions  Repeats  Visits  Shown  Hidden
+        (start)         3        0       3      2       1
+        cart            3        6       9      9       0
+        home            2        0       2      2       0
+
+        From     To     Count
+        cart     cart       6
+        cart     (end)      3
+        (start)  home       2
+        home     cart       2
+
+        """,
+    }
+  })
+}
+
 test "--min hides the arrows and loops below a count, and no ending" with scenarios {
   with_tool(() => {
     shop = Shop.of([
@@ -352,5 +444,13 @@ test "--min 1 has the heading of --detail 100 when every arrow is protected" wit
     log = log_of("a,cart,1 b,help,1")
     expect run_command("--steps 1 --min 1", input: log)
       == run_command("--steps 1 -d 100", input: log)
+  })
+}
+
+test "--min 1 draws a whole picture of a retry, a loop, a goal and a hidden step" with scenarios {
+  with_tool(() => {
+    shop = Shop.of([(2, "cart pay declined pay"), (1, "cart cart"), (1, "help")])
+    expect run_command("--min 1 --steps 3 --goal pay", input: shop.csv())
+      == CommandResult { stdout: retry_picture }
   })
 }
