@@ -1,11 +1,12 @@
 // Gathers all that's found in a log, for the report and the picture.
 import ./cleaning { LeftOut }
+import ./detail { Detail }
 import ./endings { Endings, ends_at, reaches }
 import ./event_log { EventLog }
 import ./flows
 import ./orders { Pair }
 import ./sessions { Place, ending, first_step, start }
-import ./thinning { Detail, Stop, Thinned }
+import ./thinning { Stop, Thinned }
 
 pub data Discovery {
   names: List<Text>,  // As they're shown, with any quotes.

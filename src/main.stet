@@ -4,12 +4,12 @@ import io
 import system
 import unicode
 import ./cleaning { Cleaning, Gap }
+import ./detail { Count, Detail, Percent }
 import ./discovery
 import ./event_log { Columns }
 import ./picture
 import ./report
 import ./rules { Rule }
-import ./thinning { Count, Detail, Percent }
 
 const default_detail = 90
 

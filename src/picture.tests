@@ -1,3 +1,4 @@
+import ./detail { Detail, Percent }
 import ./event_log
 import ./samples { Few, Rows, share_or_count }
 import ./sessions
@@ -29,7 +30,7 @@ test "a step's name can't break the picture" {
 
 test "every visible step and shown arrow is drawn once, with its count" (
   rows: Rows,
-  detail: thinning.Percent,
+  detail: Percent,
   step_count: Few,
 ) {
   found = discovery.discover(samples.log_of(rows), share_or_count(detail), step_count)
@@ -57,7 +58,7 @@ test "every visible step and shown arrow is drawn once, with its count" (
 
 test "the order of the sessions in the log makes no difference" (
   rows: Rows,
-  detail: thinning.Percent,
+  detail: Percent,
   step_count: Few,
 ) {
   regrouped = each(
@@ -89,14 +90,14 @@ test "the heading says what's hidden" {
 }
 
 // There's no goal unless the shop has a step of that name.
-fn view_of(shop: Shop, detail: thinning.Detail, step_count: Int, goal: Str = "") -> View {
+fn view_of(shop: Shop, detail: Detail, step_count: Int, goal: Str = "") -> View {
   log = event_log.parse(shop.csv())
   viewer.look_at(svg(discovery.discover(log, detail, step_count, log.find_step(goal))))
 }
 
 test "each line leaves the box of one step, and points at the box of a step that came next" (
   journeys: Journeys,
-  detail: thinning.Percent,
+  detail: Percent,
   step_count: Few,
   goal_step: Few,
 ) {
@@ -115,7 +116,7 @@ test "each line leaves the box of one step, and points at the box of a step that
 
 test "following the lines leads from the start to every box, and from every box to an ending" (
   journeys: Journeys,
-  detail: thinning.Percent,
+  detail: Percent,
   step_count: Few,
 ) {
   view = view_of(Shop(journeys), share_or_count(detail), step_count)
@@ -128,7 +129,7 @@ test "following the lines leads from the start to every box, and from every box 
 
 test "a busier arrow is never thinner, and one that's twice as busy is thicker" (
   journeys: Journeys,
-  detail: thinning.Percent,
+  detail: Percent,
   goal_step: Few,
 ) {
   arrows = view_of(Shop(journeys), share_or_count(detail), 40, each("", "s{goal_step}")).arrows
@@ -167,7 +168,7 @@ test "the key gives each kind of arrow its meaning" {
 
 test "the key is true of every arrow" (
   journeys: Journeys,
-  detail: thinning.Percent,
+  detail: Percent,
   step_count: Few,
   goal_step: Few,
 ) {
@@ -194,7 +195,7 @@ test "the key is true of every arrow" (
 
 test "a step's ending has the sessions that reached the goal as finished, and the rest as left" (
   journeys: Journeys,
-  detail: thinning.Percent,
+  detail: Percent,
   step_count: Few,
   goal_step: Few,
 ) {
@@ -215,7 +216,7 @@ test "a step's ending has the sessions that reached the goal as finished, and th
 
 test "every session's ending is counted once, beside a box or in the heading" (
   journeys: Journeys,
-  detail: thinning.Percent,
+  detail: Percent,
   step_count: Few,
   goal_step: Few,
 ) {
@@ -230,7 +231,7 @@ test "every session's ending is counted once, beside a box or in the heading" (
 
 test "an arrow goes back only if it's on a circle, and is a retry or gives way to stronger arrows" (
   journeys: Journeys,
-  detail: thinning.Percent,
+  detail: Percent,
 ) {
   // Whatever else happens, someone goes in a circle, and full detail shows it.
   shop = Shop(journeys + [Journey { steps: [0, 1, 0], shoppers: 1 }])
@@ -267,7 +268,7 @@ test "a session that reaches the goal several times, or goes on from it, is coun
 
 test "the heading's totals are the shop's" (
   journeys: Journeys,
-  detail: thinning.Percent,
+  detail: Percent,
   step_count: Few,
   goal_step: Few,
 ) {
@@ -311,7 +312,7 @@ test "the heading doesn't say that repeats are drawn when a retry is hidden" {
 
 test "what the heading says is hidden is just what's hidden" (
   journeys: Journeys,
-  detail: thinning.Percent,
+  detail: Percent,
   step_count: Few,
 ) {
   shop = Shop(journeys)
@@ -379,7 +380,7 @@ fn promises(words: Str, view: View, names: [Text], at: Int) -> Bool {
 
 test "each kind of move that the heading says is always drawn is drawn" (
   journeys: Journeys,
-  detail: thinning.Percent,
+  detail: Percent,
   step_count: Few,
 ) {
   shop = Shop(journeys)
@@ -394,7 +395,7 @@ test "each kind of move that the heading says is always drawn is drawn" (
 
 test "each box has its step's visits and repeats, and all that's missing from its arrows" (
   journeys: Journeys,
-  detail: thinning.Percent,
+  detail: Percent,
   step_count: Few,
 ) {
   shop = Shop(journeys)
@@ -416,7 +417,7 @@ test "each box has its step's visits and repeats, and all that's missing from it
 
 test "the pairs that have an arrow are listed with their sessions, and the rest are counted" (
   journeys: Journeys,
-  detail: thinning.Percent,
+  detail: Percent,
   step_count: Few,
 ) {
   shop = Shop(journeys)
@@ -450,7 +451,7 @@ fn expect_all_in_sight(view: View) {
 
 test "no box or count is off the page, or covers another" (
   journeys: Journeys,
-  detail: thinning.Percent,
+  detail: Percent,
   goal_step: Few,
 ) {
   expect_all_in_sight(view_of(Shop(journeys), share_or_count(detail), 40, each("", "s{goal_step}")))
@@ -488,7 +489,7 @@ test "one odd session doesn't turn the main way around when rare arrows are hidd
 
 test "an arrow in the usual order goes back only if it's the rarest on a circle of such arrows" (
   journeys: Journeys,
-  detail: thinning.Percent,
+  detail: Percent,
   step_count: Few,
   entrance: Few,
   shoppers: [Few; 3],
@@ -531,7 +532,7 @@ test "a retry goes back even if an earlier arrow of its circle does too" {
 
 test "a retry on a circle goes back, unless the usual order or a busier retry is in its way" (
   journeys: Journeys,
-  detail: thinning.Percent,
+  detail: Percent,
   step_count: Few,
   entrance: Few,
 ) {
@@ -567,7 +568,7 @@ fn is_joined(from: Str, to: Str, moves: Map<(Text, Text), Int>, strength: Int) -
 
 test "however the map is thinned, no step loses its strongest route in or out" (
   journeys: Journeys,
-  detail: thinning.Percent,
+  detail: Percent,
   step_count: Few,
   goal_step: Few,
 ) {

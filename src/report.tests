@@ -1,10 +1,10 @@
 import ./cleaning { Cleaning }
+import ./detail { Detail, Percent }
 import ./event_log
 import ./picture
 import ./rules
 import ./samples { Few, Row, Rows, share_or_count }
 import ./shops { Journey, Journeys, Shop }
-import ./thinning { Detail, Percent }
 import ./viewer
 
 // The rows below a table's header, with one space between their cells.

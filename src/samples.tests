@@ -1,6 +1,6 @@
 // Logs for generated tests. They use only a few steps and sessions, so that these often meet.
+import ./detail { Detail, Percent }
 import ./event_log { EventLog }
-import ./thinning { Detail, Percent }
 
 pub type Few = Int where 0 <= it <= 5
 pub data Row { session: Few, step: Few, time: Few }

@@ -1,18 +1,11 @@
-// Chooses which steps and arrows to show.
-part proofs/cutoffs, proofs/paths, proofs/rivals
+// Chooses which arrows to draw between the visible steps, and counts the other moves as hidden.
+part proofs/comparisons, proofs/paths, proofs/rivals
 
-import ./connectors
+import ./detail { Detail, Percent, cutoff_never_rises, find_cutoff, is_cutoff }
 import ./flows { Traffic, is_balanced, lists_only_real_moves }
+import ./outlines { Outline, busiest_steps, outline }
 import ./routes { Routes }
 import ./sessions { Place, ending, first_step, start }
-
-pub type Percent = Int where 0 <= it <= 100
-pub type Count = Int where it >= 1
-
-// Which arrows to draw: the busiest, up to a share of the moves, or all that reach a count.
-pub type Detail = share(Percent) | at_least(Count)
-
-pub spec fn Detail.is_full(self) -> Bool { self is :share(100) | :at_least(1) }
 
 // A place on the map. `shown` has the count of each arrow that's drawn from it, and `hidden` is the
 // total of its other departures.
@@ -85,14 +78,17 @@ pub fn thin(traffic: [Traffic], detail: Detail, step_count: Int, goal: Place? = 
     (every place, stop in result.stops { chosen.is_visible.get(place) == stop.is_visible })
       and identical(result.routes, chosen.routes)
       and if detail is :share(percent) and lists_only_real_moves(traffic) {
-        is_cutoff(result.cutoff, chosen.optional, percent)
+        optional_counts(traffic, chosen.is_visible, chosen.routes) returns _
+          and if optional_counts(traffic, chosen.is_visible, chosen.routes) returns optional {
+            is_cutoff(result.cutoff, optional, percent)
+          }
       }
   }
 
-  Outline { routes: found, is_visible, optional } = outline(traffic, step_count, goal)
+  Outline { routes: found, is_visible } = outline(traffic, step_count, goal)
   protects_loops = detail is :share(_)
   cutoff = match detail {
-    :share(percent) => find_cutoff(optional, percent)
+    :share(percent) => find_cutoff(optional_counts(traffic, is_visible, found), percent)
     :at_least(least) => some(Int(least))
   }
 
@@ -123,134 +119,6 @@ pub fn thin(traffic: [Traffic], detail: Detail, step_count: Int, goal: Place? = 
   }
 
   Thinned { stops, routes: found, cutoff, protects_loops }
-}
-
-// What's the same at every level of detail. `optional` has the counts of the arrows that a share
-// decides on.
-data Outline { routes: Routes, is_visible: List<Bool>, optional: List<Int> }
-
-fn outline(traffic: [Traffic], step_count: Int, goal: Place?) -> Outline {
-  var wanted = busiest_steps(traffic, step_count)
-  if goal is some(step) { wanted.push(step) }
-  var is_wanted = List.filled_by(traffic.size, place => place < first_step)
-  for step in wanted { is_wanted[step] = true }
-
-  // A step that's added brings its own routes, and so more steps than the wanted ones need. Once
-  // those are dropped, the routes are found again among the rest.
-  is_candidate = with_their_routes(wanted, routes.find(traffic, is_wanted))
-  found = routes.find(traffic, connectors.without_spares(traffic, is_wanted, is_candidate))
-  is_visible = with_their_routes(wanted, found)
-  optional = optional_counts(traffic, is_visible, found)
-  Outline { routes: found, is_visible, optional }
-}
-
-// Asking for more detail never takes anything off the map.
-pub proof fn more_detail_takes_nothing_away(
-  traffic: [Traffic],
-  less: Percent,
-  more: Percent,
-  step_count: Int,
-  goal: Place?,
-) {
-  require less <= more, lists_only_real_moves(traffic)
-  claim if thin(traffic, :share(less), step_count, goal) returns coarse {
-    if thin(traffic, :share(more), step_count, goal) returns fine {
-      is_part_of(coarse.stops, fine.stops)
-    }
-  }
-
-  if outline(traffic, step_count, goal) returns chosen {
-    if thin(traffic, :share(less), step_count, goal) returns coarse {
-      if thin(traffic, :share(more), step_count, goal) returns fine {
-        cutoff_never_rises(chosen.optional, less, more, coarse.cutoff, fine.cutoff)
-        prove every place in 0..traffic.size {
-          coarse.stops[place].is_visible == fine.stops[place].is_visible
-        }
-
-        prove every from, stop in coarse.stops {
-          every to, count in stop.shown { fine.stops[from].shown.get(to) == count }
-        } by {
-          prove traffic[from].next.get(to) == count
-          prove fine.stops[from].shown.has(to)
-        }
-      }
-    }
-  }
-}
-
-// No level of detail changes a step or an arrow's count. Either kind of full detail has all that
-// any map has, so the two give the same map.
-pub proof fn full_detail_has_everything(
-  traffic: [Traffic],
-  detail: Detail,
-  full: Detail,
-  step_count: Int,
-  goal: Place?,
-) {
-  require full.is_full(), lists_only_real_moves(traffic)
-  claim if thin(traffic, detail, step_count, goal) returns coarse {
-    if thin(traffic, full, step_count, goal) returns fine { is_part_of(coarse.stops, fine.stops) }
-  }
-
-  if outline(traffic, step_count, goal) returns chosen {
-    if thin(traffic, detail, step_count, goal) returns coarse {
-      if thin(traffic, full, step_count, goal) returns fine {
-        prove every place in 0..traffic.size {
-          coarse.stops[place].is_visible == chosen.is_visible.get(place)
-            and fine.stops[place].is_visible == chosen.is_visible.get(place)
-        }
-
-        prove every from, stop in coarse.stops {
-          every to, count in stop.shown { fine.stops[from].shown.get(to) == count }
-        } by {
-          prove traffic[from].next.get(to) == count
-          prove fine.stops[from].shown.has(to)
-        }
-      }
-    }
-  }
-}
-
-// Every map has the steps and arrows of the one with no detail, apart from loops below a count. A
-// count adds the moves between visible steps that reach it, and nothing else.
-pub proof fn no_detail_is_the_least(
-  traffic: [Traffic],
-  detail: Detail,
-  step_count: Int,
-  goal: Place?,
-) {
-  require lists_only_real_moves(traffic)
-  claim if thin(traffic, :share(0), step_count, goal) returns bare {
-    if thin(traffic, detail, step_count, goal) returns map {
-      every from, stop in map.stops {
-        stop.is_visible == bare.stops[from].is_visible and every to, count in traffic[from].next {
-          is_bare = bare.stops[from].shown.has(to)
-          if stop.is_visible and map.stops.get(to)?.is_visible == true {
-            match detail {
-              :share(_) => stop.shown.has(to) or not is_bare
-              :at_least(least) =>
-                stop.shown.has(to) == (count >= least or to == ending or (is_bare and to != from))
-            }
-          }
-        }
-      }
-    }
-  }
-
-  if outline(traffic, step_count, goal) returns chosen {
-    if thin(traffic, :share(0), step_count, goal) returns bare {
-      // At no detail there's no cutoff, so just the protected arrows are drawn.
-      prove identical(bare.routes, chosen.routes) and bare.cutoff is none
-    }
-  }
-}
-
-// Both maps have the same steps, and every arrow of `coarse` is in `fine`, with the same count.
-pub spec fn is_part_of(coarse: [Stop], fine: [Stop]) -> Bool {
-  coarse.size == fine.size and every place, stop in coarse {
-    stop.is_visible == fine[place].is_visible
-      and every to, count in stop.shown { fine[place].shown.get(to) == count }
-  }
 }
 
 // Endings, routes and any protected loops are drawn however rare they are, and other moves from the
@@ -298,60 +166,6 @@ pub spec fn is_copied_from(stop: Stop, traffic: Traffic) -> Bool {
   stop.visits == traffic.visits and every to, count in stop.shown { traffic.next.get(to) == count }
 }
 
-fn busiest_steps(traffic: [Traffic], step_count: Int) -> List<Place> {
-  claim result.all_distinct(step => step)
-  claim every step in result { first_step <= step < traffic.size }
-  claim every other in first_step..traffic.size {
-    result.has(other)
-      or (result.size >= step_count
-        and every step in result { traffic[step].visits >= traffic[other].visits })
-  }
-
-  steps = List.filled_by(traffic.size - first_step, at => Place(first_step + at))
-  spec by_name = steps
-  ranked = steps.sorted_by(step => -traffic[step].visits)
-  prove every other in first_step..traffic.size { ranked.has(other) } by {
-    prove by_name[other - first_step] == other
-  }
-
-  ranked.first_items(step_count)
-}
-
-// Flags the start, the ending, these steps, and every place that a flagged place's routes use.
-fn with_their_routes(steps: [Place], found: Routes) -> List<Bool> {
-  claim result.size == found.way_in.size
-  claim result.get(start) == true and result.get(ending) == true
-  claim every step in steps { result.get(step) == true }
-  claim every place in 0..result.size {
-    if result[place] {
-      result.get(found.way_in[place].via) == true and result.get(found.way_out[place].via) == true
-    }
-  }
-
-  var is_visible = List.filled(found.way_in.size, false)
-  var pending: List<Place> = [start, ending]
-  pending.extend(steps)
-  while pending.pop() is some(place) {
-    invariant is_visible.get(start) == true or pending.has(start)
-    invariant is_visible.get(ending) == true or pending.has(ending)
-    invariant every step in steps { is_visible.get(step) == true or pending.has(step) }
-    invariant every seen in 0..is_visible.size {
-      if is_visible[seen] {
-        (is_visible.get(found.way_in[seen].via) == true or pending.has(found.way_in[seen].via))
-          and (is_visible.get(found.way_out[seen].via) == true
-            or pending.has(found.way_out[seen].via))
-      }
-    }
-
-    if is_visible[place] { continue }
-    is_visible[place] = true
-    pending.push(found.way_in[place].via)
-    pending.push(found.way_out[place].via)
-  }
-
-  is_visible
-}
-
 // Routes hold the map together. Loops and endings are what a reader looks for, and they're drawn
 // beside their step, where they cross nothing.
 fn is_protected(from: Place, to: Place, found: Routes, protects_loops: Bool) -> Bool {
@@ -384,55 +198,6 @@ fn optional_counts(traffic: [Traffic], is_visible: [Bool], found: Routes) -> Lis
   }
 
   counts
-}
-
-// The moves that are carried by the arrows whose counts are at least `least`.
-spec fn carried_from(counts: [Int], least: Int) -> Int {
-  counts.sum(count => if count >= least { count } else { 0 })
-}
-
-// The arrows from this count up carry `detail` percent of the moves, and those above it don't.
-spec fn is_cutoff(cutoff: Int?, counts: [Int], detail: Int) -> Bool {
-  wanted = counts.sum() * detail
-  least = cutoff else return wanted <= 0
-  carried_from(counts, least + 1) * 100 < wanted <= carried_from(counts, least) * 100
-}
-
-// Returns the highest count for which the arrows with at least that count carry `detail` percent of
-// the total. Cutting by count treats equal arrows alike.
-fn find_cutoff(counts: [Int], detail: Percent) -> Int? {
-  claim if detail == 100 and every count in counts { count > 0 } {
-    every count in counts { result is some(least) and least <= count }
-  }
-
-  claim if every count in counts { count > 0 } { is_cutoff(result, counts, detail) }
-
-  total = counts.sum()
-  rising = counts.sorted()
-  var carried = 0, cutoff: Int? = none
-  spec var taken_from = rising.size
-  for at, count in reverse rising {
-    invariant taken_from == at and carried == rising[at..].sum() and cutoff == rising.get(at)
-    invariant at == rising.size or rising[at + 1..].sum() * 100 < total * detail
-
-    if carried * 100 >= total * detail { break }
-    carried += count
-    cutoff = count
-    spec taken_from = at
-  }
-
-  prove if every count in counts { count > 0 } { is_cutoff(cutoff, counts, detail) } by {
-    prove every count in rising { count > 0 }
-    prove rising.sum() == total
-    prove carried * 100 >= total * detail
-    if cutoff is some(least) {
-      carried_by_sorted(rising, taken_from)
-      prove carried_from(rising, least) == carried_from(counts, least)
-      prove carried_from(rising, least + 1) == carried_from(counts, least + 1)
-    }
-  }
-
-  cutoff
 }
 
 fn thin_stop(

@@ -31,9 +31,6 @@ test "detail adds the busiest arrows first, until they carry that share of the o
   expect thin(traffic, :share(each(76, 100)), 9).stops.all(stop => stop.hidden == 0)
 }
 
-expect find_cutoff([5, 5, 1, 1], 1) == 5
-expect find_cutoff([], 100) is none
-
 test "a rare step keeps its way in and its way out" {
   usual: List<Place> = [0, 2, 3, 1]
   traffic = flows.count(List.filled(1000, usual) + [[0, 2, 4, 3, 1]], 5)

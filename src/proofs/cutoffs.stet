@@ -1,5 +1,5 @@
 // Shows what the arrows above a cutoff carry, and that more detail never raises the cutoff.
-part of thinning
+part of detail
 
 proof fn carried_by_sorted(rising: [Int], at: Int) {
   require 0 <= at < rising.size, every count in rising { count > 0 }
@@ -11,7 +11,7 @@ proof fn carried_by_sorted(rising: [Int], at: Int) {
   claim carried_from(rising, rising[at] + 1) <= rising[at + 1..].sum()
 }
 
-proof fn cutoff_never_rises(counts: [Int], less: Int, more: Int, before: Int?, after: Int?) {
+pub proof fn cutoff_never_rises(counts: [Int], less: Int, more: Int, before: Int?, after: Int?) {
   require less <= more, every count in counts { count > 0 }
   require is_cutoff(before, counts, less), is_cutoff(after, counts, more)
   claim if before is some(high) { after is some(low) and low <= high }
