@@ -3,11 +3,24 @@ part proofs/cutoffs
 
 pub type Percent = Int where 0 <= it <= 100
 pub type Count = Int where it >= 1
+type Minimum = Int where it >= 2  // Every arrow reaches 1, so that's the share of 100.
 
 // Which arrows to draw: the busiest, up to a share of the moves, or all that reach a count.
-pub type Detail = share(Percent) | at_least(Count)
+pub type Detail = share(Percent) | at_least(Minimum)
 
-pub spec fn Detail.is_full(self) -> Bool { self is :share(100) | :at_least(1) }
+pub fn Detail.of_min(least: Count) -> Detail {
+  claim if least == 1 {
+    result is :share(100)
+  } else {
+    result is :at_least(given) and given == least
+  }
+
+  if least == 1 { :share(100) } else { :at_least(least) }
+}
+
+// A level of detail as it applies to one map. `count` is the lowest count at which an arrow is
+// drawn without being protected, if there is one.
+pub data Cutoff { detail: Detail, count: Int? }
 
 // The moves that are carried by the arrows whose counts are at least `least`.
 spec fn carried_from(counts: [Int], least: Int) -> Int {

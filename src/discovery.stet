@@ -113,7 +113,8 @@ pub fn discover(log: EventLog, detail: Detail, step_count: Int, goal: Place? = n
   claim every from, stop in result.map.stops {
     every to, target in result.map.stops {
       count = log.trails.sum(trail => flows.times_followed(trail, from, to))
-      is_common = detail.is_full() or (result.map.cutoff is some(least) and count >= least)
+      is_common =
+        detail is :share(100) or (result.map.cutoff.count is some(least) and count >= least)
       if stop.is_visible and target.is_visible and count > 0 {
         if (to == from and detail is :share(_)) or to == ending or is_common { stop.shown.has(to) }
       }
@@ -122,7 +123,7 @@ pub fn discover(log: EventLog, detail: Detail, step_count: Int, goal: Place? = n
 
   // A count that's given is the heading's cutoff. All that's drawn below it is endings and each
   // step's one way in and one way out, and never a loop.
-  claim if detail is :at_least(least) { result.map.cutoff == least }
+  claim if detail is :at_least(least) { result.map.cutoff.count == least }
   claim if detail is :at_least(least) {
     every from, stop in result.map.stops {
       every to, count in stop.shown {

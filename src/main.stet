@@ -47,11 +47,7 @@ Options is cli.Cli {
 }
 
 fn Options.chosen_detail(self) -> Detail {
-  match @min {
-    none => :share(@detail else default_detail)
-    some(1) => :share(100)  // The arrows would be the same anyway, but the heading's words may not.
-    some(least) => :at_least(least)
-  }
+  if @min is some(least) { Detail.of_min(least) } else { :share(@detail else default_detail) }
 }
 
 table Trouble | exit_code: u8 {

@@ -46,13 +46,12 @@ pub fn svg(found: Discovery) -> Text {
 
 fn describe_cutoff(map: Thinned) -> Text {
   if map.stops.all(stop => stop.hidden == 0) { return "Nothing is hidden." }
-  kept = if map.protects_loops {
-    "each shown step's loop, ending and strongest routes"
-  } else {
-    "each shown step's ending and strongest routes"
+  kept = match map.cutoff.detail {
+    :share(_) => "each shown step's loop, ending and strongest routes"
+    :at_least(_) => "each shown step's ending and strongest routes"
   }
 
-  match map.cutoff {
+  match map.cutoff.count {
     none => "Only {kept} are drawn."
     some(1) => "Every move between these steps is drawn."
     some(least) => "Counts below {least.with_commas()} are hidden, apart from {kept}."

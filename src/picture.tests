@@ -350,7 +350,7 @@ test "below a count, just the endings and the strongest routes are drawn, as the
 ) {
   shop = Shop(journeys)
   goal = each("", "s{goal_step}")
-  view = view_of(shop, :at_least(least), step_count, goal)
+  view = view_of(shop, Detail.of_min(least), step_count, goal)
   (drawn, protected) = (view.moves(), view_of(shop, :share(0), step_count, goal).moves())
   for (from, to), count in shop.moves() {
     if not view.shows(from) or not view.shows(to) { continue }
@@ -358,14 +358,13 @@ test "below a count, just the endings and the strongest routes are drawn, as the
     expect drawn.has((from, to)) == (count >= least or to == "(end)" or is_on_a_route)
   }
 
-  expect view.words[2].cut(',').0
-    == if drawn == shop.moves() {
-      "Nothing is hidden."
-    } else if least == 1 {
-      "Every move between these steps is drawn."
-    } else {
-      "Counts below {least} are hidden"
-    }
+  if drawn == shop.moves() {
+    expect view.words[2] == "Nothing is hidden."
+  } else if least == 1 {
+    expect view.words[2] == view_of(shop, :share(100), step_count, goal).words[2]
+  } else {
+    expect view.words[2].cut(',').0 == "Counts below {least} are hidden"
+  }
 }
 
 // Whether these words of the heading tell a reader that the move into `names[at]` is drawn.

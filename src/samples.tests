@@ -20,7 +20,7 @@ pub fn in_some_order(rows: [Row]) -> List<Row> {
 
 // Tries this share, and then a count in the range of the generated logs' arrows.
 pub fn share_or_count(percent: Percent) -> Detail {
-  each(Detail.share(percent), Detail.at_least(1 + percent / 4))
+  each(Detail.share(percent), Detail.of_min(1 + percent / 4))
 }
 
 // Compares every two rows of a session.

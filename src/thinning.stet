@@ -1,7 +1,7 @@
 // Chooses which arrows to draw between the visible steps, and counts the other moves as hidden.
 part proofs/comparisons, proofs/paths, proofs/rivals
 
-import ./detail { Detail, Percent, cutoff_never_rises, find_cutoff, is_cutoff }
+import ./detail { Cutoff, Detail, Percent, cutoff_never_rises, find_cutoff, is_cutoff }
 import ./flows { Traffic, is_balanced, lists_only_real_moves }
 import ./outlines { Outline, busiest_steps, outline }
 import ./routes { Routes }
@@ -11,8 +11,7 @@ import ./sessions { Place, ending, first_step, start }
 // total of its other departures.
 pub data Stop { is_visible: Bool, visits: Int, shown: Map<Place, Int>, hidden: Int }
 
-// `cutoff` is the lowest count at which an arrow is shown without being protected, if there is one.
-pub data Thinned { stops: List<Stop>, routes: Routes, cutoff: Int?, protects_loops: Bool }
+pub data Thinned { stops: List<Stop>, routes: Routes, cutoff: Cutoff }
 
 // Shows the `step_count` busiest steps, the goal, and any others that it takes to connect them.
 pub fn thin(traffic: [Traffic], detail: Detail, step_count: Int, goal: Place? = none) -> Thinned {
@@ -42,22 +41,21 @@ pub fn thin(traffic: [Traffic], detail: Detail, step_count: Int, goal: Place? = 
   // Visits and arrows are the log's own.
   claim every place, stop in result.stops { is_copied_from(stop, traffic[place]) }
 
-  // A count that's given is the cutoff, and loops go by it too.
-  claim result.protects_loops == (detail is :share(_))
-  claim if detail is :at_least(least) { result.cutoff == least }
+  // The map has the detail that was asked for, and a count that's given is the cutoff.
+  claim result.cutoff.detail == detail
+  claim if detail is :at_least(least) { result.cutoff.count == least }
 
   // Between visible steps, a move is drawn just if it's protected or reaches the cutoff.
   claim every from, stop in result.stops {
     every to, count in traffic[from].next {
       if stop.is_visible and result.stops.get(to)?.is_visible == true {
-        stop.shown.has(to)
-          == deserves_an_arrow(from, to, count, result.routes, result.cutoff, result.protects_loops)
+        stop.shown.has(to) == deserves_an_arrow(from, to, count, result.routes, result.cutoff)
       }
     }
   }
 
   // At full detail, all of those are drawn.
-  claim if detail.is_full() and lists_only_real_moves(traffic) {
+  claim if detail is :share(100) and lists_only_real_moves(traffic) {
     every from, stop in result.stops {
       every to, _ in traffic[from].next {
         if stop.is_visible and result.stops.get(to)?.is_visible == true { stop.shown.has(to) }
@@ -80,25 +78,25 @@ pub fn thin(traffic: [Traffic], detail: Detail, step_count: Int, goal: Place? = 
       and if detail is :share(percent) and lists_only_real_moves(traffic) {
         optional_counts(traffic, chosen.is_visible, chosen.routes) returns _
           and if optional_counts(traffic, chosen.is_visible, chosen.routes) returns optional {
-            is_cutoff(result.cutoff, optional, percent)
+            is_cutoff(result.cutoff.count, optional, percent)
           }
       }
   }
 
   Outline { routes: found, is_visible } = outline(traffic, step_count, goal)
-  protects_loops = detail is :share(_)
-  cutoff = match detail {
-    :share(percent) => find_cutoff(optional_counts(traffic, is_visible, found), percent)
-    :at_least(least) => some(Int(least))
+  cutoff = Cutoff {
+    detail,
+    count: match detail {
+      :share(percent) => find_cutoff(optional_counts(traffic, is_visible, found), percent)
+      :at_least(least) => some(Int(least))
+    },
   }
 
   var stops = List<Stop>()
-  for from, here in traffic {
-    stops.push(thin_stop(from, here, is_visible, found, cutoff, protects_loops))
-  }
+  for from, here in traffic { stops.push(thin_stop(from, here, is_visible, found, cutoff)) }
 
   // Every visible place keeps both of its routes, and joining those gives a whole path.
-  proof routes_are_kept(stops, traffic, is_visible, found, cutoff, protects_loops)
+  proof routes_are_kept(stops, traffic, is_visible, found, cutoff)
   prove every place, stop in stops {
     if stop.is_visible {
       any walk: Walk { walk.goes_through(stops, place) }
@@ -118,23 +116,86 @@ pub fn thin(traffic: [Traffic], detail: Detail, step_count: Int, goal: Place? = 
     are_rivals(busiest, stops, place)
   }
 
-  Thinned { stops, routes: found, cutoff, protects_loops }
+  Thinned { stops, routes: found, cutoff }
 }
 
-// Endings, routes and any protected loops are drawn however rare they are, and other moves from the
-// cutoff up.
-pub spec fn deserves_an_arrow(
-  from: Int,
-  to: Int,
-  count: Int,
+fn thin_stop(
+  from: Place,
+  here: Traffic,
+  is_visible: [Bool],
   found: Routes,
-  cutoff: Int?,
-  protects_loops: Bool,
-) -> Bool {
+  cutoff: Cutoff,
+) -> Stop {
+  claim result.is_visible == is_visible[from] and is_copied_from(result, here)
+  claim result.shown.values().sum() + result.hidden == here.next.values().sum()
+  claim every to, _ in result.shown { is_visible[from] and is_visible.get(to) == true }
+  claim every to, count in here.next {
+    if is_visible[from] and is_visible.get(to) == true {
+      result.shown.has(to) == deserves_an_arrow(from, to, count, found, cutoff)
+    }
+  }
+
+  var shown = Map<Place, Int>(), hidden = 0
+  for at, move in here.next.entry_list() {
+    invariant shown.values().sum() + hidden == here.next.values()[..at].sum()
+    invariant every to, _ in shown { here.next.keys()[..at].has(to) }
+
+    (to, count) = (move.key, move.value)
+    is_common = cutoff.count is some(least) and count >= least
+    if is_visible[from]
+        and is_visible[to]
+        and (is_common or is_protected(from, to, found, cutoff.detail)) {
+      shown[to] = count
+    } else {
+      hidden += count
+    }
+  }
+
+  Stop { is_visible: is_visible[from], visits: here.visits, shown, hidden }
+}
+
+// Routes hold the map together. Loops and endings are what a reader looks for, and they're drawn
+// beside their step, where they cross nothing. But a count that's given applies to loops too.
+fn is_protected(from: Place, to: Place, found: Routes, detail: Detail) -> Bool {
+  to == ending or if from == to { detail is :share(_) } else { found.use_move(from, to) }
+}
+
+// Returns the counts of the arrows that a share decides on, which are those that 0 leaves out.
+fn optional_counts(traffic: [Traffic], is_visible: [Bool], found: Routes) -> List<Int> {
+  claim if lists_only_real_moves(traffic) {
+    every count in result { count > 0 }
+  }
+
+  claim every from, here in traffic {
+    every to, count in here.next {
+      if is_visible.get(from) == true and is_visible.get(to) == true {
+        result.has(count)
+          or deserves_an_arrow(from, to, count, found, Cutoff { detail: :share(0), count: none })
+      }
+    }
+  }
+
+  var counts = List<Int>()
+  for from, here in traffic {
+    for to, count in here.next {
+      if is_visible[from] and is_visible[to] and not is_protected(from, to, found, :share(0)) {
+        counts.push(count)
+      }
+    }
+  }
+
+  counts
+}
+
+// The rest of this file is what the claims mean.
+
+// Endings and routes are drawn however rare they are, and so are loops if the detail is a share.
+// Other moves are drawn from the cutoff up.
+spec fn deserves_an_arrow(from: Int, to: Int, count: Int, found: Routes, cutoff: Cutoff) -> Bool {
   to == ending
-    or (from == to and protects_loops)
+    or (from == to and cutoff.detail is :share(_))
     or (from != to and found.has_move(from, to))
-    or (cutoff is some(least) and count >= least)
+    or (cutoff.count is some(least) and count >= least)
 }
 
 // The number of visible steps that are at least as busy as this one.
@@ -164,74 +225,4 @@ pub spec fn Walk.goes_through(self, stops: [Stop], place: Place) -> Bool {
 
 pub spec fn is_copied_from(stop: Stop, traffic: Traffic) -> Bool {
   stop.visits == traffic.visits and every to, count in stop.shown { traffic.next.get(to) == count }
-}
-
-// Routes hold the map together. Loops and endings are what a reader looks for, and they're drawn
-// beside their step, where they cross nothing.
-fn is_protected(from: Place, to: Place, found: Routes, protects_loops: Bool) -> Bool {
-  to == ending or if from == to { protects_loops } else { found.use_move(from, to) }
-}
-
-// Returns the counts of the arrows that a share decides on.
-fn optional_counts(traffic: [Traffic], is_visible: [Bool], found: Routes) -> List<Int> {
-  claim if lists_only_real_moves(traffic) {
-    every count in result { count > 0 }
-  }
-
-  claim every from, here in traffic {
-    every to, count in here.next {
-      if is_visible.get(from) == true and is_visible.get(to) == true {
-        deserves_an_arrow(from, to, count, found, none, protects_loops: true) or result.has(count)
-      }
-    }
-  }
-
-  var counts = List<Int>()
-  for from, here in traffic {
-    for to, count in here.next {
-      if is_visible[from]
-          and is_visible[to]
-          and not is_protected(from, to, found, protects_loops: true) {
-        counts.push(count)
-      }
-    }
-  }
-
-  counts
-}
-
-fn thin_stop(
-  from: Place,
-  here: Traffic,
-  is_visible: [Bool],
-  found: Routes,
-  cutoff: Int?,
-  protects_loops: Bool,
-) -> Stop {
-  claim result.is_visible == is_visible[from] and is_copied_from(result, here)
-  claim result.shown.values().sum() + result.hidden == here.next.values().sum()
-  claim every to, _ in result.shown { is_visible[from] and is_visible.get(to) == true }
-  claim every to, count in here.next {
-    if is_visible[from] and is_visible.get(to) == true {
-      result.shown.has(to) == deserves_an_arrow(from, to, count, found, cutoff, protects_loops)
-    }
-  }
-
-  var shown = Map<Place, Int>(), hidden = 0
-  for at, move in here.next.entry_list() {
-    invariant shown.values().sum() + hidden == here.next.values()[..at].sum()
-    invariant every to, _ in shown { here.next.keys()[..at].has(to) }
-
-    (to, count) = (move.key, move.value)
-    is_common = cutoff is some(least) and count >= least
-    if is_visible[from]
-        and is_visible[to]
-        and (is_common or is_protected(from, to, found, protects_loops)) {
-      shown[to] = count
-    } else {
-      hidden += count
-    }
-  }
-
-  Stop { is_visible: is_visible[from], visits: here.visits, shown, hidden }
 }

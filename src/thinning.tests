@@ -200,7 +200,7 @@ test "a lower count takes nothing off the map, and no count changes the steps" (
   step_count: Few,
 ) {
   traffic = traffic_in(Shop(journeys))
-  more = thin(traffic, :at_least(least), step_count)
+  more = thin(traffic, Detail.of_min(least), step_count)
   less = thin(traffic, :at_least(each(least + 1, 2 * least, 1000)), step_count)
   expect shown_arrows(less).all(arrow => shown_arrows(more).has(arrow))
   expect less.stops.map(stop => stop.is_visible)

@@ -20,7 +20,7 @@ pub proof fn more_detail_takes_nothing_away(
     if thin(traffic, :share(less), step_count, goal) returns coarse {
       if thin(traffic, :share(more), step_count, goal) returns fine {
         if optional_counts(traffic, chosen.is_visible, chosen.routes) returns optional {
-          cutoff_never_rises(optional, less, more, coarse.cutoff, fine.cutoff)
+          cutoff_never_rises(optional, less, more, coarse.cutoff.count, fine.cutoff.count)
         }
 
         prove every place in 0..traffic.size {
@@ -38,23 +38,23 @@ pub proof fn more_detail_takes_nothing_away(
   }
 }
 
-// No level of detail changes a step or an arrow's count. Either kind of full detail has all that
-// any map has, so the two give the same map.
+// No level of detail changes a step or an arrow's count, and full detail has all that any map has.
 pub proof fn full_detail_has_everything(
   traffic: [Traffic],
   detail: Detail,
-  full: Detail,
   step_count: Int,
   goal: Place?,
 ) {
-  require full.is_full(), lists_only_real_moves(traffic)
+  require lists_only_real_moves(traffic)
   claim if thin(traffic, detail, step_count, goal) returns coarse {
-    if thin(traffic, full, step_count, goal) returns fine { is_part_of(coarse.stops, fine.stops) }
+    if thin(traffic, :share(100), step_count, goal) returns fine {
+      is_part_of(coarse.stops, fine.stops)
+    }
   }
 
   if outline(traffic, step_count, goal) returns chosen {
     if thin(traffic, detail, step_count, goal) returns coarse {
-      if thin(traffic, full, step_count, goal) returns fine {
+      if thin(traffic, :share(100), step_count, goal) returns fine {
         prove every place in 0..traffic.size {
           coarse.stops[place].is_visible == chosen.is_visible.get(place)
             and fine.stops[place].is_visible == chosen.is_visible.get(place)
@@ -100,7 +100,7 @@ pub proof fn no_detail_is_the_least(
   if outline(traffic, step_count, goal) returns chosen {
     if thin(traffic, :share(0), step_count, goal) returns bare {
       // At no detail there's no cutoff, so just the protected arrows are drawn.
-      prove identical(bare.routes, chosen.routes) and bare.cutoff is none
+      prove identical(bare.routes, chosen.routes) and bare.cutoff.count is none
     }
   }
 }

@@ -21,8 +21,7 @@ proof fn routes_are_kept(
   traffic: [Traffic],
   is_visible: [Bool],
   found: Routes,
-  cutoff: Int?,
-  protects_loops: Bool,
+  cutoff: Cutoff,
 ) {
   require found.connect(traffic), stops.size == traffic.size, is_visible.size == traffic.size
   require every place, stop in stops { stop.is_visible == is_visible[place] }
@@ -35,7 +34,7 @@ proof fn routes_are_kept(
   require every from, stop in stops {
     every to, count in traffic[from].next {
       if is_visible[from] and is_visible.get(to) == true {
-        stop.shown.has(to) == deserves_an_arrow(from, to, count, found, cutoff, protects_loops)
+        stop.shown.has(to) == deserves_an_arrow(from, to, count, found, cutoff)
       }
     }
   }
