@@ -1,9 +1,9 @@
 import ./event_log
+import ./samples { csv_with }
 
-// `rows` has a space between each row and the next. Returns each session's steps, and what was left
-// out.
+// `rows` is as for `csv_with`. Returns each session's steps, and what was left out.
 fn cleaned(rows: Str, cleaning: Cleaning) -> (List<Text>, LeftOut) {
-  log = event_log.parse("session,step,time\n{rows.replace(" ", "\n")}", cleaning: cleaning)
+  log = event_log.parse(csv_with(rows), cleaning: cleaning)
   steps = log.trails.map(trail => trail[1..trail.size - 1].map(place => log.names[place]).join(" "))
   (steps, log.left_out)
 }

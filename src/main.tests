@@ -1,15 +1,13 @@
 // Runs the real main on a simulated machine. This file tests bad options and exit codes, and
 // command/ has a file for each other subject.
 import server/scenarios { CommandResult, read_file, run_command, start_command, write_file }
+import ./samples { csv_with }
 
 pub const small_log: Str = embed "../examples/small.csv"
 
 pub fn with_tool(scene: fn()) {
   scenarios.run(main, autostart: false, files: [("log.csv", small_log), ("saved", "old")], scene)
 }
-
-// `rows` has a space between each row and the next.
-pub fn log_of(rows: Str) -> Text { "session,step,time\n{rows.replace(" ", "\n")}\n" }
 
 pub fn refused(exit_code: u8, message: Str) -> CommandResult {
   CommandResult { exit_code, stderr: "checkout-paths: {message}\n" }
@@ -33,7 +31,7 @@ test "a second --rules is refused, and doesn't take the place of the first" with
   with_tool(() => {
     write_file("bots.rules", "drop /robots.txt\n")
     write_file("names.rules", "rename /p/* => product\n")
-    log = log_of("s1,/p/1,1 s1,cart,2 s2,/robots.txt,1 s2,/p/2,2")
+    log = csv_with("s1,/p/1,1 s1,cart,2 s2,/robots.txt,1 s2,/p/2,2")
     expect run_command("--rules bots.rules --rules names.rules --format text", input: log)
       == refused(2, "--rules was given twice (see --help)")
   })

@@ -1,5 +1,4 @@
-import ./event_log
-import ./samples { Rows }
+import ./samples { Rows, csv_of, traffic_of }
 import ./shops { Journeys, Shop }
 
 fn find_all(traffic: [Traffic]) -> Routes { find(traffic, List.filled(traffic.size, true)) }
@@ -56,8 +55,7 @@ fn best_strengths(traffic: [Traffic]) -> List<List<Int>> {
 }
 
 test "no route is stronger than the ones that are found" (rows: Rows) {
-  log = samples.log_of(rows)
-  traffic = flows.count(log.trails, log.names.size)
+  traffic = traffic_of(csv_of(rows))
   routes = find_all(traffic)
   best = best_strengths(traffic)
   for step in sessions.first_step..traffic.size {
@@ -114,8 +112,7 @@ test "no route has fewer unwanted steps, or as few and is stronger" (
   journeys: Journeys,
   choices: [Bool; 6],
 ) {
-  log = event_log.parse(Shop(journeys).csv())
-  traffic = flows.count(log.trails, log.names.size)
+  traffic = traffic_of(Shop(journeys).csv())
   is_wanted = List.filled_by(traffic.size, place => place < 2 or choices[place - 2])
   routes = find(traffic, is_wanted)
   for step in sessions.first_step..traffic.size {

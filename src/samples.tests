@@ -1,6 +1,7 @@
-// Logs for generated tests. They use only a few steps and sessions, so that these often meet.
+// Logs for tests. The generated ones use only a few steps and sessions, so that these often meet.
 import ./detail { Detail, Percent }
 import ./event_log { EventLog }
+import ./flows { Traffic }
 
 pub type Few = Int where 0 <= it <= 5
 pub data Row { session: Few, step: Few, time: Few }
@@ -10,7 +11,15 @@ pub fn csv_of(rows: [Row]) -> Text {
   "session,step,time\n" + rows.map(row => "u{row.session},s{row.step},{row.time}\n").join("")
 }
 
+// `rows` has a space between each row and the next, as in "a,cart,1 a,pay,2".
+pub fn csv_with(rows: Str) -> Text { "session,step,time\n{rows.replace(" ", "\n")}\n" }
+
 pub fn log_of(rows: [Row]) -> EventLog { event_log.parse(csv_of(rows)) }
+
+pub fn traffic_of(csv: Str) -> List<Traffic> {
+  log = event_log.parse(csv)
+  flows.count(log.trails, log.names.size)
+}
 
 // The rows as they are, oldest first or newest first. Few generated logs are sorted by chance.
 pub fn in_some_order(rows: [Row]) -> List<Row> {

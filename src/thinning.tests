@@ -1,11 +1,6 @@
 import ./event_log
-import ./samples { Few, Rows }
-import ./shops { Journeys, Least, Shop }
-
-fn traffic_of(rows: Rows) -> List<Traffic> {
-  log = samples.log_of(rows)
-  flows.count(log.trails, log.names.size)
-}
+import ./samples { Few, Rows, csv_of, share_or_count, traffic_of }
+import ./shops { Journeys, Least, Shop, reached }
 
 fn shown_arrows(map: Thinned) -> List<(Int, Int)> {
   var arrows = List<(Int, Int)>()
@@ -49,40 +44,42 @@ test "rare steps are shown if a busy one can't be reached or left without them" 
 }
 
 test "a rare step isn't shown just because it's a short way from the start to the ending" {
-  log = event_log.parse(Shop.of([(9, "home cart pay pay"), (1, "help")]).csv())
-  map = thin(flows.count(log.trails, log.names.size), :share(100), 1)
-  expect log.names[first_step..] == ["cart", "help", "home", "pay"]
+  csv = Shop.of([(9, "home cart pay pay"), (1, "help")]).csv()
+  map = thin(traffic_of(csv), :share(100), 1)
+  expect event_log.parse(csv).names[first_step..] == ["cart", "help", "home", "pay"]
   expect map.stops[first_step..].map(stop => stop.is_visible) == [true, false, true, true]
 }
 
 test "where either of two steps would connect the others, the busier one is shown" {
   // The way in to x is through a, and the way out of y is through b, but each serves for both.
   shop = Shop.of([(1, "a x x x x"), (2, "y y y y b"), (1, "y b x"), (1, "y a")])
-  log = event_log.parse(shop.csv())
-  map = thin(flows.count(log.trails, log.names.size), :share(100), 2)
+  map = thin(traffic_of(shop.csv()), :share(100), 2)
   expect map.stops[first_step..].map(stop => stop.is_visible) == [false, true, true, true]
 }
 
-test "the busiest steps, their repeats and their endings are always shown" (
+test "the busiest steps are shown with their endings, and with their loops unless --min is higher" (
   rows: Rows,
   detail: Percent,
   step_count: Few,
 ) {
-  traffic = traffic_of(rows)
-  map = thin(traffic, :share(detail), step_count)
+  traffic = traffic_of(csv_of(rows))
+  chosen = each(share_or_count(detail), :at_least(2))
+  map = thin(traffic, chosen, step_count)
   for step in first_step..traffic.size {
     stop = map.stops[step]
     at_least_as_busy = traffic[first_step..].count(other => other.visits >= stop.visits)
     if at_least_as_busy <= step_count { expect stop.is_visible }
     if stop.is_visible {
-      expect stop.shown.get(step) == traffic[step].next.get(step)
+      loops = traffic[step].next.get(step)
+      is_too_rare = chosen is :at_least(least) and loops is some(count) and count < least
+      expect stop.shown.get(step) == if is_too_rare { none } else { loops }
       expect stop.shown.get(ending) == traffic[step].next.get(ending)
     }
   }
 }
 
 test "more detail takes nothing off the map" (rows: Rows, a: Percent, b: Percent, step_count: Few) {
-  traffic = traffic_of(rows)
+  traffic = traffic_of(csv_of(rows))
   less = thin(traffic, :share(min(a, b)), step_count)
   more = thin(traffic, :share(max(a, b)), step_count)
   expect less.stops.map(stop => stop.is_visible) == more.stops.map(stop => stop.is_visible)
@@ -90,7 +87,7 @@ test "more detail takes nothing off the map" (rows: Rows, a: Percent, b: Percent
 }
 
 test "full detail hides no arrow between visible steps" (rows: Rows, step_count: Few) {
-  traffic = traffic_of(rows)
+  traffic = traffic_of(csv_of(rows))
   map = thin(traffic, :share(100), step_count)
   for from, stop in map.stops {
     for to, _ in traffic[from].next {
@@ -100,26 +97,9 @@ test "full detail hides no arrow between visible steps" (rows: Rows, step_count:
 }
 
 test "among equally busy steps, those whose names come first are shown" {
-  log = event_log.parse(Shop.of([(2, "d"), (2, "b"), (3, "e"), (2, "c"), (1, "a")]).csv())
-  map = thin(flows.count(log.trails, log.names.size), :share(100), 3)
+  shop = Shop.of([(2, "d"), (2, "b"), (3, "e"), (2, "c"), (1, "a")])
+  map = thin(traffic_of(shop.csv()), :share(100), 3)
   expect map.stops[first_step..].map(stop => stop.is_visible) == [false, true, true, false, true]
-}
-
-fn traffic_in(shop: Shop) -> List<Traffic> {
-  log = event_log.parse(shop.csv())
-  flows.count(log.trails, log.names.size)
-}
-
-// Whether the moves that happened lead from one place to another, through only these places.
-fn leads(traffic: [Traffic], from: Int, to: Int, places: [Int]) -> Bool {
-  var reached: List<Int> = [from]
-  while places.first_where(
-    next => not reached.has(next) and reached.any(place => traffic[place].next.has(next))
-  ) is some(next) {
-    reached.push(next)
-  }
-
-  reached.has(to)
 }
 
 test "a step that wasn't asked for is shown only if one that was would be stranded without it" (
@@ -127,8 +107,8 @@ test "a step that wasn't asked for is shown only if one that was would be strand
   step_count: Few,
   goal_step: Few,
 ) {
-  log = event_log.parse(Shop(journeys).csv())
-  traffic = flows.count(log.trails, log.names.size)
+  shop = Shop(journeys)
+  (log, traffic) = (event_log.parse(shop.csv()), traffic_of(shop.csv()))
   goal = each(none, log.find_step("s{goal_step}"))
   map = thin(traffic, :share(100), step_count, goal)
   var asked: List<Int> = [start, ending], visible: List<Int> = [start, ending]
@@ -141,10 +121,12 @@ test "a step that wasn't asked for is shown only if one that was would be strand
 
   expect asked.all(step => visible.has(step))
   for extra in visible.filter(step => not asked.has(step)) {
-    others = visible.filter(step => step != extra)
-    expect not asked.all(
-      step => leads(traffic, start, step, others) and leads(traffic, step, ending, others)
-    )
+    others = visible.filter(step => step != extra).map(step => copy log.names[step])
+    links = shop.moves().keys().filter(((from, to)) => others.has(from) and others.has(to))
+    expect not asked.all(step => {
+      name = log.names[step]
+      reached("(start)", links).has(name) and reached(name, links).has("(end)")
+    })
   }
 }
 
@@ -152,7 +134,7 @@ test "at no detail, only loops, endings and routes are shown" (
   journeys: Journeys,
   step_count: Few,
 ) {
-  map = thin(traffic_in(Shop(journeys)), :share(0), step_count)
+  map = thin(traffic_of(Shop(journeys).csv()), :share(0), step_count)
   for (from, to) in shown_arrows(map) {
     expect to == from
       or to == ending
@@ -172,7 +154,7 @@ test "the added arrows carry the share that was asked for, and the rarest of the
   detail: Percent,
   step_count: Few,
 ) {
-  traffic = traffic_in(Shop(journeys))
+  traffic = traffic_of(Shop(journeys).csv())
   protected = thin(traffic, :share(0), step_count)
   added = shown_counts(thin(traffic, :share(detail), step_count), apart_from: protected)
   total = shown_counts(thin(traffic, :share(100), step_count), apart_from: protected).sum()
@@ -181,7 +163,7 @@ test "the added arrows carry the share that was asked for, and the rarest of the
 }
 
 test "a count hides the arrows and loops below it, and no ending" {
-  traffic = traffic_in(Shop.of([(5, "a b b c"), (2, "a a c"), (1, "a b")]))
+  traffic = traffic_of(Shop.of([(5, "a b b c"), (2, "a a c"), (1, "a b")]).csv())
   expect shown_arrows(thin(traffic, :at_least(2), 9)).has(each((2, 2), (2, 4)))
   map = thin(traffic, :at_least(each(3, 5)), 9)
   expect shown_arrows(map) == [(0, 2), (2, 3), (3, 1), (3, 3), (3, 4), (4, 1)]
@@ -189,7 +171,7 @@ test "a count hides the arrows and loops below it, and no ending" {
 }
 
 test "a count that no arrow reaches strands no step" {
-  traffic = traffic_in(Shop.of([(5, "a b b c"), (2, "a a c")]))
+  traffic = traffic_of(Shop.of([(5, "a b b c"), (2, "a a c")]).csv())
   expect shown_arrows(thin(traffic, :at_least(Int.max_value()), 9))
     == [(0, 2), (2, 3), (3, 4), (4, 1)]
 }
@@ -199,7 +181,7 @@ test "a lower count takes nothing off the map, and no count changes the steps" (
   least: Least,
   step_count: Few,
 ) {
-  traffic = traffic_in(Shop(journeys))
+  traffic = traffic_of(Shop(journeys).csv())
   more = thin(traffic, Detail.of_min(least), step_count)
   less = thin(traffic, :at_least(each(least + 1, 2 * least, 1000)), step_count)
   expect shown_arrows(less).all(arrow => shown_arrows(more).has(arrow))

@@ -4,7 +4,9 @@ import os
 import random
 import subprocess
 import time
-from collections import Counter, defaultdict
+from collections import Counter
+
+from graphs import Graph
 
 rng = random.Random(1)
 shoppers = [["cart", "address", "pay"]] * 100
@@ -14,16 +16,6 @@ def shown_steps(steps, timeout=None):
     command = [os.environ["PROGRAM"], "log.csv", "--format", "text", "--steps", str(steps)]
     table = subprocess.check_output(command, text=True, timeout=timeout).split("\n\n")[1]
     return {line.split()[0] for line in table.splitlines()[1:]} | {"(end)"}
-
-
-def reached(root, onward, avoiding):
-    seen, pending = {root, avoiding}, [root]
-    while pending:
-        for step in onward[pending.pop()]:
-            if step not in seen:
-                seen.add(step)
-                pending.append(step)
-    return seen
 
 
 def check(sessions, steps=40, samples=3):
@@ -41,20 +33,12 @@ def check(sessions, steps=40, samples=3):
     asked = set(sorted(visits, key=lambda step: (-visits[step], step))[:steps])
     assert asked <= shown
 
-    onward, backward = defaultdict(set), defaultdict(set)
-    for names in sessions:
-        for a, b in zip(["(start)"] + names, names + ["(end)"]):
-            if a in shown and b in shown:
-                onward[a].add(b)
-                backward[b].add(a)
-
-    def connects(without):
-        return asked <= reached("(start)", onward, without) and asked <= reached("(end)", backward, without)
-
-    assert connects(without=None)
+    made = (move for names in sessions for move in zip(["(start)"] + names, names + ["(end)"]))
+    graph = Graph((a, b) for a, b in made if a in shown and b in shown)
+    assert asked <= graph.connected()
     added = sorted(shown - asked - {"(start)", "(end)"})
     for step in rng.sample(added, min(samples, len(added))):
-        assert not connects(without=step), step
+        assert not asked <= graph.connected(without=step), step
 
 
 # Three passes over 200,000 pages, each of which misses a different tenth of them.

@@ -5,8 +5,10 @@ import random
 import re
 import shlex
 import subprocess
-from collections import Counter, defaultdict
+from collections import Counter
 from xml.etree import ElementTree
+
+from graphs import Graph
 
 SVG = "{http://www.w3.org/2000/svg}"
 rng = random.Random(1)
@@ -20,19 +22,6 @@ def wandering(step_count):
         if rng.random() < 0.12:
             return
         place = rng.choice([place + 1] * 6 + [place, max(place - 1, 0), rng.randrange(step_count)])
-
-
-def reached(root, pairs):
-    """All that `root` leads to."""
-    onward = defaultdict(list)
-    for a, b in pairs:
-        onward[a].append(b)
-    seen, pending = {root}, [root]
-    while pending:
-        fresh = set(onward[pending.pop()]) - seen
-        seen |= fresh
-        pending += fresh
-    return seen
 
 
 def leading_number(text):
@@ -135,8 +124,8 @@ def check(sessions, runs):
             assert shown[step] + hidden == leading_number(notes[0]) == visits[step], (options, step)
 
         everything = set(boxes) | {"(end)"}
-        assert reached("(start)", arrows) == everything, options
-        assert reached("(end)", [(b, a) for a, b in arrows]) == everything, options
+        assert {place for move in arrows for place in move} == everything, options
+        assert Graph(arrows).connected() == everything, options
 
 
 # About a million events, with nearly every possible arrow.
@@ -179,5 +168,4 @@ check([crawl], [("", 40, most), ("--min 2", 40, most)])
 arrows, boxes = read_picture(subprocess.check_output([os.environ["PROGRAM"], "log.csv", "--detail", "100"]))
 indexes = {f"index {n}" for n in range(40)}
 for page in set(boxes) - indexes - {"(start)"}:
-    others = [move for move in arrows if page not in move]
-    assert not indexes <= reached("(start)", others) & reached("(end)", [(b, a) for a, b in others]), page
+    assert not indexes <= Graph(arrows).connected(without=page), page

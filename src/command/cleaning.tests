@@ -1,8 +1,8 @@
 // The options that clean a raw export: --rules, --gap and --stop-at-goal.
 import server/scenarios { CommandResult, run_command, write_file }
 import /src/exports { Settings }
-import /src/main { log_of, refused, with_tool }
-import /src/samples { Row, Rows }
+import /src/main { refused, with_tool }
+import /src/samples { Row, Rows, csv_with }
 
 test "--rules renames steps, and --goal goes by the new names" with scenarios {
   with_tool(() => {
@@ -217,7 +217,7 @@ test "--stop-at-goal ends each of an id's sessions at the goal" with scenarios {
 
 test "--stop-at-goal needs a goal that the log has, and no other option" with scenarios {
   with_tool(() => {
-    log = log_of("a,cart,1 a,done,2 a,receipt,3")
+    log = csv_with("a,cart,1 a,done,2 a,receipt,3")
     command = "--format text --stop-at-goal"
     printed = run_command("{command} --goal " + each("done", "done\u{a0}"), input: log).stdout
     expect printed.lines()[..3] == [
@@ -237,7 +237,7 @@ test "--stop-at-goal needs a goal that the log has, and no other option" with sc
 test "a rule that applies to no row gets a warning, and the map is still given" with scenarios {
   with_tool(() => {
     write_file("rules.txt", "rename basket => cart\nrename cart => (end)\nignore ping\ndrop pin*\n")
-    log = log_of("a,quit,7 a,basket,7 a,ping,2 b,cart,4")
+    log = csv_with("a,quit,7 a,basket,7 a,ping,2 b,cart,4")
     expect run_command("--format text -d 100 --rules rules.txt", input: log) == CommandResult {
       stdout: """
         2 sessions, 3 events
@@ -266,7 +266,7 @@ test "a rule that applies to no row gets a warning, and the map is still given" 
 test "each unused rule's warning comes before a refusal that it may explain" with scenarios {
   with_tool(() => {
     write_file("rules.txt", "rename /Order/* => done\nignore ping\n\ndrop robots")
-    expect run_command("--rules rules.txt --goal done", input: log_of("a,/order/7,1 a,ping,2"))
+    expect run_command("--rules rules.txt --goal done", input: csv_with("a,/order/7,1 a,ping,2"))
       == CommandResult {
         exit_code: 2,
         stderr: """
@@ -282,7 +282,7 @@ test "each unused rule's warning comes before a refusal that it may explain" wit
 test "a rules file that's bad or can't be read is refused" with scenarios {
   with_tool(() => {
     write_file("rules.txt", "# pages\n\nrename /p/* =>\nignore ping\n")
-    expect run_command("--format text --rules rules.txt", input: log_of("a,cart,1"))
+    expect run_command("--format text --rules rules.txt", input: csv_with("a,cart,1"))
       == refused(2, "--rules: line 3: the name is empty")
     expect run_command("log.csv --rules x") == refused(2, `"x": no such file or folder`)
   })
@@ -291,7 +291,7 @@ test "a rules file that's bad or can't be read is refused" with scenarios {
 test "a row that would be left out is still checked" with scenarios {
   with_tool(() => {
     write_file("rules.txt", each("ignore ping\n", "drop ping\n"))
-    log = log_of("a,cart,1 a,pay,2 a,ping,soon")
+    log = csv_with("a,cart,1 a,pay,2 a,ping,soon")
     expect run_command("--format text --rules rules.txt", input: log)
       == refused(1, `line 4: "soon" isn't a time like 2027-01-07T09:30:00Z, or a number`)
   })
@@ -302,11 +302,11 @@ test "there's no map if no event remains, or none that remains is the goal" with
     write_file("rules.txt", "rename cart => basket\ndrop robots\nignore ping")
     left_out = "Rows left out: 2 dropped, 1 ignored, 0 after the goal"
     rows = "bot,robots,1 bot,cart,2 a,ping,1"
-    expect run_command("--rules rules.txt" + each("", " --goal basket"), input: log_of(rows))
+    expect run_command("--rules rules.txt" + each("", " --goal basket"), input: csv_with(rows))
       == refused(1, "no event remains. {left_out}")
 
     goal = each("cart", "basket", "robots", "ping")
-    expect run_command("--rules rules.txt --goal {goal}", input: log_of("{rows} a,pay,2"))
+    expect run_command("--rules rules.txt --goal {goal}", input: csv_with("{rows} a,pay,2"))
       == refused(2, "--goal: the rules leave no step called \"{goal}\"")
   })
 }
@@ -314,7 +314,7 @@ test "there's no map if no event remains, or none that remains is the goal" with
 test "there's no map if every row is ignored" with scenarios {
   with_tool(() => {
     write_file("rules.txt", "ignore ping\n")
-    expect run_command("--rules rules.txt --format text", input: log_of("a,ping,1 b,ping,2"))
+    expect run_command("--rules rules.txt --format text", input: csv_with("a,ping,1 b,ping,2"))
       == refused(1, "no event remains. Rows left out: 0 dropped, 2 ignored, 0 after the goal")
   })
 }

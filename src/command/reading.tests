@@ -1,7 +1,7 @@
 // How the command reads a log: its columns, its ids and the order of its rows.
 import server/scenarios { CommandResult, run_command, write_file }
-import /src/main { log_of, refused, small_log, with_tool }
-import /src/samples { Row, Rows }
+import /src/main { refused, small_log, with_tool }
+import /src/samples { Row, Rows, csv_with }
 
 test "a log can come from standard input, with other names for its columns" with scenarios {
   with_tool(() => {
@@ -54,7 +54,7 @@ test "events at the same time are taken from the bottom up, only if the log is n
     // No session's time rises here, though the log's does.
     newest_first = "a,done,3 a,pay,3 b,pay,7 a,cart,1 b,cart,7"
     rising_and_falling = "a,pay,3 a,done,3 a,cart,1 b,cart,7 b,pay,8"
-    log = log_of(each(newest_first, rising_and_falling))
+    log = csv_with(each(newest_first, rising_and_falling))
     expect run_command("--format text -d 100", input: log) == CommandResult {
       stdout: """
         2 sessions, 5 events
@@ -80,7 +80,7 @@ test "events at the same time are taken from the bottom up, only if the log is n
 
 test "a log whose time only falls between sessions isn't newest first" with scenarios {
   with_tool(() => {
-    log = log_of("a,cart,9 a,pay,9 b,cart,4 b,pay,4")
+    log = csv_with("a,cart,9 a,pay,9 b,cart,4 b,pay,4")
     expect run_command("--format text -d 100", input: log) == CommandResult {
       stdout: """
         2 sessions, 4 events

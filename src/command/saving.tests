@@ -2,8 +2,8 @@
 import server/scenarios {
   CommandResult, check_all_or_nothing, read_file, read_file_bytes, run_command, write_file,
 }
-import /src/main { log_of, refused, with_tool }
-import /src/samples { Row, Rows }
+import /src/main { refused, with_tool }
+import /src/samples { Row, Rows, csv_with }
 
 test "--out saves what would be printed" with scenarios {
   with_tool(() => {
@@ -39,7 +39,7 @@ test "the rules are never overwritten, even if there are none" with scenarios {
 test "the rules aren't overwritten when the log comes from standard input" with scenarios {
   with_tool(() => {
     write_file("rules.txt", "ignore ping\n")
-    expect run_command("--rules rules.txt --out rules.txt", input: log_of("a,cart,1 a,ping,2"))
+    expect run_command("--rules rules.txt --out rules.txt", input: csv_with("a,cart,1 a,ping,2"))
       == refused(2, "--out would overwrite the rules")
   })
 }
@@ -61,7 +61,7 @@ test "a file that the events came from is never replaced, however they arrive" (
 
 test "a log isn't replaced by the map of some of its rows" with scenarios {
   with_tool(() => {
-    log = log_of("s1,cart,1 s1,help,2 s1,payment,3 s2,cart,1 s2,payment,2")
+    log = csv_with("s1,cart,1 s1,help,2 s1,payment,3 s2,cart,1 s2,payment,2")
     write_file("log.csv", log)
     expect run_command("--out log.csv", input: log.replace("s1,help,2\n", ""))
       == refused(2, "--out would overwrite a log")

@@ -1,6 +1,7 @@
 // What the command prints of the goal, the endings, the steps' names and the pairs.
 import server/scenarios { CommandResult, run_command }
-import /src/main { log_of, refused, with_tool }
+import /src/main { refused, with_tool }
+import /src/samples { csv_with }
 import /src/shops { Shop }
 
 test "the report for a small log" with scenarios {
@@ -49,10 +50,10 @@ test "--goal tells finishing from leaving, and is shown however rare it is" with
 
 test "a buyer who goes on from the goal has finished, and hasn't left" with scenarios {
   with_tool(() => {
-    drawn = run_command("--goal done", input: log_of("a,cart,1 a,done,2 a,receipt,3")).stdout
+    drawn = run_command("--goal done", input: csv_with("a,cart,1 a,done,2 a,receipt,3")).stdout
     expect drawn.contains(">1 finished<") and not drawn.contains(" left<")
 
-    log = log_of(
+    log = csv_with(
       "a,cart,1 a,done,2 a,receipt,3 b,cart,1 b,done,2 b,cart,3 c,cart,1 d,cart,1 d,done,2 e,cart,1"
     )
     expect run_command("--format text -d 100 --goal done", input: log) == CommandResult {
@@ -82,7 +83,7 @@ test "a buyer who goes on from the goal has finished, and hasn't left" with scen
 
 test "the sessions that end at hidden steps are totaled" with scenarios {
   with_tool(() => {
-    log = log_of("a,cart,1 a,done,2 a,receipt,3 b,cart,1 b,done,2 c,cart,1 c,help,2 d,cart,1")
+    log = csv_with("a,cart,1 a,done,2 a,receipt,3 b,cart,1 b,done,2 c,cart,1 c,help,2 d,cart,1")
     expect run_command("--format text -d 100 --goal done --steps 2", input: log) == CommandResult {
       stdout: """
         4 sessions, 8 events, 2 reached done (50.0%)
@@ -107,7 +108,7 @@ test "the sessions that end at hidden steps are totaled" with scenarios {
 
 test "there's no such total if sessions only pass through the hidden steps" with scenarios {
   with_tool(() => {
-    log = log_of("a,cart,1 a,help,2 a,pay,3 b,cart,1 b,pay,2")
+    log = csv_with("a,cart,1 a,help,2 a,pay,3 b,cart,1 b,pay,2")
     expect run_command("--format text -d 100 --steps 2", input: log) == CommandResult {
       stdout: """
         2 sessions, 5 events
@@ -130,7 +131,7 @@ test "there's no such total if sessions only pass through the hidden steps" with
 
 test "a step with the name of the start or the ending is put in quotes" with scenarios {
   with_tool(() => {
-    log = log_of("a,Start,1 a,(start),2 a,(end),3 b,start,1")
+    log = csv_with("a,Start,1 a,(start),2 a,(end),3 b,start,1")
     expect run_command("--format text -d 100 --goal (end)", input: log) == CommandResult {
       stdout: """
         2 sessions, 4 events, 1 reached "(end)" (50.0%)

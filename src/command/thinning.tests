@@ -1,7 +1,7 @@
 // The options that thin the map: --detail, --min and --steps.
 import server/scenarios { CommandResult, run_command, write_file }
-import /src/main { log_of, with_tool }
-import /src/samples { Rows }
+import /src/main { with_tool }
+import /src/samples { Rows, csv_with }
 import /src/shops { Journeys, Shop }
 
 const retry_picture: Str = embed "retry.svg"
@@ -441,7 +441,7 @@ test "--min 1 gives the same picture and tables as --detail 100" (
 
 test "--min 1 has the heading of --detail 100 when every arrow is protected" with scenarios {
   with_tool(() => {
-    log = log_of("a,cart,1 b,help,1")
+    log = csv_with("a,cart,1 b,help,1")
     expect run_command("--steps 1 --min 1", input: log)
       == run_command("--steps 1 -d 100", input: log)
   })
