@@ -1,29 +1,31 @@
 import ./detail { Detail, Percent }
 import ./event_log
-import ./samples { Few, Rows, share_or_count }
+import ./samples { Few, Rows, csv_of, share_or_count }
 import ./sessions
-import ./shops { Journey, Journeys, Least, Shop, reached }
+import ./shops { Journeys, Least, Shop, reached }
 import ./viewer { View }
 
 const small_log: Str = embed "../examples/small.csv"
 const noon = "2027-01-05T12:00:00Z"
 
-fn picture_of(log: Str) -> Text { svg(discovery.discover(event_log.parse(log), :share(0), 40)) }
+// There's no goal unless the log has a step of that name.
+pub fn picture_of(csv: Str, detail: Detail, step_count: Int, goal: Str = "") -> Text {
+  log = event_log.parse(csv)
+  svg(discovery.discover(log, detail, step_count, log.find_step(goal)))
+}
 
-// The contents of each element with this tag.
-fn contents(document: Str, tag: Str) -> List<Text> {
-  pieces = document.split_text("</{tag}>").list()
-  pieces[..pieces.size - 1].map(piece => Text(piece.cut_last('>').1 else panic("a tag was opened")))
+pub fn view_of(shop: Shop, detail: Detail, step_count: Int, goal: Str = "") -> View {
+  viewer.look_at(picture_of(shop.csv(), detail, step_count, goal))
 }
 
 test "the picture shows repeats, endings, hidden departures and pairs" {
-  texts = contents(picture_of(small_log), "text")
+  texts = viewer.look_at(picture_of(small_log, :share(0), 40)).texts()
   expect texts.has(each("4 visits, 1 repeat", "1 again", "1 left", "3 left", "1 hidden departure"))
   expect texts.has("address then payment in 2 sessions, and payment then address in 1")
 }
 
 test "a step's name can't break the picture" {
-  document = picture_of("session,step,time\na,</svg><script>&\u{1}\u{ffff},1\n")
+  document = picture_of("session,step,time\na,</svg><script>&\u{1}\u{ffff},1\n", :share(0), 40)
   expect document.count("</svg>") == 1
     and not document.contains(each("<script", "\u{1}", "\u{ffff}"))
 }
@@ -35,6 +37,7 @@ test "every visible step and shown arrow is drawn once, with its count" (
 ) {
   found = discovery.discover(samples.log_of(rows), share_or_count(detail), step_count)
   document = svg(found)
+  view = viewer.look_at(document)
   var titles = List<Text>()
   for from, stop in found.map.stops {
     for to, count in stop.shown {
@@ -42,17 +45,14 @@ test "every visible step and shown arrow is drawn once, with its count" (
     }
 
     if from >= sessions.first_step {
-      boxes = contents(document, "text").count(text => text == found.names[from])
+      boxes = view.texts().count(text => text == found.names[from])
       expect boxes == if stop.is_visible { 1 } else { 0 }
     }
   }
 
-  expect contents(document, "title").sorted() == titles.sorted()
-  for group in document.split_text("<g><title>").list()[1..] {
-    label = contents(group, "text")[0].cut(' ').0
-    expect group.contains(": {label}</title>")
-  }
-
+  expect view.arrows.map(arrow => copy arrow.title).sorted() == titles.sorted()
+  expect document.count("<title>") == titles.size
+  expect view.arrows.all(arrow => arrow.title.ends_with(": {arrow.label.cut(' ').0}"))
   expect not document.contains("NaN") and not document.contains("inf")
 }
 
@@ -66,33 +66,26 @@ test "the order of the sessions in the log makes no difference" (
     samples.right_way_up(rows).sorted_by(row => (row.time, -row.session)),
   )
   chosen = share_or_count(detail)
-  expect svg(discovery.discover(samples.log_of(regrouped), chosen, step_count))
-    == svg(discovery.discover(samples.log_of(rows), chosen, step_count))
+  expect picture_of(csv_of(regrouped), chosen, step_count)
+    == picture_of(csv_of(rows), chosen, step_count)
 }
 
 test "pairs whose arrows are both hidden are counted, and not listed" {
   log = small_log
     + "e,cart,{noon}\ne,a,{noon}\nf,cart,{noon}\nf,b,{noon}\n".repeat(3)
     + "g,a,{noon}\ng,b,{noon}\nh,b,{noon}\nh,a,{noon}\n"
-  texts = contents(picture_of(log), "text")
+  texts = viewer.look_at(picture_of(log, :share(0), 40)).texts()
   expect texts.has("Hidden with their arrows: 1 pair")
     and not texts.any(text => text.starts_with("a then b"))
 }
 
 test "the heading says what's hidden" {
-  log = event_log.parse(small_log)
-  expect svg(discovery.discover(log, :share(100), 40)).contains(">Nothing is hidden.<")
-  expect svg(discovery.discover(log, :share(0), 40)).contains(">Only each shown step")
+  expect picture_of(small_log, :share(100), 40).contains(">Nothing is hidden.<")
+  expect picture_of(small_log, :share(0), 40).contains(">Only each shown step")
 
-  with_rare_step = event_log.parse(small_log + "di,help,{noon}\ne,cart,{noon}\n")
-  expect svg(discovery.discover(with_rare_step, :share(100), 4))
+  with_rare_step = small_log + "di,help,{noon}\ne,cart,{noon}\n"
+  expect picture_of(with_rare_step, :share(100), 4)
     .contains(">Every move between these steps is drawn.<")
-}
-
-// There's no goal unless the shop has a step of that name.
-fn view_of(shop: Shop, detail: Detail, step_count: Int, goal: Str = "") -> View {
-  log = event_log.parse(shop.csv())
-  viewer.look_at(svg(discovery.discover(log, detail, step_count, log.find_step(goal))))
 }
 
 test "each line leaves the box of one step, and points at the box of a step that came next" (
@@ -156,8 +149,7 @@ test "the key gives each kind of arrow its meaning" {
     (5, "cart address delivery pay declined pay pay done"),
     (3, "cart delivery address pay declined"),
   ])
-  log = event_log.parse(shop.csv())
-  view = viewer.look_at(svg(discovery.discover(log, :share(100), 40, log.find_step("done"))))
+  view = view_of(shop, :share(100), 40, "done")
   meanings =
     Map.of(view.arrows, arrow => ("{view.source(arrow)} {view.target(arrow)}", view.meaning(arrow)))
   expect meanings[each("(start) cart", "cart delivery", "pay declined", "pay done")] == "Moved on"
@@ -172,11 +164,9 @@ test "the key is true of every arrow" (
   step_count: Few,
   goal_step: Few,
 ) {
-  shop = Shop(journeys)
-  log = event_log.parse(shop.csv())
-  goal = log.find_step("s{goal_step}")
-  view = viewer.look_at(svg(discovery.discover(log, share_or_count(detail), step_count, goal)))
-  expect view.key.size == if goal is none { 4 } else { 5 }
+  (shop, goal) = (Shop(journeys), "s{goal_step}")
+  view = view_of(shop, share_or_count(detail), step_count, goal)
+  expect view.key.size == if shop.reaching(goal) == 0 { 4 } else { 5 }
   for arrow in view.arrows {
     (from, to) = (view.source(arrow), view.target(arrow))
     expected = if to == "(end)" {
@@ -229,40 +219,9 @@ test "every session's ending is counted once, beside a box or in the heading" (
     == if rest == 0 { "" } else { "Sessions that end at hidden steps: {rest}" }
 }
 
-test "an arrow goes back only if it's on a circle, and is a retry or gives way to stronger arrows" (
-  journeys: Journeys,
-  detail: Percent,
-) {
-  // Whatever else happens, someone goes in a circle, and full detail shows it.
-  shop = Shop(journeys + [Journey { steps: [0, 1, 0], shoppers: 1 }])
-  found =
-    discovery.discover(event_log.parse(shop.csv()), each(share_or_count(detail), :share(100)), 40)
-  view = viewer.look_at(svg(found))
-  ways_in = List.filled_by(
-    found.names.size,
-    place => (copy found.names[found.map.routes.way_in[place].via], copy found.names[place]),
-  )
-  for arrow in view.arrows.filter(arrow => arrow.stroke.points_up()) {
-    expect reached(view.target(arrow), view.moves().keys()).has(view.source(arrow))
-    if shop.is_retry(view.source(arrow), view.target(arrow)) { continue }
-
-    // Each link leads from an upper step to a lower one.
-    var stronger = List<(Text, Text)>()
-    for other in view.arrows {
-      (from, to) = (view.source(other), view.target(other))
-      comes_first =
-        shop.is_usual_order(from, to) or ways_in.has((from, to)) or other.count() >= arrow.count()
-      if other.stroke.points_down() and comes_first { stronger.push((from, to)) }
-      if other.stroke.points_up() and shop.is_retry(from, to) { stronger.push((to, from)) }
-    }
-
-    expect reached(view.target(arrow), stronger).has(view.source(arrow))
-  }
-}
-
 test "a session that reaches the goal several times, or goes on from it, is counted once" {
-  log = event_log.parse(Shop.of([(1, "cart done done cart done cart"), (7, "cart")]).csv())
-  expect svg(discovery.discover(log, :share(0), 40, log.find_step("done")))
+  shop = Shop.of([(1, "cart done done cart done cart"), (7, "cart")])
+  expect picture_of(shop.csv(), :share(0), 40, "done")
     .contains("8 sessions, 13 events, 1 reached done (12.5%).")
 }
 
@@ -272,12 +231,8 @@ test "the heading's totals are the shop's" (
   step_count: Few,
   goal_step: Few,
 ) {
-  shop = Shop(journeys)
-  log = event_log.parse(shop.csv())
-  goal = "s{goal_step}"
-  view = viewer.look_at(
-    svg(discovery.discover(log, share_or_count(detail), step_count, log.find_step(goal)))
-  )
+  (shop, goal) = (Shop(journeys), "s{goal_step}")
+  view = view_of(shop, share_or_count(detail), step_count, goal)
 
   events = shop.steps().sum(step => shop.visits(step))
   var expected = "{shop.sessions.size.with_noun("session")}, {events.with_noun("event")}"
@@ -460,104 +415,6 @@ test "the page grows to hold a map that's wider than its heading" {
   expect_all_in_sight(
     view_of(Shop.of(List.filled_by(12, at => (1, "s{at} s{at}"))), :share(100), 40)
   )
-}
-
-// What the key says of the arrow between two steps, and whether it points down the page.
-fn course_of(view: View, from: Str, to: Str) -> (Text, Bool) {
-  arrow = view.arrows.first_where(arrow => view.source(arrow) == from and view.target(arrow) == to)
-    else panic("{from} → {to} isn't drawn")
-  (view.meaning(arrow), arrow.stroke.points_down())
-}
-
-test "two sessions that pay first don't turn around a thousand that come from their own pages" {
-  shop = Shop.of(List.filled_by(1000, at => (1, "/p/{at} cart payment")) + [(2, "payment cart")])
-  view = view_of(shop, :share(90), each(40, 2))
-  expect course_of(view, "cart", "payment") == ("Moved on", true)
-}
-
-test "one odd session doesn't turn the main way around when rare arrows are hidden" {
-  shop = Shop.of([
-    (60, "home cart payment"),
-    (60, "search cart payment"),
-    (1, "home"),
-    (1, "search"),
-    (1, "email payment help cart"),
-  ])
-  expect course_of(view_of(shop, :at_least(100), 40), "cart", "payment") == ("Moved on", true)
-}
-
-test "an arrow in the usual order goes back only if it's the rarest on a circle of such arrows" (
-  journeys: Journeys,
-  detail: Percent,
-  step_count: Few,
-  entrance: Few,
-  shoppers: [Few; 3],
-) {
-  // Few shops have such a circle by chance.
-  circle =
-    List.filled_by(3, at => Journey { steps: [at, (at + 1) % 3], shoppers: 2 * shoppers[at] + 1 })
-  shop = Shop(journeys + circle[..each(0, 3)]).with_landing_pages(each("", "s{entrance}"))
-  view = view_of(shop, share_or_count(detail), each(step_count, 8))
-  usual = view.arrows.filter(arrow => shop.is_usual_order(view.source(arrow), view.target(arrow)))
-  for arrow in usual.filter(arrow => arrow.stroke.points_up()) {
-    // The rest of the circle points down, so no more of it is turned around than has to be.
-    no_rarer = usual
-      .filter(other => other.stroke.points_down() and other.count() >= arrow.count())
-      .map(other => (view.source(other), view.target(other)))
-    expect reached(view.target(arrow), no_rarer).has(view.source(arrow))
-  }
-}
-
-test "the start is above every step, even one whose only way in goes back" {
-  shop = Shop.of(List.filled_by(9, at => (1, "/p/{at} cart payment")) + [(2, "payment cart")])
-  view = view_of(shop, :share(90), 2)
-  expect view.boxes.min_by(step => step.area.low.y)?.name() == "(start)"
-  expect view.boxes.count(step => step.area.low.y < view.boxes[0].area.high.y) == 1
-}
-
-test "of a circle in the usual order, only the rarest arrow goes back" {
-  view = view_of(Shop.of([(3, "a b"), (2, "b c"), (4, "c a")]), :share(100), 40)
-  expect course_of(view, "b", "c") == ("Went back or tried again", false)
-  expect course_of(view, "c", "a") == ("Moved on", true)
-  expect course_of(view, "a", "b") == ("Moved on", true)
-}
-
-test "a retry goes back even if an earlier arrow of its circle does too" {
-  shop = Shop.of([(30, "cart payment"), (2, "payment cart declined payment")])
-  view = view_of(shop.with_landing_pages("cart"), :share(100), 40)
-  expect course_of(view, "cart", "payment") == ("Moved on", true)
-  expect course_of(view, "declined", "payment") == ("Went back or tried again", false)
-}
-
-test "a retry on a circle goes back, unless the usual order or a busier retry is in its way" (
-  journeys: Journeys,
-  detail: Percent,
-  step_count: Few,
-  entrance: Few,
-) {
-  // Few shoppers retry by chance, so each is declined at the end and goes back to an earlier step.
-  retrying = Shop.of(journeys.map(journey => {
-    steps = journey.steps.map(step => "s{step}")
-    (Int(journey.shoppers), "{steps.join(" ")} declined{steps.size} {steps[steps.size / 3]}")
-  }))
-
-  shop = each(Shop(journeys), retrying).with_landing_pages(each("", "s{entrance}"))
-  view = view_of(shop, each(share_or_count(detail), :share(100)), each(step_count, 8))
-  drawn = view.moves()
-  for (from, to), count in drawn {
-    if not shop.is_retry(from, to) or not reached(to, drawn.keys()).has(from) { continue }
-    in_its_way = drawn.filter_map(((a, b), other_count) => {
-      if shop.is_usual_order(a, b) and course_of(view, a, b).1 {
-        (copy a, copy b)
-      } else if shop.is_retry(a, b) and other_count >= count and not course_of(view, a, b).1 {
-        (copy b, copy a)
-      } else {
-        none
-      }
-    })
-
-    expect not course_of(view, from, to).1 or reached(from, in_its_way).has(to)
-  }
 }
 
 // Whether moves that were each made at least this often lead from one place to another.

@@ -115,6 +115,12 @@ pub fn View.moves(self) -> Map<(Text, Text), Int> {
   moves
 }
 
+// Every piece of text in the picture.
+pub fn View.texts(self) -> List<Text> {
+  on_the_map = @boxes.flat_map(step => copy step.texts) + @arrows.map(arrow => copy arrow.label)
+  @words + @key.values() + on_the_map + @footer
+}
+
 pub fn View.shows(self, name: Str) -> Bool {
   name == "(end)" or @boxes.any(each => each.name() == name)
 }
