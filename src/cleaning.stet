@@ -2,7 +2,7 @@
 part proofs/stretches
 
 import ./rules { Fate, Rule, Steps }
-import ./sessions { Event, Time }
+import ./timelines { Event, Time }
 
 // In seconds, or in the unit of the log's numbers.
 pub type Gap = Int where it >= 1
@@ -17,7 +17,7 @@ pub fn LeftOut.describe(self) -> Text? {
   "Rows left out: {by_rules}, {@after_goal.with_commas()} after the goal"
 }
 
-// At first, `sessions` has each id's events in order of time.
+// At first, `sessions` has each id's timeline.
 pub fn Cleaning.clean(self, edit sessions: List<List<Event>>, steps: Steps) -> LeftOut {
   claim sessions == @remaining(old sessions, steps)
   claim result.follows_rules(old sessions, steps.fates)

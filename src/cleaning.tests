@@ -1,4 +1,5 @@
 import ./event_log
+import ./places { first_step }
 import ./samples { csv_with }
 
 // `rows` is as for `csv_with`. Returns each session's steps, and what was left out.
@@ -20,7 +21,7 @@ test "steps with the same new name are one, and those that were left out have no
     "session,step,time\nu,a1,1\nu,z,2\nu,a2,3\nu,b,4\nu,ping,5\nbot,robots,1\nbot,admin,2",
     cleaning: by_rules("rename a? => no\nrename a* => z\nignore ping\ndrop robots"),
   )
-  expect log.names[sessions.first_step..] == ["b", "z"] and log.trails == [[0, 3, 3, 3, 2, 1]]
+  expect log.names[first_step..] == ["b", "z"] and log.trails == [[0, 3, 3, 3, 2, 1]]
 }
 
 test "a drop takes all of its id's rows, even those that would be ignored" {

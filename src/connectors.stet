@@ -2,7 +2,7 @@
 import graph { Dominators, Graph }
 import random
 import ./flows { Traffic }
-import ./sessions { ending, start }
+import ./places { ending, start }
 
 // The kept places connect the wanted ones to the start and the ending. This drops others, the rarer
 // ones by preference, until dropping any more would strand a wanted one.

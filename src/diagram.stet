@@ -4,7 +4,7 @@ import ./directions
 import ./discovery { Arrow, Discovery, counted }
 import ./layout/layout { Block, Frame, Link, Point }
 import ./layout/levels
-import ./sessions { Place, ending, start }
+import ./places { Place, ending, start }
 import ./shapes { Font, Ink }
 
 const line_height = 17.0

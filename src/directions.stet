@@ -2,7 +2,7 @@
 import graph { Graph }
 import ./discovery { Arrow, Discovery }
 import ./orders
-import ./sessions { Place, start }
+import ./places { Place, start }
 
 type Kind = usual | retry | other  // The most important comes first.
 data Wish { upper: Place, lower: Place, rank: (Int, Int, Int) }

@@ -5,7 +5,7 @@ import ./endings { Endings, ends_at, reaches }
 import ./event_log { EventLog }
 import ./flows
 import ./orders { Pair }
-import ./sessions { Place, ending, first_step, start }
+import ./places { Place, ending, first_step, start }
 import ./thinning { Stop, Thinned }
 
 pub data Discovery {

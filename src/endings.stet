@@ -1,6 +1,7 @@
 // Counts the sessions that end at each step, by whether they had reached the goal.
 import ./flows { times_followed }
-import ./sessions { Place, ending, ends_once }
+import ./places { Place, ending }
+import ./trails { ends_once }
 
 pub data Endings { finished: Int = 0, left: Int = 0 }
 

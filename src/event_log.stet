@@ -4,8 +4,9 @@ part proofs/records
 import csv
 import unicode
 import ./cleaning { Cleaning, LeftOut, size_of }
+import ./places { Place, first_step }
 import ./rules { Steps }
-import ./sessions { Event, Place, Sessions, Time, first_step, timelines_of }
+import ./timelines { Event, EventsById, Time, timelines_of }
 import ./times
 import ./trails
 
@@ -42,7 +43,7 @@ pub type EventLog {
     @cleaning.remaining(timelines_of(@events.values()), @steps),
     @steps.names,
   )
-  claim every trail in @trails { sessions.ends_once(trail) }
+  claim every trail in @trails { trails.ends_once(trail) }
 
   // With no options, each id has one trail, which is all of its events in order of time.
   claim if @cleaning.rules.size == 0 and @cleaning.gap is none and @cleaning.stop_at is none {
@@ -50,7 +51,7 @@ pub type EventLog {
   }
 
   // Every row is counted once: on a trail, or as left out.
-  claim @trails.sum(trail => sessions.events_on(trail)) + @left_out.total() == @rows.size
+  claim @trails.sum(trail => trails.events_on(trail)) + @left_out.total() == @rows.size
   claim @left_out.follows_rules(timelines_of(@events.values()), @steps.fates)
 
 data Row { session: Text, step: Text, time_text: Text, time: Time }
@@ -207,7 +208,7 @@ fn read_rows(edit rows: csv.Reader, at: Positions) -> Findings {
 
   spec records = unread(rows)
   column_count = rows.row.size
-  var found = Findings { sessions: Sessions.new() }
+  var found = Findings { by_id: EventsById.new() }
   while rows.next() {
     invariant found.rows.size <= records.size and unread(rows) == records[found.rows.size..]
     invariant are_rows_of(found.rows, records[..found.rows.size], at)
@@ -245,15 +246,15 @@ fn find_column(rows: csv.Reader, name: Str) -> Int {
 
 // What the rows so far have held. Steps are numbered as they're met.
 type Findings {
-  sessions: Sessions,
+  by_id: EventsById,
   steps: Map<Text, Size> = Map(),
   style: times.Style? = none,
   rows: ProofOnly<List<Row>> = proof_only([]),
 }
   claim every at, number in @steps.values() { number == at }
-  claim size_of(@sessions.events.values()) == @rows.size
-  claim every row in @rows { @sessions.events.has(row.session) }
-  claim every id, events in @sessions.events {
+  claim size_of(@by_id.events.values()) == @rows.size
+  claim every row in @rows { @by_id.events.has(row.session) }
+  claim every id, events in @by_id.events {
     events.size > 0 and are_numbered_by(events, rows_of(@rows, id), @steps)
   }
 
@@ -286,31 +287,31 @@ fn Findings.add_row(edit self, session: Str, step_name: Str, time_text: Str) {
   @style = style
 
   unused = @steps.size
-  @sessions.add(session, Event { time, step: @steps.get_or_insert(step_name, unused) })
+  @by_id.add(session, Event { time, step: @steps.get_or_insert(step_name, unused) })
   spec row = Row { session, step: step_name, time_text, time }
   @rows = proof_only(@rows + [row])
 
-  // The steps that were met before keep their numbers, and only this session gains a row.
+  // The steps that were met before keep their numbers, and only this id gains a row.
   prove every name, number in old @steps { @steps.get(name) == number }
   prove rows_of(@rows, session) == rows_of(old @rows, session) + [row]
-  prove every id, events in @sessions.events {
+  prove every id, events in @by_id.events {
     if id != session { are_numbered_by(events, rows_of(@rows, id), @steps) }
   } by {
     prove rows_of(@rows, id) == rows_of(old @rows, id)
     prove are_numbered_by(events, rows_of(old @rows, id), old @steps)
   }
 
-  prove are_numbered_by((old @sessions).events_of(session), rows_of(old @rows, session), old @steps)
-  prove are_numbered_by(@sessions.events_of(session), rows_of(@rows, session), @steps)
+  prove are_numbered_by((old @by_id).events_of(session), rows_of(old @rows, session), old @steps)
+  prove are_numbered_by(@by_id.events_of(session), rows_of(@rows, session), @steps)
 }
 
 fn Findings.into_log(take self, cleaning: Cleaning) -> EventLog {
   claim result.rows == old @rows and identical(result.cleaning, cleaning)
 
-  spec events = @sessions.events
+  spec events = @by_id.events
   spec written = @steps.keys()
   steps = rules.apply(cleaning.rules, @steps.keys())
-  var remaining = (take @sessions).into_timelines()
+  var remaining = (take @by_id).into_timelines()
   left_out = cleaning.clean(edit remaining, steps)
   (names, found) = trails.of(remaining, steps.names)
 

@@ -1,5 +1,6 @@
 // Counts the visits to each place, and which place directly follows which.
-import ./sessions { Place, ending, events_on, first_step }
+import ./places { Place, ending, first_step }
+import ./trails { events_on }
 
 // `next` says how many times each place came straight after this one.
 pub data Traffic { visits: Int = 0, next: Map<Place, Int> = Map() }

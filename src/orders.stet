@@ -1,7 +1,7 @@
 // Looks at the move by which each session first reaches each step. That tells two steps that are
 // done in either order from a detour such as payment, declined, payment. It also finds
 // the order in which two steps are usually first reached.
-import ./sessions { Place }
+import ./places { Place }
 
 // The rarer order has to be at least one in this many, so that a stray session makes no pair.
 const rarest_order = 10

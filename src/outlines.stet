@@ -1,8 +1,8 @@
 // Chooses which steps to show, and the routes that connect them.
 import ./connectors
 import ./flows { Traffic }
+import ./places { Place, ending, first_step, start }
 import ./routes { Routes }
-import ./sessions { Place, ending, first_step, start }
 
 // What's the same at every level of detail.
 pub data Outline { routes: Routes, is_visible: List<Bool> }

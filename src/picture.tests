@@ -1,7 +1,7 @@
 import ./detail { Detail, Percent }
 import ./event_log
+import ./places { first_step }
 import ./samples { Few, Rows, csv_of, share_or_count }
-import ./sessions
 import ./shops { Journeys, Least, Shop, reached }
 import ./viewer { View }
 
@@ -44,7 +44,7 @@ test "every visible step and shown arrow is drawn once, with its count" (
       titles.push("{found.names[from]} → {found.names[to]}: {count}")
     }
 
-    if from >= sessions.first_step {
+    if from >= first_step {
       boxes = view.texts().count(text => text == found.names[from])
       expect boxes == if stop.is_visible { 1 } else { 0 }
     }

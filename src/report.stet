@@ -2,7 +2,7 @@
 import printf
 import unicode
 import ./discovery { Discovery }
-import ./sessions { start }
+import ./places { start }
 
 pub fn text(found: Discovery) -> Text {
   var heading =

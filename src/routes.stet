@@ -1,7 +1,7 @@
 // Finds each place's strongest route from the start, and its strongest route to the ending. A route
 // is as strong as its rarest move.
 import ./flows { Traffic }
-import ./sessions { Place, ending, start }
+import ./places { Place, ending, start }
 
 // A route's next place on the way to its root, and how many moves are left. A root leads to itself.
 pub data Hop { via: Place, distance: Size }

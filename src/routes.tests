@@ -1,3 +1,4 @@
+import ./places { first_step }
 import ./samples { Rows, csv_of, traffic_of }
 import ./shops { Journeys, Shop }
 
@@ -58,7 +59,7 @@ test "no route is stronger than the ones that are found" (rows: Rows) {
   traffic = traffic_of(csv_of(rows))
   routes = find_all(traffic)
   best = best_strengths(traffic)
-  for step in sessions.first_step..traffic.size {
+  for step in first_step..traffic.size {
     var place = step, strength = Int.max_value()
     while place != start {
       strength = min(strength, traffic[routes.way_in[place].via].next.get(place) else 0)
@@ -115,7 +116,7 @@ test "no route has fewer unwanted steps, or as few and is stronger" (
   traffic = traffic_of(Shop(journeys).csv())
   is_wanted = List.filled_by(traffic.size, place => place < 2 or choices[place - 2])
   routes = find(traffic, is_wanted)
-  for step in sessions.first_step..traffic.size {
+  for step in first_step..traffic.size {
     expect cost_of(path_to_root(routes.way_in, step).reversed(), traffic, is_wanted)
       == best_cost([start], step, traffic, is_wanted)
     expect cost_of(path_to_root(routes.way_out, step), traffic, is_wanted)

@@ -4,8 +4,8 @@ part proofs/comparisons, proofs/paths, proofs/rivals
 import ./detail { Cutoff, Detail, Percent, cutoff_never_rises, find_cutoff, is_cutoff }
 import ./flows { Traffic, is_balanced, lists_only_real_moves }
 import ./outlines { Outline, busiest_steps, outline }
+import ./places { Place, ending, first_step, start }
 import ./routes { Routes }
-import ./sessions { Place, ending, first_step, start }
 
 // A place on the map. `shown` has the count of each arrow that's drawn from it, and `hidden` is the
 // total of its other departures.

@@ -1,6 +1,6 @@
 // Reads the times in a log.
 import time
-import ./sessions { Time }
+import ./timelines { Time }
 
 // Times in different styles can't be compared, since a number's unit and a local time's zone are
 // unknown.

@@ -1,5 +1,14 @@
 // Gives each step a place on the map, and turns each session into the trail of its places.
-import ./sessions { Event, Place, ending, ends_once, events_on, first_step, start }
+import ./places { Place, ending, first_step, start }
+import ./timelines { Event }
+
+// The ending is a trail's last place, and comes nowhere else in it.
+pub spec fn ends_once(places: [Place]) -> Bool {
+  places.size >= 2 and every at, place in places { (place == ending) == (at == places.size - 1) }
+}
+
+// A trail's events are its places other than the start and the ending.
+pub spec fn events_on(trail: [Place]) -> Int { trail.count(place => place >= first_step) }
 
 // The trail goes from the start, through a place with each event's name in turn, to the ending.
 spec fn is_trail_of(trail: [Place], names: [Text], events: [Event], steps: [Text]) -> Bool {
