@@ -11,12 +11,6 @@ pub data Cleaning { rules: List<Rule> = [], gap: Gap? = none, stop_at: Text? = n
 
 pub data LeftOut { dropped: Int = 0, ignored: Int = 0, after_goal: Int = 0 }
 
-pub fn LeftOut.describe(self) -> Text? {
-  if self == LeftOut {} { return none }
-  by_rules = "{@dropped.with_commas()} dropped, {@ignored.with_commas()} ignored"
-  "Rows left out: {by_rules}, {@after_goal.with_commas()} after the goal"
-}
-
 // At first, `sessions` has each id's timeline.
 pub fn Cleaning.clean(self, edit sessions: List<List<Event>>, steps: Steps) -> LeftOut {
   claim sessions == @remaining(old sessions, steps)

@@ -66,11 +66,3 @@ test "an ignored row is no arrival at the goal, even if it has the goal's name" 
   expect cleaned("u,done,1 u,a,2 u,paid,3 u,done,4 u,paid,5", cleaning)
     == (["a done"], LeftOut { ignored: 2, after_goal: 1 })
 }
-
-test "the line on what's left out has all three numbers, unless they're all 0" {
-  expect LeftOut {}.describe() is none
-  expect LeftOut { dropped: 3000, after_goal: 1212 }.describe()
-    == "Rows left out: 3,000 dropped, 0 ignored, 1,212 after the goal"
-  expect LeftOut { ignored: 1000 }.describe()
-    == "Rows left out: 0 dropped, 1,000 ignored, 0 after the goal"
-}

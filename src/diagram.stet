@@ -1,7 +1,7 @@
 // Draws the map itself: a box for each visible step, and each shown arrow with its count.
 import markup
 import ./directions
-import ./discovery { Arrow, Discovery, counted }
+import ./discovery { Arrow, Discovery }
 import ./layout/layout { Block, Frame, Link, Point }
 import ./layout/levels
 import ./places { Place, ending, start }
@@ -83,10 +83,10 @@ fn card_for(found: Discovery, place: Place) -> Card {
   stop = found.map.stops[place]
   ended = found.endings[place]
   repeats = found.repeats(place)
-  var visits = counted(stop.visits, if place == start { "session" } else { "visit" })
-  if repeats > 0 { visits.add(", {counted(repeats, "repeat")}") }
+  var visits = stop.visits.with_noun(if place == start { "session" } else { "visit" })
+  if repeats > 0 { visits.add(", {repeats.with_noun("repeat")}") }
   var notes: List<Text> = [visits]
-  if stop.hidden > 0 { notes.push(counted(stop.hidden, "hidden departure")) }
+  if stop.hidden > 0 { notes.push(stop.hidden.with_noun("hidden departure")) }
 
   Card {
     place,

@@ -207,27 +207,3 @@ pub fn Discovery.arrows(self) -> List<Arrow> {
 
 // Visits by a session that had been there before, whether just then or earlier.
 pub fn Discovery.repeats(self, step: Place) -> Int { @map.stops[step].visits - @sessions[step] }
-
-pub fn Discovery.describe_log(self) -> Text {
-  events = @map.stops[first_step..].sum(stop => stop.visits)
-  size = "{counted(@sessions[start], "session")}, {counted(events, "event")}"
-  goal = @goal else return size
-  share = 100.0 * F64(@sessions[goal]) / F64(@sessions[start])
-  "{size}, {@sessions[goal].with_commas()} reached {@names[goal]} ({share.to_fixed(1)}%)"
-}
-
-pub fn Discovery.describe_thinning(self) -> Text {
-  hidden = @map.stops.sum(stop => stop.hidden)
-  moves = hidden + @map.stops.sum(stop => stop.shown.values().sum())
-  steps = "{@steps().size.with_commas()} of {counted(@names.size - first_step, "step")}"
-  "Showing {steps} and {(moves - hidden).with_commas()} of {counted(moves, "move")}"
-}
-
-pub fn Discovery.describe_hidden_endings(self) -> Text? {
-  if @hidden_endings == 0 { return none }
-  "Sessions that end at hidden steps: {@hidden_endings.with_commas()}"
-}
-
-pub fn counted(count: Int, noun: Str) -> Text {
-  "{count.with_commas()} {noun}{if count == 1 { "" } else { "s" }}"
-}

@@ -7,6 +7,7 @@ import ./cleaning { Cleaning, Gap }
 import ./detail { Count, Detail, Percent }
 import ./discovery
 import ./event_log { Columns }
+import ./heading
 import ./picture
 import ./report
 import ./rules { Rule }
@@ -143,7 +144,7 @@ fn run(options: Options) {
   }
 
   if log.trails.is_empty() {
-    left_out = log.left_out.describe() else panic("a log with no rows is refused")
+    left_out = heading.describe_left_out(log.left_out) else panic("a log with no rows is refused")
     fail Failure { trouble: :bad_log, message: "no event remains. {left_out}" }
   }
 

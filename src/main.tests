@@ -1,9 +1,7 @@
 // Runs the real main on a simulated machine. This file tests bad options and exit codes, and
 // command/ has a file for each other subject.
 import server/scenarios { CommandResult, read_file, run_command, start_command, write_file }
-import ./samples { csv_with }
-
-pub const small_log: Str = embed "../examples/small.csv"
+import ./samples { csv_with, small_log }
 
 pub fn with_tool(scene: fn()) {
   scenarios.run(main, autostart: false, files: [("log.csv", small_log), ("saved", "old")], scene)

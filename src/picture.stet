@@ -1,10 +1,10 @@
 // Puts the map on a page, with a heading, a key and the pairs that happen in either order.
 import markup
 import ./diagram
-import ./discovery { Discovery, counted }
+import ./discovery { Discovery }
+import ./heading
 import ./layout/layout { Point }
 import ./shapes { Font, Ink, number }
-import ./thinning { Thinned }
 
 const margin = 28.0
 
@@ -19,10 +19,7 @@ table Key  | ink: Ink  | meaning: Str {
 pub fn svg(found: Discovery) -> Text {
   var page = Page {}
   page.add_line("Checkout paths", :title, :dark)
-  page.add_line("{found.describe_log()}. {found.describe_thinning()}.", :note, :muted)
-  page.add_line(describe_cutoff(found.map), :note, :muted)
-  if found.describe_hidden_endings() is some(line) { page.add_line(line, :note, :muted) }
-  if found.left_out.describe() is some(line) { page.add_line(line, :note, :muted) }
+  for line in heading.lines(found, above: :picture) { page.add_line(line, :note, :muted) }
   page.add_key(has_goal: found.goal is not none)
 
   map = diagram.draw(found)
@@ -42,20 +39,6 @@ pub fn svg(found: Discovery) -> Text {
 
     """
   document.xml()
-}
-
-fn describe_cutoff(map: Thinned) -> Text {
-  if map.stops.all(stop => stop.hidden == 0) { return "Nothing is hidden." }
-  kept = match map.cutoff.detail {
-    :share(_) => "each shown step's loop, ending and strongest routes"
-    :at_least(_) => "each shown step's ending and strongest routes"
-  }
-
-  match map.cutoff.count {
-    none => "Only {kept} are drawn."
-    some(1) => "Every move between these steps is drawn."
-    some(least) => "Counts below {least.with_commas()} are hidden, apart from {kept}."
-  }
 }
 
 // The text around the map, which is added from the top down.
@@ -91,12 +74,12 @@ fn Page.add_pairs(edit self, found: Discovery) {
   )
   for pair in listed {
     (first, second) = (found.names[pair.first], found.names[pair.second])
-    usual = "{first} then {second} in {counted(pair.usual, "session")}"
+    usual = "{first} then {second} in {pair.usual.with_noun("session")}"
     @add_line("{usual}, and {second} then {first} in {pair.swapped.with_commas()}", :note, :dark)
   }
 
   unlisted = found.pairs.size - listed.size
   if unlisted > 0 {
-    @add_line("Hidden with their arrows: {counted(unlisted, "pair")}", :note, :muted)
+    @add_line("Hidden with their arrows: {unlisted.with_noun("pair")}", :note, :muted)
   }
 }

@@ -1,11 +1,10 @@
 import ./detail { Detail, Percent }
 import ./event_log
 import ./places { first_step }
-import ./samples { Few, Rows, csv_of, share_or_count }
-import ./shops { Journeys, Least, Shop, reached }
+import ./samples { Few, Rows, csv_of, share_or_count, small_log }
+import ./shops { Journeys, Shop, reached }
 import ./viewer { View }
 
-const small_log: Str = embed "../examples/small.csv"
 const noon = "2027-01-05T12:00:00Z"
 
 // There's no goal unless the log has a step of that name.
@@ -77,15 +76,6 @@ test "pairs whose arrows are both hidden are counted, and not listed" {
   texts = viewer.look_at(picture_of(log, :share(0), 40)).texts()
   expect texts.has("Hidden with their arrows: 1 pair")
     and not texts.any(text => text.starts_with("a then b"))
-}
-
-test "the heading says what's hidden" {
-  expect picture_of(small_log, :share(100), 40).contains(">Nothing is hidden.<")
-  expect picture_of(small_log, :share(0), 40).contains(">Only each shown step")
-
-  with_rare_step = small_log + "di,help,{noon}\ne,cart,{noon}\n"
-  expect picture_of(with_rare_step, :share(100), 4)
-    .contains(">Every move between these steps is drawn.<")
 }
 
 test "each line leaves the box of one step, and points at the box of a step that came next" (
@@ -217,134 +207,6 @@ test "every session's ending is counted once, beside a box or in the heading" (
   expect rest == shop.sessions.count(names => not view.shows(names[names.size - 2]))
   expect view.words[3..].join("\n")
     == if rest == 0 { "" } else { "Sessions that end at hidden steps: {rest}" }
-}
-
-test "a session that reaches the goal several times, or goes on from it, is counted once" {
-  shop = Shop.of([(1, "cart done done cart done cart"), (7, "cart")])
-  expect picture_of(shop.csv(), :share(0), 40, "done")
-    .contains("8 sessions, 13 events, 1 reached done (12.5%).")
-}
-
-test "the heading's totals are the shop's" (
-  journeys: Journeys,
-  detail: Percent,
-  step_count: Few,
-  goal_step: Few,
-) {
-  (shop, goal) = (Shop(journeys), "s{goal_step}")
-  view = view_of(shop, share_or_count(detail), step_count, goal)
-
-  events = shop.steps().sum(step => shop.visits(step))
-  var expected = "{shop.sessions.size.with_noun("session")}, {events.with_noun("event")}"
-  if shop.reaching(goal) > 0 {
-    share = F64(100 * shop.reaching(goal)) / F64(shop.sessions.size)
-    expected.add(", {shop.reaching(goal)} reached {goal} ({share.to_fixed(1)}%)")
-  }
-
-  steps = "{view.boxes.size - 1} of {shop.steps().size.with_noun("step")}"
-  moves = "{view.arrows.sum(arrow => arrow.count())} of {shop.moves().values().sum()} moves"
-  expect view.words[1] == "{expected}. Showing {steps} and {moves}."
-}
-
-test "a large total of hidden endings has commas" {
-  shop = Shop.of([(1, "cart cart")] + List.filled_by(2751, at => (1, "cart order{at}")))
-  expect view_of(shop, :share(0), 1).words[3] == "Sessions that end at hidden steps: 2,751"
-}
-
-test "the heading names the lowest count that's drawn without being protected" {
-  shop = Shop.of([(20, "a b c"), (7, "a c"), (6, "b c"), (1, "c")])
-  kept = "each shown step's loop, ending and strongest routes"
-  expect view_of(shop, :share(50), 40).words[2] == "Counts below 7 are hidden, apart from {kept}."
-  expect view_of(shop, :share(51), 40).words[2] == "Counts below 6 are hidden, apart from {kept}."
-}
-
-test "the heading doesn't say that repeats are drawn when a retry is hidden" {
-  shop =
-    Shop.of([(20, "cart pay done"), (9, "cart pay declined"), (1, "cart pay declined pay done")])
-  view = view_of(shop, :share(0), 40)
-  expect not view.moves().has(("declined", "pay")) and not view.words[2].contains("repeats")
-}
-
-test "what the heading says is hidden is just what's hidden" (
-  journeys: Journeys,
-  detail: Percent,
-  step_count: Few,
-) {
-  shop = Shop(journeys)
-  view = view_of(shop, :share(detail), step_count)
-  (drawn, protected) = (view.moves(), view_of(shop, :share(0), step_count).moves())
-  sentence = view.words[2]
-  expect (sentence == "Nothing is hidden.") == (drawn == shop.moves())
-  for (from, to), count in shop.moves() {
-    if not view.shows(from) or not view.shows(to) { continue }
-    is_promised = match sentence.words().list() {
-      ["Nothing", ..] | ["Every", ..] => true
-      ["Counts", "below", least, ..] => count >= viewer.leading_number(least)
-      ["Only", ..] => false
-      else => panic("this test doesn't know what \"{sentence}\" promises")
-    }
-
-    expect drawn.has((from, to)) == (is_promised or protected.has((from, to)))
-  }
-}
-
-test "the heading gives the count that was asked for, even if no arrow has it" {
-  shop = Shop.of([(20, "a b c"), (7, "a c c")])
-  kept = "each shown step's ending and strongest routes"
-  expect view_of(shop, :at_least(7), 40).words[2] == "Nothing is hidden."
-  expect view_of(shop, :at_least(8), 40).words[2] == "Counts below 8 are hidden, apart from {kept}."
-  expect view_of(shop, :at_least(1000), 40).words[2]
-    == "Counts below 1,000 are hidden, apart from {kept}."
-}
-
-test "below a count, just the endings and the strongest routes are drawn, as the heading says" (
-  journeys: Journeys,
-  least: Least,
-  step_count: Few,
-  goal_step: Few,
-) {
-  shop = Shop(journeys)
-  goal = each("", "s{goal_step}")
-  view = view_of(shop, Detail.of_min(least), step_count, goal)
-  (drawn, protected) = (view.moves(), view_of(shop, :share(0), step_count, goal).moves())
-  for (from, to), count in shop.moves() {
-    if not view.shows(from) or not view.shows(to) { continue }
-    is_on_a_route = protected.has((from, to)) and from != to
-    expect drawn.has((from, to)) == (count >= least or to == "(end)" or is_on_a_route)
-  }
-
-  if drawn == shop.moves() {
-    expect view.words[2] == "Nothing is hidden."
-  } else if least == 1 {
-    expect view.words[2] == view_of(shop, :share(100), step_count, goal).words[2]
-  } else {
-    expect view.words[2].cut(',').0 == "Counts below {least} are hidden"
-  }
-}
-
-// Whether these words of the heading tell a reader that the move into `names[at]` is drawn.
-fn promises(words: Str, view: View, names: [Text], at: Int) -> Bool {
-  (from, to) = (names[at - 1], names[at])
-  is_covered = view.shows(from) or not words.contains("each shown step")
-  is_covered
-    and ((words.contains("repeat") and names[..at].has(to))
-      or (words.contains("loop") and to == from)
-      or (words.contains("ending") and to == "(end)"))
-}
-
-test "each kind of move that the heading says is always drawn is drawn" (
-  journeys: Journeys,
-  detail: Percent,
-  step_count: Few,
-) {
-  shop = Shop(journeys)
-  view = view_of(shop, share_or_count(detail), step_count)
-  drawn = view.moves()
-  for names in shop.sessions {
-    for at in 1..names.size {
-      if promises(view.words[2], view, names, at) { expect drawn.has((names[at - 1], names[at])) }
-    }
-  }
 }
 
 test "each box has its step's visits and repeats, and all that's missing from its arrows" (

@@ -2,14 +2,12 @@
 import printf
 import unicode
 import ./discovery { Discovery }
+import ./heading
 import ./places { start }
 
 pub fn text(found: Discovery) -> Text {
-  var heading =
-    "{printf.replace_control_chars(found.describe_log())}\n{found.describe_thinning()}\n"
-  if found.describe_hidden_endings() is some(line) { heading.add("{line}\n") }
-  if found.left_out.describe() is some(line) { heading.add("{line}\n") }
-  var parts: List<Text> = [heading, step_table(found), arrow_table(found)]
+  top = heading.lines(found, above: :tables).map(line => "{printf.replace_control_chars(line)}\n")
+  var parts: List<Text> = [top.join(""), step_table(found), arrow_table(found)]
   if not found.pairs.is_empty() { parts.push(pair_table(found)) }
   parts.join("\n")
 }

@@ -1,8 +1,6 @@
-import ./cleaning { Cleaning }
 import ./detail { Detail, Percent }
 import ./event_log
 import ./picture
-import ./rules
 import ./samples { Few, Row, Rows, share_or_count }
 import ./shops { Journey, Journeys, Shop }
 import ./viewer
@@ -63,16 +61,6 @@ test "turning an oldest-first log upside down changes neither the tables nor the
   })
 
   expect maps[0] == maps[1]
-}
-
-test "both headings end with the rows that were left out" {
-  shop = Shop.of([(9, "cart ping"), (1, "cart help"), (1000, "robots cart")])
-  cleaning = Cleaning { rules: rules.parse("ignore ping\ndrop robots") }
-  found = discovery.discover(event_log.parse(shop.csv(), cleaning: cleaning), :share(100), 1)
-  last_lines = "Sessions that end at hidden steps: 1\n"
-    + "Rows left out: 2,000 dropped, 9 ignored, 0 after the goal"
-  expect text(found).cut_text("\n\n").0.lines()[2..].join("\n") == last_lines
-  expect viewer.look_at(picture.svg(found)).words[3..].join("\n") == last_lines
 }
 
 test "a step's name can't add a line or a terminal's command" {

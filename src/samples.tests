@@ -3,6 +3,8 @@ import ./detail { Detail, Percent }
 import ./event_log { EventLog }
 import ./flows { Traffic }
 
+pub const small_log: Str = embed "../examples/small.csv"
+
 pub type Few = Int where 0 <= it <= 5
 pub data Row { session: Few, step: Few, time: Few }
 pub type Rows = List<Row> where it.size > 0

@@ -1,7 +1,7 @@
 // How the command reads a log: its columns, its ids and the order of its rows.
 import server/scenarios { CommandResult, run_command, write_file }
-import /src/main { refused, small_log, with_tool }
-import /src/samples { Row, Rows, csv_with }
+import /src/main { refused, with_tool }
+import /src/samples { Row, Rows, csv_with, small_log }
 
 test "a log can come from standard input, with other names for its columns" with scenarios {
   with_tool(() => {
