@@ -14,7 +14,7 @@ const ending_spacing = 22.0  // This leaves room for two labels, or two of the w
 pub data Drawing { width: F64, height: F64, content: Html }
 
 // Every ending is drawn beside its own step, so the place `ending` has no box.
-pub fn draw(found: Discovery) -> Drawing {
+pub fn draw(found: Discovery, trails: [List<Place>]) -> Drawing {
   var places = found.steps()
   places.insert(0, start)
   block_of = Map.of_pairs(List.filled_by(places.size, at => (places[at], Size(at))))
@@ -23,26 +23,23 @@ pub fn draw(found: Discovery) -> Drawing {
   scale = Scale { busiest: all_arrows[0].count }
   arrows = all_arrows.filter(arrow => arrow.to != arrow.from and arrow.to != ending)
   cards = places.map(place => card_for(found, place))
-  level_of = levels.assign(
-    places.size,
-    directions.wishes(found, arrows).map(((upper, lower)) => (block_of[upper], block_of[lower])),
-  )
+  wishes = directions.wishes(found, arrows, trails)
+  level_of =
+    levels.assign(places.size, wishes.map(((upper, lower)) => (block_of[upper], block_of[lower])))
+  links = arrows.map(arrow => Link {
+    from: block_of[arrow.from],
+    to: block_of[arrow.to],
+    thickness: scale.thickness(arrow.count),
+    label_width: shapes.tag_width(arrow.count.with_commas()),
+  })
 
-  placed = layout.arrange(
-    cards.map(card => card.block(level: level_of[block_of[card.place]])),
-    arrows.map(arrow => Link {
-      from: block_of[arrow.from],
-      to: block_of[arrow.to],
-      thickness: scale.thickness(arrow.count),
-      label_width: shapes.tag_width(arrow.count.with_commas()),
-    }),
-  )
+  placed = layout.arrange(cards.map(card => card.block(level_of[block_of[card.place]])), links)
 
   // The busiest arrows are drawn last, so that they're on top.
   var parts = List<Html>()
   for at, arrow in reverse arrows {
     course = placed.courses[at]
-    ink = ink_for(found, arrow, points_up: course.label.y < course.points[0].y)
+    ink = ink_for(found, arrow, points_up: level_of[links[at].to] < level_of[links[at].from])
     line = shapes.upright_arrow(course.points, scale.thickness(arrow.count), ink)
     label = shapes.tag(arrow.count.with_commas(), course.label, ink)
     parts.push(titled(found, arrow, "{line}{label}"))
@@ -58,11 +55,7 @@ data Scale { busiest: Int }
 fn Scale.thickness(self, count: Int) -> F64 { 0.8 + 10.0 * (F64(count) / F64(@busiest)).sqrt() }
 
 fn ink_for(found: Discovery, arrow: Arrow, points_up: Bool) -> Ink {
-  is_paired = found.pairs.any(pair => {
-    (pair.first, pair.second) == (arrow.from, arrow.to)
-      or (pair.second, pair.first) == (arrow.from, arrow.to)
-  })
-
+  is_paired = found.arrivals.are_a_pair(arrow.from, arrow.to)
   if is_paired { :swapped } else if points_up { :again } else { :onward }
 }
 

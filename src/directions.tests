@@ -111,9 +111,9 @@ test "an arrow goes back only if it's on a circle, and is a retry or gives way t
 ) {
   // Whatever else happens, someone goes in a circle, and full detail shows it.
   shop = Shop(journeys + [Journey { steps: [0, 1, 0], shoppers: 1 }])
-  found =
-    discovery.discover(event_log.parse(shop.csv()), each(share_or_count(detail), :share(100)), 40)
-  view = viewer.look_at(svg(found))
+  log = event_log.parse(shop.csv())
+  found = discovery.discover(log, each(share_or_count(detail), :share(100)), 40)
+  view = viewer.look_at(svg(found, log.trails))
   ways_in = List.filled_by(
     found.names.size,
     place => (copy found.names[found.map.routes.way_in[place].via], copy found.names[place]),

@@ -4,23 +4,18 @@ import ./detail { Detail }
 import ./endings { Endings, ends_at, reaches }
 import ./event_log { EventLog }
 import ./flows
-import ./orders { Pair }
+import ./orders { FirstArrivals, Pair }
 import ./places { Place, ending, first_step, start }
 import ./thinning { Stop, Thinned }
 
 pub data Discovery {
   names: List<Text>,  // As they're shown, with any quotes.
   map: Thinned,
-  sessions: List<Int>,     // For each place, the sessions that reach it.
+  arrivals: FirstArrivals,
   endings: List<Endings>,  // For each place, the sessions that end there.
   hidden_endings: Int,     // The sessions that end at a step which isn't on the map.
-  pairs: List<Pair>,       // The pairs of visible steps that happen in either order.
   goal: Place?,            // The step that completes a checkout.
   left_out: LeftOut,       // The rows that aren't in any session.
-  // What the picture needs to tell moving on from going back. `first_moves` has the sessions that
-  // first reach one place straight from another.
-  trails: [List<Place>],
-  first_moves: Map<(Place, Place), Int>,
 }
 
 pub data Arrow { from: Place, to: Place, count: Int }
@@ -65,8 +60,8 @@ pub fn discover(log: EventLog, detail: Detail, step_count: Int, goal: Place? = n
     == log.row_count()
 
   // The sessions that reach a step, which give its repeats and the goal's share, count once each.
-  claim result.sessions.size == log.names.size
-  claim every place, count in result.sessions {
+  claim result.arrivals.sessions.size == log.names.size
+  claim every place, count in result.arrivals.sessions {
     count == log.trails.count(trail => trail.has(place))
   }
 
@@ -135,8 +130,6 @@ pub fn discover(log: EventLog, detail: Detail, step_count: Int, goal: Place? = n
   traffic = flows.count(log.trails, log.names.size)
   map = thinning.thin(traffic, detail, step_count, goal)
   arrivals = orders.first_arrivals(log.trails, log.names.size)
-  pairs = arrivals.pairs()
-    .filter(pair => map.stops[pair.first].is_visible and map.stops[pair.second].is_visible)
   ended = endings.count(log.trails, log.names.size, goal)
 
   // The endings were counted apart from the moves, and the two counts agree.
@@ -163,14 +156,11 @@ pub fn discover(log: EventLog, detail: Detail, step_count: Int, goal: Place? = n
   Discovery {
     names: shown_names(log.names),
     map,
-    sessions: arrivals.sessions,
+    arrivals,
     endings: ended,
     hidden_endings,
-    pairs,
     goal,
     left_out: log.left_out,
-    trails: log.trails,
-    first_moves: arrivals.moves,
   }
 }
 
@@ -205,5 +195,13 @@ pub fn Discovery.arrows(self) -> List<Arrow> {
   arrows.sorted_by(arrow => (-arrow.count, arrow.from, arrow.to))
 }
 
+// The pairs of visible steps that happen in either order, busiest first.
+pub fn Discovery.pairs(self) -> List<Pair> {
+  @arrivals.pairs()
+    .filter(pair => @map.stops[pair.first].is_visible and @map.stops[pair.second].is_visible)
+}
+
 // Visits by a session that had been there before, whether just then or earlier.
-pub fn Discovery.repeats(self, step: Place) -> Int { @map.stops[step].visits - @sessions[step] }
+pub fn Discovery.repeats(self, step: Place) -> Int {
+  @map.stops[step].visits - @arrivals.sessions[step]
+}

@@ -22,11 +22,11 @@ pub fn lines(found: Discovery, above: Output) -> List<Text> {
 }
 
 fn describe_log(found: Discovery) -> Text {
-  sessions = found.sessions[start]
+  sessions = found.arrivals.sessions[start]
   events = found.map.stops[first_step..].sum(stop => stop.visits)
   size = "{sessions.with_noun("session")}, {events.with_noun("event")}"
   goal = found.goal else return size
-  arrived = found.sessions[goal]
+  arrived = found.arrivals.sessions[goal]
   share = 100.0 * F64(arrived) / F64(sessions)
   "{size}, {arrived.with_commas()} reached {found.names[goal]} ({share.to_fixed(1)}%)"
 }

@@ -149,11 +149,12 @@ test "each kind of move that the heading says is always drawn is drawn" (
 test "both headings end with the rows that were left out" {
   shop = Shop.of([(9, "cart ping"), (1, "cart help"), (1000, "robots cart")])
   cleaning = Cleaning { rules: rules.parse("ignore ping\ndrop robots") }
-  found = discovery.discover(event_log.parse(shop.csv(), cleaning: cleaning), :share(100), 1)
+  log = event_log.parse(shop.csv(), cleaning: cleaning)
+  found = discovery.discover(log, :share(100), 1)
   last_lines = "Sessions that end at hidden steps: 1\n"
     + "Rows left out: 2,000 dropped, 9 ignored, 0 after the goal"
   expect report.text(found).cut_text("\n\n").0.lines()[2..].join("\n") == last_lines
-  expect viewer.look_at(picture.svg(found)).words[3..].join("\n") == last_lines
+  expect viewer.look_at(picture.svg(found, log.trails)).words[3..].join("\n") == last_lines
 }
 
 test "the line on what's left out has all three numbers, unless they're all 0" {

@@ -156,7 +156,7 @@ fn run(options: Options) {
 
   found = discovery.discover(log, options.chosen_detail(), options.steps, goal)
   output = match options.format {
-    :svg => picture.svg(found)
+    :svg => picture.svg(found, log.trails)
     :text => report.text(found)
   }
 

@@ -59,12 +59,29 @@ pub fn FirstArrivals.pairs(self) -> List<Pair> {
   for (first, second), usual in @moves {
     swapped = @moves.get((second, first)) else continue
     is_usual_order = usual > swapped or (usual == swapped and first < second)
-    if is_usual_order and swapped * rarest_order >= usual + swapped {
+    if is_usual_order and are_both_common(usual, swapped) {
       pairs.push(Pair { first, second, usual, swapped })
     }
   }
 
   pairs.sorted_by(pair => (-(pair.usual + pair.swapped), pair.first, pair.second))
+}
+
+pub fn FirstArrivals.are_a_pair(self, first: Place, second: Place) -> Bool {
+  one_way = @moves.get((first, second)) else return false
+  other_way = @moves.get((second, first)) else return false
+  are_both_common(one_way, other_way)
+}
+
+fn are_both_common(one_way: Int, other_way: Int) -> Bool {
+  min(one_way, other_way) * rarest_order >= one_way + other_way
+}
+
+// Whether more than half of a move's `count` return to a place that their session had reached
+// before.
+pub fn FirstArrivals.mostly_returns(self, move: (Place, Place), count: Int) -> Bool {
+  returns = count - (@moves.get(move) else 0)
+  2 * returns > count
 }
 
 // Returns those of `moves` for which more than half of the sessions that reach both places first

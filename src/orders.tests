@@ -23,6 +23,18 @@ test "the rarer order has to be a tenth of the two" {
   expect pairs_in(List.filled(10, two_then_three) + [three_then_two]).is_empty()
 }
 
+test "two steps are a pair whichever is named first" {
+  (a, b) = each((2, 3), (3, 2))
+  expect first_arrivals(List.filled(9, two_then_three) + [three_then_two], 4).are_a_pair(a, b)
+  expect not first_arrivals(List.filled(10, two_then_three) + [three_then_two], 4).are_a_pair(a, b)
+  expect not first_arrivals([two_then_three], 4).are_a_pair(a, b)
+}
+
+test "a move mostly returns only if more than half of it does" {
+  expect first_arrivals([[0, 2, 3, 2, 3, 2, 1], three_then_two], 4).mostly_returns((3, 2), count: 3)
+  expect not first_arrivals([[0, 2, 3, 2, 1], three_then_two], 4).mostly_returns((3, 2), count: 2)
+}
+
 test "the end of one session and the start of the next make no pair" {
   expect pairs_in([[0, 2, 1], [0, 3, 1], [0, 2, 1]]).is_empty()
 }

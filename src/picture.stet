@@ -4,6 +4,7 @@ import ./diagram
 import ./discovery { Discovery }
 import ./heading
 import ./layout/layout { Point }
+import ./places { Place }
 import ./shapes { Font, Ink, number }
 
 const margin = 28.0
@@ -16,13 +17,14 @@ table Key  | ink: Ink  | meaning: Str {
   finished | :finished | "Finished"
 }
 
-pub fn svg(found: Discovery) -> Text {
+// `trails` are those of the log that `found` was made from. They decide which arrows go back.
+pub fn svg(found: Discovery, trails: [List<Place>]) -> Text {
   var page = Page {}
   page.add_line("Checkout paths", :title, :dark)
   for line in heading.lines(found, above: :picture) { page.add_line(line, :note, :muted) }
   page.add_key(has_goal: found.goal is not none)
 
-  map = diagram.draw(found)
+  map = diagram.draw(found, trails)
   map_top = page.bottom + margin
   page.bottom = map_top + map.height
   page.add_pairs(found)
@@ -65,11 +67,12 @@ fn Page.add_key(edit self, has_goal: Bool) {
 
 // Noise makes many rare pairs, so a pair is only listed if one of its arrows is on the map.
 fn Page.add_pairs(edit self, found: Discovery) {
-  if found.pairs.is_empty() { return }
+  pairs = found.pairs()
+  if pairs.is_empty() { return }
   @bottom += margin
   @add_line("In either order", :name, :swapped)
   stops = found.map.stops
-  listed = found.pairs.filter(
+  listed = pairs.filter(
     pair => stops[pair.first].shown.has(pair.second) or stops[pair.second].shown.has(pair.first)
   )
   for pair in listed {
@@ -78,7 +81,7 @@ fn Page.add_pairs(edit self, found: Discovery) {
     @add_line("{usual}, and {second} then {first} in {pair.swapped.with_commas()}", :note, :dark)
   }
 
-  unlisted = found.pairs.size - listed.size
+  unlisted = pairs.size - listed.size
   if unlisted > 0 {
     @add_line("Hidden with their arrows: {unlisted.with_noun("pair")}", :note, :muted)
   }

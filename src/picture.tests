@@ -10,7 +10,7 @@ const noon = "2027-01-05T12:00:00Z"
 // There's no goal unless the log has a step of that name.
 pub fn picture_of(csv: Str, detail: Detail, step_count: Int, goal: Str = "") -> Text {
   log = event_log.parse(csv)
-  svg(discovery.discover(log, detail, step_count, log.find_step(goal)))
+  svg(discovery.discover(log, detail, step_count, log.find_step(goal)), log.trails)
 }
 
 pub fn view_of(shop: Shop, detail: Detail, step_count: Int, goal: Str = "") -> View {
@@ -34,8 +34,9 @@ test "every visible step and shown arrow is drawn once, with its count" (
   detail: Percent,
   step_count: Few,
 ) {
-  found = discovery.discover(samples.log_of(rows), share_or_count(detail), step_count)
-  document = svg(found)
+  log = samples.log_of(rows)
+  found = discovery.discover(log, share_or_count(detail), step_count)
+  document = svg(found, log.trails)
   view = viewer.look_at(document)
   var titles = List<Text>()
   for from, stop in found.map.stops {

@@ -3,12 +3,14 @@ import printf
 import unicode
 import ./discovery { Discovery }
 import ./heading
+import ./orders { Pair }
 import ./places { start }
 
 pub fn text(found: Discovery) -> Text {
   top = heading.lines(found, above: :tables).map(line => "{printf.replace_control_chars(line)}\n")
   var parts: List<Text> = [top.join(""), step_table(found), arrow_table(found)]
-  if not found.pairs.is_empty() { parts.push(pair_table(found)) }
+  pairs = found.pairs()
+  if not pairs.is_empty() { parts.push(pair_table(pairs, found.names)) }
   parts.join("\n")
 }
 
@@ -21,7 +23,7 @@ fn step_table(found: Discovery) -> Text {
     stop = found.map.stops[place]
     var row: List<Text> = [
       found.names[place],
-      "{found.sessions[place]}",
+      "{found.arrivals.sessions[place]}",
       "{found.repeats(place)}",
       "{stop.visits}",
       "{stop.shown.values().sum()}",
@@ -44,10 +46,10 @@ fn arrow_table(found: Discovery) -> Text {
   unicode.format_table(rows, [:left, :left, :right])
 }
 
-fn pair_table(found: Discovery) -> Text {
+fn pair_table(pairs: [Pair], names: [Text]) -> Text {
   var rows: List<List<Text>> = [["Either order", "And", "This way", "Swapped"]]
-  for pair in found.pairs {
-    rows.push([found.names[pair.first], found.names[pair.second], "{pair.usual}", "{pair.swapped}"])
+  for pair in pairs {
+    rows.push([names[pair.first], names[pair.second], "{pair.usual}", "{pair.swapped}"])
   }
 
   unicode.format_table(rows, [:left, :left, :right, :right])

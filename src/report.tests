@@ -20,7 +20,7 @@ test "the tables have the picture's steps and arrows, with the shop's numbers" (
   (shop, goal) = (Shop(journeys), each("", "s{goal_step}"))
   log = event_log.parse(shop.csv())
   found = discovery.discover(log, share_or_count(detail), step_count, log.find_step(goal))
-  (report, view) = (text(found), viewer.look_at(picture.svg(found)))
+  (report, view) = (text(found), viewer.look_at(picture.svg(found, log.trails)))
   expect "{report.lines()[0]}. {report.lines()[1]}." == view.words[1]
   expect report.cut_text("\n\n").0.lines()[2..].join("\n") == view.words[3..].join("\n")
 
@@ -57,7 +57,7 @@ test "turning an oldest-first log upside down changes neither the tables nor the
   maps = [oldest_first, oldest_first.reversed()].map(written => {
     log = samples.log_of(written)
     found = discovery.discover(log, chosen, step_count, log.find_step("s{goal_step}"))
-    text(found) + picture.svg(found)
+    text(found) + picture.svg(found, log.trails)
   })
 
   expect maps[0] == maps[1]
@@ -83,7 +83,8 @@ const awkward_names: [(Str, Str); 6] = [
 fn wording(csv: Str, detail: Detail, step_count: Int, goal: Str) -> Text {
   log = event_log.parse(csv)
   found = discovery.discover(log, detail, step_count, log.find_step(goal))
-  drawn = picture.svg(found).split('<').map(piece => Text(piece.cut('>').1 else "")).join(" ")
+  document = picture.svg(found, log.trails)
+  drawn = document.split('<').map(piece => Text(piece.cut('>').1 else "")).join(" ")
   "{text(found)} {drawn.replace("&quot;", "\"")}".words().list().join(" ")
 }
 
