@@ -159,15 +159,34 @@ fn first_row(text: Str, separator: csv.Separator) -> List<Text> {
 
 fn is_called(header: Str, name: Str) -> Bool { unicode.name_key(header) == unicode.name_key(name) }
 
-// Whether `parse` would accept the first row of this text as a log's header.
-pub fn has_header(text: Str, columns: Columns) -> Bool {
+// Whether `parse` would accept the first row of these lines as a log's header.
+pub fn has_header<E>(columns: Columns, next_line: fn() -> List<u8>? fails E) -> Bool {
+  text = through_first_row(next_line)
   var rows = csv.reader(text, find_separator(text, columns))
-  {
-    if not rows.next() { return false }
-    for name in [columns.session, columns.step, columns.time] { _ = find_column(rows, name) }
-    true
-  } catch _ {
-    false
+  _ = read_header(edit rows, columns) catch _ { return false }
+  true
+}
+
+// The first row can follow empty lines, and have line breaks inside its quotes. This goes by the
+// quotes alone, since csv.line_reader needs the separator, which is only known from that row.
+fn through_first_row<E>(next_line: fn() -> List<u8>? fails E) -> Text {
+  var text = "", quotes = 0
+  while next_line() is some(bytes) {
+    line = bytes.utf8_lossy()
+    text.add("{line}\n")
+    quotes += line.count("\"")
+    if quotes % 2 == 0 and not line.trim_prefix("\u{feff}").is_blank() { break }
+  }
+
+  text
+}
+
+fn read_header(edit rows: csv.Reader, columns: Columns) -> Positions {
+  if not rows.next() { fail BadLog { line: 1, problem: :no_events } }
+  Positions {
+    session: find_column(rows, columns.session),
+    step: find_column(rows, columns.step),
+    time: find_column(rows, columns.time),
   }
 }
 
@@ -179,13 +198,9 @@ fn parse_text(text: Str, columns: Columns, cleaning: Cleaning) -> EventLog {
 
   claim if succeeds { identical(result.cleaning, cleaning) }
 
+  if text.is_blank() { fail BadLog { line: 1, problem: :no_events } }
   var rows = csv.reader(text, find_separator(text, columns))
-  if text.is_blank() or not rows.next() { fail BadLog { line: 1, problem: :no_events } }
-  at = Positions {
-    session: find_column(rows, columns.session),
-    step: find_column(rows, columns.step),
-    time: find_column(rows, columns.time),
-  }
+  at = read_header(edit rows, columns)
 
   // The header is the first record, so that has the three names at these positions.
   prove records.size > 0 and records[0].size == rows.row.size and records[1..] == unread(rows)

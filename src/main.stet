@@ -8,6 +8,7 @@ import ./detail { Count, Detail, Percent }
 import ./discovery
 import ./event_log { Columns }
 import ./heading
+import ./overwriting
 import ./picture
 import ./report
 import ./rules { Rule }
@@ -59,59 +60,18 @@ table Trouble | exit_code: u8 {
 
 data Failure { trouble: Trouble, message: Text }
 
-// A pipe doesn't say which file it's fed from, so this also goes by what `out` holds. A log that's
-// still being written has more than was read.
-fn is_the_input(out: Path, source: Path?, input: [u8]) -> Bool {
-  if source is some(path) and io.is_same_file(path, out) { return true }
-  stat = io.stat(out) else return false
-  if stat.kind != :file or input.is_empty() or stat.size < input.size { return false }
-  io.open(out).read_exact(0, input.size) == input
-}
-
-// Nothing can tell where piped rows came from, so any file that begins as a log does counts as one.
-fn is_a_log(out: Path, columns: Columns) -> Bool {
-  stat = io.stat(out) else return false
-  if stat.kind != :file or stat.size == 0 { return false }
-
-  // The header can follow empty lines, and have line breaks inside its quotes.
-  var file = io.reader(out), head = "", quotes = 0
-  while file.read_until('\n') is some(bytes) {
-    line = bytes.utf8_lossy()
-    head.add("{line}\n")
-    quotes += line.count("\"")
-    if quotes % 2 == 0 and not line.trim_prefix("\u{feff}").is_blank() { break }
-  }
-
-  event_log.has_header(head, columns)
-}
-
-fn refuse_to_replace_a_log(out: Path, columns: Columns) {
-  is_log = is_a_log(out, columns) catch e {
-    fail Failure { trouble: :bad_command, message: "--out: {e}" }
-  }
-
-  if is_log {
-    fail Failure { trouble: :bad_command, message: "--out would overwrite a log" }
-  }
-}
-
 // Reads standard input if there's no path.
-fn read_input(path: Path?, description: Str, options: Options) -> List<u8> {
-  {
-    input = io.reader_or_stdin(path).read_all()
-    if options.out is some(out) and is_the_input(out.path(), path, input) {
-      fail Failure { trouble: :bad_command, message: "--out would overwrite {description}" }
-    }
-
-    input
-  } catch io.Error(e) {
+fn read_input(path: Path?) -> List<u8> {
+  io.reader_or_stdin(path).read_all() catch e {
     fail Failure { trouble: :bad_command, message: "{e}" }
   }
 }
 
 fn read_rules(options: Options) -> List<Rule> {
   file = options.rules else return []
-  rules.parse(read_input(file.path(), "the rules", options)) catch rules.BadRule(e) {
+  input = read_input(file.path())
+  if options.out is some(out) { overwriting.protect_rules(out.path(), file.path(), input) }
+  rules.parse(input) catch e {
     fail Failure { trouble: :bad_command, message: "--rules: {e.message()}" }
   }
 }
@@ -124,21 +84,25 @@ fn read_log(options: Options) -> event_log.EventLog {
   }
 
   cleaning = Cleaning { rules: read_rules(options), gap: options.gap, stop_at }
-  input = read_input(options.log?.path(), "the log", options)
   columns = Columns {
     session: options.session_column,
     step: options.step_column,
     time: options.time_column,
   }
 
-  if options.out is some(out) { refuse_to_replace_a_log(out.path(), columns) }
+  path = options.log?.path()
+  input = read_input(path)
+  if options.out is some(out) { overwriting.protect_logs(out.path(), path, input, columns) }
   event_log.parse(input, columns, cleaning) catch e {
     fail Failure { trouble: :bad_log, message: e.message() }
   }
 }
 
 fn run(options: Options) {
-  log = read_log(options)
+  log = read_log(options) catch overwriting.Refusal(refusal) {
+    fail Failure { trouble: :bad_command, message: refusal.message }
+  }
+
   for line in log.unused_rule_lines {
     Log.line("checkout-paths: warning: --rules: line {line}: this rule applies to no row")
   }

@@ -141,3 +141,14 @@ test "--out is refused just if it begins with a header that this run would accep
     }
   })
 }
+
+test "a header is found however long it is, and however many empty lines come first"
+    with scenarios {
+  with_tool(() => {
+    separator = each(",", ";")
+    note = "\"{"{"a".repeat(20_000)}\n".repeat(3)}\""
+    empty_lines = each("", "\u{feff}" + "\r\n".repeat(9000))
+    write_file("saved", empty_lines + ["session", note, "step", "time"].join(separator))
+    expect run_command("log.csv --out saved") == refused(2, "--out would overwrite a log")
+  })
+}
